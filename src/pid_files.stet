@@ -1,0 +1,97 @@
+// Reads a folder of PID files, without following links or opening anything but regular files.
+import file_details
+import io
+import json { Json }
+import system
+
+// Linux gives out no higher number than this, whatever its pid_max is set to.
+pub const max_pid = 4_194_304
+pub type Pid = Int where 1 <= it <= max_pid
+
+// The number is on the first line, so a large file that's misnamed needn't be read whole.
+const head_bytes = 4096
+
+// `has_more` means that other lines follow the number, as in PostgreSQL's postmaster.pid.
+pub type Contents = number(pid: Pid, has_more: Bool) | empty | malformed
+
+// What has to be the same for a file to count as unchanged. The times alone would miss an edit
+// within one tick of the disk's clock, and the bytes alone would miss a service that restarted
+// under the same number.
+pub data Fingerprint is Json {
+  device: Int,
+  inode: Int,
+  size: Int,
+  modified: system.FileTime,
+  changed: system.FileTime,
+  head: Text,
+}
+
+// `is_open` means that some process is known to have the file open for writing.
+pub data Record { contents: Contents, written: Moment, is_open: Bool, fingerprint: Fingerprint }
+
+pub type PidFile = absent | unreadable(reason: Text) | present(Record)
+
+// Returns the number that the file holds, if it holds one.
+pub fn PidFile.number(self) -> Pid? {
+  if self is :present(record) and record.contents is :number(pid, _) { pid } else { none }
+}
+
+// `is_whole` is false if the file goes on after `head`.
+fn parse(head: [u8], is_whole: Bool) -> Contents {
+  if is_whole and head.trim().is_empty() { return :empty }
+
+  (line, rest) = head.cut('\n')
+  if rest is none and not is_whole { return :malformed }
+
+  // Only digits will do. To kill(2), 0 and negative numbers mean whole groups of processes.
+  number = line.trim().parse_digits(10) else return :malformed
+  pid = Pid.of(number) else return :malformed
+  :number(pid, not is_whole or (rest is some(more) and not more.trim().is_empty()))
+}
+
+fn read_record(folder: io.Folder, name: Str) -> Record {
+  // This comes first, so that a writer who has closed the file is seen in what's read below.
+  is_open = folder.is_open_for_writing(name) == true
+
+  // The metadata is read before the bytes, so that a write in between shows up later as a change.
+  file = folder.open(name)
+  metadata = file_details.metadata_of(file)
+  var head = List<u8>()
+  file.read_with(max_bytes: head_bytes, chunk => head.extend(chunk))
+
+  Record {
+    contents: parse(head, metadata.size <= head_bytes),
+    written: metadata.modified.moment(),
+    is_open,
+    fingerprint: Fingerprint {
+      device: metadata.device,
+      inode: metadata.inode,
+      size: metadata.size,
+      modified: metadata.modified,
+      changed: metadata.changed,
+      head: system.decode_file_name(head),
+    },
+  }
+}
+
+pub fn read_one(folder: io.Folder, name: Str) -> PidFile {
+  record = read_record(folder, name) catch e {
+    return if e.reason is :missing { :absent } else { :unreadable("{e.reason}") }
+  }
+
+  :present(record)
+}
+
+// Reads each file that's expected, whether or not it's there, and any other that ends in .pid.
+pub fn read_all(folder: io.Folder, expected: [Text]) -> Map<Text, PidFile> {
+  var files = Map<Text, PidFile>()
+  for name in expected { files[name] = read_one(folder, name) }
+
+  for name in folder.list_names() {
+    if files.has(name) or not name.ends_with(".pid") { continue }
+    file = read_one(folder, name)
+    if file is not :absent { files[name] = file }
+  }
+
+  files
+}

@@ -1,0 +1,51 @@
+import file_details
+import io
+import system { FakeDisk }
+
+with Fs, Disk, FileInfo, FileControl = FakeDisk.new()
+
+test "a number may have blanks around it, and lines after it" {
+  expect parse(each("42", "42\n", "   42\r\n", "042\n\n"), true) == :number(42, false)
+  expect parse("42\n/var/lib/postgresql\n", true) == :number(42, true)
+  expect parse("42\n", false) == :number(42, true)
+  expect parse("4194304", true) == :number(max_pid, false)
+  expect parse(each("", " \n"), true) == :empty
+}
+
+test "anything else is malformed" {
+  text = each("0", "-1", "+7", "4194305", "99999999999999999999999", "12 13", "0x10", "\n12", "web")
+  expect parse(text, true) == :malformed
+  expect parse(each("  4", "   "), false) == :malformed
+}
+
+test "every number reads back" (pid: Pid) { expect parse("{pid}\n", true) == :number(pid, false) }
+
+test "the expected files are read, and the others that end in .pid" {
+  for name in ["web.pid", "old.pid", "lock", "notes.txt"] {
+    Fs.files["run/{name}"] = copy "7".bytes
+  }
+
+  files = read_all(io.Folder.open_to_read("run"), ["lock", "gone.pid"])
+  expect files.keys() == ["lock", "gone.pid", "old.pid", "web.pid"]
+  expect files.values().map(file => file.number() else 0) == [7, 0, 7, 7]
+  expect files.get("gone.pid") is some(:absent)
+}
+
+test "a link, a pipe, a folder and a forbidden file are unreadable, and not absent" {
+  Fs.files["run/secret.pid"] = copy "7".bytes
+  Fs.files["target"] = copy "7".bytes
+  file_details.make_symlink("../target", "run/link.pid")
+  file_details.make_pipe("run/pipe.pid", 0o600)
+  io.make_folders("run/folder.pid")
+  file_details.chmod("run/secret.pid", 0)
+
+  name = each("link.pid", "pipe.pid", "folder.pid", "secret.pid")
+  expect read_one(io.Folder.open_to_read("run"), name) is :unreadable(_)
+}
+
+test "only the head of a large file is read" {
+  Fs.files["run/big.pid"] = concat(["7\n", "x".repeat(100_000)])
+  expect read_one(io.Folder.open_to_read("run"), "big.pid") is :present(record)
+    and record.contents == :number(7, true)
+    and record.fingerprint.head.size == head_bytes
+}
