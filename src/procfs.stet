@@ -1,0 +1,161 @@
+// Reads the running processes from Linux's /proc.
+import file_details
+import io
+import system
+import unix
+import ./pid_files { Pid }
+import ./processes { Executable, FileId, Process, Program, Snapshot, Ticks }
+
+// These are PF_FORKNOEXEC and PF_KTHREAD, in the kernel's sched.h.
+const fork_flag: u64 = 0x40
+const kernel_flag: u64 = 0x20_0000
+
+// What /proc/PID/stat says. `code_address` is where the program's code is mapped.
+data Stat { process: Process, has_exited: Bool, code_address: u64 }
+
+type Sighting = running(Process) | gone | hidden
+
+// Returns the field that has this number in proc_pid_stat(5), given the fields after the name.
+fn stat_field(fields: [[u8]], number: Int) -> u64? { (try fields.get(number - 3)).to_u64() }
+
+fn parse_stat(pid: Pid, line: [u8]) -> Stat? {
+  // The name is in parentheses, and may itself hold any of them, or spaces.
+  (before, some(after)) = line.cut_last(')') else return none
+  (_, some(name)) = before.cut('(') else return none
+  fields = after.words().list()
+  state = try fields.first()
+
+  // If only the main thread has ended, the process shows as a zombie while the others run on.
+  has_exited = state == "X" or (state == "Z" and (try stat_field(fields, 20)) <= 1)
+  flags = try stat_field(fields, 9)
+  Stat {
+    process: Process {
+      pid,
+      parent: related_pid(fields, 4),
+      group: related_pid(fields, 5),
+      session: related_pid(fields, 6),
+      start: try Ticks.of(try stat_field(fields, 22)),
+      name: system.decode_file_name(name),
+      program: if (flags & kernel_flag) != 0 { :kernel } else { :hidden },
+      is_fork: (flags & fork_flag) != 0,
+    },
+    has_exited,
+    code_address: try stat_field(fields, 26),
+  }
+}
+
+// Linux writes 0 or -1 for a relative that it can't name.
+fn related_pid(fields: [[u8]], number: Int) -> Pid? { Pid.of(try stat_field(fields, number)) }
+
+fn parse_args(cmdline: [u8]) -> List<Text> {
+  if cmdline.is_empty() { return [] }
+  (cmdline.strip_suffix([0]) else cmdline).split(0).map(arg => system.decode_file_name(arg))
+}
+
+// Returns the path of the file that /proc/PID/maps shows at this address.
+fn mapped_path(maps: [u8], address: u64) -> Text? {
+  for line in maps.split('\n') {
+    (range, _) = line.cut(' ')
+    (low, some(high)) = range.cut('-') else continue
+    if (try low.parse_digits(16)) <= address < (try high.parse_digits(16)) {
+      return system.decode_file_name(line[try line.find('/')..])
+    }
+  }
+
+  none
+}
+
+// Returns none if there's no such process.
+fn read_stat(pid: Pid) -> Stat? {
+  line = io.read("/proc/{pid}/stat") catch e {
+    // A process that goes between the open and the read gives ESRCH, which has no reason of its
+    // own.
+    if e.reason is :missing or not io.exists("/proc/{pid}") { return none }
+    fail e
+  }
+
+  parse_stat(pid, line) else fail io.error("/proc/{pid}/stat", :invalid)
+}
+
+fn read_program(pid: Pid, code_address: u64) -> Program {
+  // The kernel makes this link, and nobody can plant another in its place.
+  link: Path = "/proc/{pid}/exe"
+  metadata = file_details.metadata(link.any_links(), true) else return :hidden
+  id = FileId { device: metadata.device, inode: metadata.inode }
+
+  // A deleted file has no real path, but the memory map remembers the one that it had.
+  path = io.real_path(link.any_links()) catch _ {
+    mapped = mapped_path(io.read("/proc/{pid}/maps"), code_address) else return :hidden
+    is_deleted = mapped.ends_with(" (deleted)")
+    return :known(Executable { path: mapped.trim_suffix(" (deleted)"), id, is_deleted })
+  }
+
+  :known(Executable { path, id })
+}
+
+fn read_process(pid: Pid) -> Sighting {
+  stat = read_stat(pid) catch io.Error { reason: :denied, .. } { return :hidden }
+  Stat { process: basics, has_exited, code_address } = stat else {
+    // With hidepid, other users' processes are missing from /proc.
+    return if unix.Process.is_alive(pid) { :hidden } else { :gone }
+  }
+
+  if has_exited { return :gone }
+  if basics.program is :kernel { return :running(basics) }
+
+  // What can't be read, for whatever reason, is unknown, and the audit never counts that as proof.
+  args = parse_args(io.read("/proc/{pid}/cmdline") catch _ { [] })
+  program = read_program(pid, code_address) catch _ { :hidden }
+
+  // If the number changed hands meanwhile, those could describe two processes.
+  if not is_running(pid, basics.start) { return :gone }
+  :running(Process { ..basics, args, program })
+}
+
+// Returns the process that this thread belongs to, which may have the same number.
+fn read_thread_group(pid: Pid) -> Pid? {
+  for line in io.read("/proc/{pid}/status").split('\n') {
+    if line.strip_prefix("Tgid:") is some(number) { return Pid.of(try number.trim().to_int()) }
+  }
+
+  none
+}
+
+// For a number that /proc doesn't list, which may be a thread's, or a newer process's.
+fn read_unlisted(pid: Pid) -> Sighting {
+  sighting = read_process(pid)
+  :running(process) = sighting else return sighting
+  owner = (read_thread_group(pid) catch _ { none }) else return :hidden
+  if owner == pid {
+    sighting
+  } else {
+    :running(Process { ..process, parent: owner, is_thread: true })
+  }
+}
+
+// Whether this very process still runs, and not just another with its number.
+pub fn is_running(pid: Pid, start: Ticks) -> Bool {
+  read_stat(pid) is some(stat) and stat.process.start == start and not stat.has_exited
+}
+
+// Reads every process, and whatever else has one of the `named` numbers.
+pub fn read_snapshot(named: [Pid]) -> Snapshot {
+  now = Clock.now()
+  var snapshot = Snapshot {
+    boot_id: io.read_text("/proc/sys/kernel/random/boot_id").trim(),
+    booted: now - Duration.from_ms(unix.Process.read_clock(:since_boot) / 1_000_000),
+    now,
+    running: Map(),
+  }
+
+  listed = Set.of(io.list_names("/proc").filter_map(name => Pid.of(try name.parse_digits(10))))
+  for pid in listed.union(Set.of(named)) {
+    match if listed.has(pid) { read_process(pid) } else { read_unlisted(pid) } {
+      :running(process) => snapshot.running[pid] = process
+      :hidden => snapshot.hidden.add(pid)
+      :gone => {}
+    }
+  }
+
+  snapshot
+}

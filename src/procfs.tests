@@ -1,0 +1,78 @@
+import file_details
+import system { FakeDisk }
+import unix { FakeProcess }
+
+with Fs, Disk, FileInfo, FileControl = FakeDisk.new(), unix.Process = FakeProcess.new()
+
+// This came from a real kernel, and is cut after the last field that's read.
+fn stat_line(name: Str = "cat", state: Str = "S", flags: Int = 4194304, threads: Int = 1) -> Text {
+  "2166 ({name}) {state} 2161 2160 1528 0 -1 {flags} 104 0 0 0 0 0 0 0 20 0 {threads} 0 7284 "
+    + "3133440 417 18446744073709551615 94220977360896 94220977380777\n"
+}
+
+fn put(path: Str, text: Str) { Fs.files[path] = copy text.bytes }
+
+test "a name can't be used to forge the other fields" {
+  name = each("cat", "a) Z 1 (b", "two words", "", ")\n(")
+  expect parse_stat(2166, stat_line(name)) == Stat {
+    process: Process { pid: 2166, parent: 2161, group: 2160, session: 1528, start: 7284, name },
+    has_exited: false,
+    code_address: 94220977360896,
+  }
+}
+
+test "a zombie has exited, unless it has threads left" {
+  expect parse_stat(1, stat_line(state: "Z"))?.has_exited == true
+  expect parse_stat(1, stat_line(state: "Z", threads: 3))?.has_exited == false
+  expect parse_stat(1, stat_line(state: "T"))?.has_exited == false
+}
+
+test "the flags tell forks and kernel threads" {
+  expect parse_stat(1, stat_line(flags: 0x40_0040)) is some(stat) and stat.process.is_fork
+  expect parse_stat(1, stat_line(flags: 0x20_8040)) is some(stat)
+    and stat.process.program is :kernel
+}
+
+test "a line that's cut short is refused" {
+  expect parse_stat(1, stat_line().bytes[..each(0..100)]) is none
+}
+
+test "arguments end at each NUL, and a rewritten title has none" {
+  expect parse_args("web\0\0a b\0") == ["web", "", "a b"]
+  expect parse_args("nginx: master") == ["nginx: master"]
+  expect parse_args("").is_empty()
+}
+
+test "the memory map names the file at an address" {
+  maps = "1000-2000 r--p 0 fe:00 7   /lib/other\n2000-3000 r-xp 0 fe:00 9   /opt/my web (deleted)\n"
+  expect mapped_path(maps, 0x2000) == "/opt/my web (deleted)"
+  expect mapped_path(maps, 0x3000) is none
+}
+
+test "a snapshot has what runs, and tells what's hidden from what's gone" {
+  put("/proc/sys/kernel/random/boot_id", "abc\n")
+  put("/bin/cat", "")
+  for pid in [10, 11, 13] { put("/proc/{pid}/stat", stat_line()) }
+  put("/proc/10/cmdline", "cat\0-n\0")
+  file_details.make_symlink("/bin/cat", "/proc/10/exe")
+  put("/proc/12/stat", stat_line(state: "Z"))
+  Fs.denied = ["/proc/13/stat"]
+  unix.Process.live_pids = [10, 11, 12, 13, 14]
+
+  snapshot = read_snapshot([10, 14, 15])
+  expect snapshot.boot_id == "abc"
+  expect snapshot.running.keys() == [10, 11]
+  expect snapshot.hidden == Set.of([13, 14])
+  expect snapshot.running.get(10) is some(cat)
+    and cat.args == ["cat", "-n"]
+    and cat.program is :known(executable)
+    and executable.path == "/bin/cat"
+  expect snapshot.running.get(11) is some(other) and other.program is :hidden
+  expect is_running(10, 7284) and not is_running(10, 7285) and not is_running(12, 7284)
+}
+
+test "a thread is put under its process" {
+  put("/proc/21/stat", stat_line())
+  put("/proc/21/status", "Name:\tcat\nTgid:\t20\nPid:\t21\n")
+  expect read_unlisted(21) is :running(thread) and thread.is_thread and thread.parent == 20
+}
