@@ -1,0 +1,110 @@
+// The services that the administrator expects, and whether a process looks like one of them.
+import error
+import file_details
+import glob
+import io
+import json { Json }
+import system
+import ./processes { Executable, FileId, Process }
+
+// Linux keeps this many bytes of a process's name.
+const name_bytes = 15
+
+pub type FileName = Text
+  where it is not "" | "." | ".." and not it.has('/') and not it.has(0),
+    "must be the name of a file in the folder"
+
+pub type ProgramPath = Text where it.starts_with("/"), "must be an absolute path"
+
+// An entry of the services file. A service is known by the name of its PID file.
+pub data Listing is Json { file: FileName, program: ProgramPath, args: List<Text> = [] }
+
+// `installed` is the file that the program's path leads to now, if there is one.
+pub data Service { listing: Listing, installed: Executable? }
+
+// `maybe` is for a process that could be the service, but can't be shown to be.
+pub type Fit = yes | maybe | no
+
+// Whether the process runs the service's own program, or ran it until an upgrade replaced the file.
+pub fn Service.is_program_of(self, process: Process) -> Bool {
+  :known(running) = process.program else return false
+  if @installed is some(installed) and installed.id == running.id { return true }
+  running.is_deleted and (running.path == @listing.program or running.path == @installed?.path)
+}
+
+fn base_name(path: Str) -> Str {
+  (before, after) = path.cut_last('/')
+  after else before
+}
+
+// A name proves nothing, but it's all that's left to go by if the program is hidden, or if an
+// upgrade moved it aside or pointed a link at another version.
+fn is_named_after(process: Process, program: Str) -> Bool {
+  name = base_name(program)
+  process.name == name.first_bytes(name_bytes)
+    or (process.args.first() is some(first) and base_name(first) == name)
+    or (process.program is :known(running) and base_name(running.path) == name)
+}
+
+fn Service.is_namesake_of(self, process: Process) -> Bool {
+  is_named_after(process, @listing.program)
+    or (@installed is some(installed) and is_named_after(process, installed.path))
+}
+
+// The patterns have to match consecutive arguments, so that an option stays with its value.
+pub fn has_args(args: [Text], patterns: [Text]) -> Bool {
+  any start in 0..=args.size - patterns.size {
+    every i in 0..patterns.size { glob.matches_wildcard(patterns[i], args[start + i]) }
+  }
+}
+
+pub fn Service.fit(self, process: Process) -> Fit {
+  if process.program is :kernel { return :no }
+
+  is_program = @is_program_of(process)
+  if not is_program and not @is_namesake_of(process) { return :no }
+  if has_args(process.args, @listing.args) {
+    return if is_program { :yes } else { :maybe }
+  }
+
+  if process.args.is_empty() { :maybe } else { :no }
+}
+
+fn is_script(program: Path) -> Bool {
+  // A program may be executable without being readable, but a script can't.
+  file = io.open(program) catch io.Error { reason: :denied, .. } { return false }
+  file.read_exact(0, 2) is some(start) and start == "#!".bytes
+}
+
+// Returns none if nothing is installed there. The service may still be running.
+fn find_program(text: ProgramPath) -> Executable? {
+  // The administrator may name any program on the machine, and it's only looked at.
+  path = system.any_path(text)
+  metadata = try file_details.metadata(path, true)
+  if metadata.kind is not :file { fail error.other("{text} isn't a program") }
+  if is_script(path) {
+    fail error.other("{text} is a script, so list its interpreter, and put the script in args")
+  }
+
+  Executable {
+    path: io.real_path(path),
+    id: FileId { device: metadata.device, inode: metadata.inode },
+  }
+}
+
+// Checks the listings, and looks up their programs.
+pub fn resolve(listings: [Listing]) -> List<Service> {
+  var files = Set<Text>()
+  for listing in listings {
+    if files.has(listing.file) { fail error.other("{listing.file} is listed twice") }
+    files.add(listing.file)
+  }
+
+  listings.map(listing => Service { listing, installed: find_program(listing.program) })
+}
+
+pub fn read_listings(path: Path) -> List<Listing> {
+  json.decode_strict<List<Listing>>(io.read(path)) catch json.Error(e) {
+    fail error.other("{path}: {e}")
+  }
+}

@@ -1,0 +1,89 @@
+import file_details
+import system { FakeDisk }
+
+with Fs, Disk, FileInfo, FileControl = FakeDisk.new()
+
+fn executable(path: Str, inode: Int, is_deleted: Bool = false) -> Executable {
+  Executable { path, id: FileId { device: 1, inode }, is_deleted }
+}
+
+// /bin/web is a link to the current version.
+fn web() -> Service {
+  Service {
+    listing: Listing { file: "web.pid", program: "/bin/web", args: ["--port", "80"] },
+    installed: executable("/opt/v2/webd", 2),
+  }
+}
+
+fn running(program: Executable, command: Str = "x --port 80") -> Process {
+  Process { pid: 9, program: :known(program), args: command.words().map(word => Text(word)) }
+}
+
+test "the program has to be the same file, under any of its names" {
+  expect web().fit(running(executable(each("/opt/v2/webd", "/hard/link"), 2))) == :yes
+  expect web().fit(running(executable("/bin/other", 3))) == :no
+}
+
+test "a program that an upgrade replaced or removed still fits" {
+  expect web().fit(running(executable("/opt/v2/webd", 1, is_deleted: true))) == :yes
+
+  uninstalled = Service { ..web(), installed: none }
+  expect uninstalled.fit(running(executable("/bin/web", 1, is_deleted: true))) == :yes
+  expect web().fit(running(executable("/bin/other", 1, is_deleted: true))) == :no
+}
+
+test "a name alone is never more than a maybe" {
+  expect web().fit(running(executable(each("/opt/v1/webd", "/opt/v2/webd", "/tmp/web"), 1)))
+    == :maybe
+  expect web().fit(running(executable("/bin/other", 3), "/bin/web --port 80")) == :maybe
+  expect web().fit(Process { pid: 9, name: "web", args: ["title", "--port", "80"] }) == :maybe
+  expect web().fit(Process { pid: 9, name: "cron", args: ["cron", "--port", "80"] }) == :no
+  expect web().fit(Process { pid: 9, name: "web", program: :kernel }) == :no
+}
+
+test "a long name is compared as far as Linux keeps it" {
+  expect is_named_after(Process { pid: 9, name: "systemd-journal" }, "/lib/systemd-journald")
+}
+
+test "the arguments have to match, and may be unknown" {
+  program = executable("/opt/v2/webd", 2)
+  expect web().fit(running(program, "web -d --port 80 -v")) == :yes
+  expect web().fit(running(program, each("web", "web --port 8080", "web --port 1 -n 80"))) == :no
+  expect web().fit(running(program, "")) == :maybe
+}
+
+test "a pattern may have wildcards" {
+  expect has_args(["nginx: master process /usr/sbin/nginx"], ["nginx: master*"])
+  expect not has_args(["nginx: worker process"], ["nginx: master*"])
+  expect has_args([], []) and has_args(["a"], []) and not has_args([], ["*"])
+}
+
+fn load(text: Str) -> List<Service> {
+  Fs.files["services.json"] = copy text.bytes
+  resolve(read_listings("services.json"))
+}
+
+fn refusal(text: Str) -> Text {
+  _ = load(text) catch e { return "{e}" }
+  "accepted"
+}
+
+test "a program's links are followed, and it needn't be installed" {
+  Fs.files["/opt/webd"] = copy "ELF".bytes
+  file_details.make_symlink("/opt/webd", "/opt/web")
+
+  services = load(`[{"file": "a", "program": "/opt/web"}, {"file": "b", "program": "/gone"}]`)
+  expect services[0].installed?.path == "/opt/webd"
+  expect services[1].installed is none
+}
+
+test "mistakes in the services file are refused" {
+  Fs.files["/opt/run"] = copy "#!/bin/sh".bytes
+  expect refusal(`[{"file": "../a", "program": "/a"}]`).contains("a file in the folder")
+  expect refusal(`[{"file": "a", "program": "a"}]`).contains("absolute")
+  expect refusal(`[{"file": "a", "program": "/a", "arg": []}]`).contains("arg")
+  expect refusal(`[{"file": "a", "program": "/opt"}]`).contains("isn't a program")
+  expect refusal(`[{"file": "a", "program": "/opt/run"}]`).contains("is a script")
+  expect refusal(`[{"file": "a", "program": "/a"}, {"file": "a", "program": "/b"}]`)
+    .contains("twice")
+}
