@@ -1,0 +1,84 @@
+// Builds the facts for a test. The machine booted two hours ago. Unless a test says otherwise, each
+// process started an hour ago, and each file was written then.
+import system
+import ./matching { Facts }
+import ./pid_files { Contents, Fingerprint, Pid, PidFile, Record }
+import ./processes { Executable, FileId, Process, Snapshot }
+import ./services { Listing, Service }
+import ./trees { Trees }
+
+pub table Binary | path: Str  | inode: Int {
+  web            | "/bin/web" | 1
+  db             | "/bin/db"  | 2
+  shell          | "/bin/sh"  | 3
+  old_web        | "/old/web" | 4
+}
+
+fn executable(binary: Binary) -> Executable {
+  Executable { path: binary.path, id: FileId { device: 1, inode: binary.inode } }
+}
+
+fn booted() -> Moment { Moment.from_seconds(1_800_000_000) }
+
+pub fn service(file: Str, binary: Binary, args: [Text] = []) -> Service {
+  Service { listing: Listing { file, program: binary.path, args }, installed: executable(binary) }
+}
+
+pub fn process(pid: Pid, binary: Binary, parent: Pid = 1, args: [Text] = []) -> Process {
+  Process {
+    pid,
+    parent,
+    group: pid,
+    session: pid,
+    start: 360_000,
+    args: [Text(binary.path)] + args,
+    program: :known(executable(binary)),
+  }
+}
+
+pub fn worker_of(leader: Process, pid: Pid) -> Process {
+  Process { ..leader, pid, parent: leader.pid, is_fork: true }
+}
+
+// `shift` is how long after the processes' start the file was written.
+pub fn holding(contents: Contents, shift: Duration = 0s, is_open: Bool = false) -> PidFile {
+  written = booted() + 1h + shift
+  time = system.FileTime.of(written)
+  fingerprint = Fingerprint {
+    device: 1,
+    inode: 1,
+    size: 0,
+    modified: time,
+    changed: time,
+    head: "",
+  }
+
+  :present(Record { contents, written, is_open, fingerprint })
+}
+
+pub fn naming(pid: Pid, shift: Duration = 0s) -> PidFile { holding(:number(pid, false), shift) }
+
+pub fn facts_of(
+  listed: [Service],
+  files: [(Text, PidFile)],
+  running: [Process],
+  roots: [Pid] = [],
+) -> Facts {
+  var all_files = Map.of_pairs(files)
+  for one in listed { _ = all_files.get_or_insert(one.listing.file, :absent) }
+
+  snapshot = Snapshot {
+    boot_id: "boot",
+    booted: booted(),
+    now: booted() + 2h,
+    running: Map.of(running, one => (one.pid, one)),
+  }
+
+  Facts {
+    services: listed,
+    files: all_files,
+    snapshot,
+    trees: Trees(snapshot, roots),
+    clock_slack: 1m,
+  }
+}

@@ -1,0 +1,131 @@
+// Decides which process, if any, is each service.
+import ./pid_files { Pid, PidFile, Record }
+import ./processes { Process, Snapshot }
+import ./services { Fit, Service }
+import ./trees { Trees }
+
+// Some disks keep a file's time only to two seconds.
+const file_time_precision = 2s
+
+// All that an audit goes by. `clock_slack` is how far the clock may have been set, either way,
+// since a file was written.
+pub data Facts {
+  services: List<Service>,
+  files: Map<Text, PidFile>,  // This has an entry for each service's file, even if it's absent.
+  snapshot: Snapshot,
+  trees: Trees,
+  clock_slack: Duration,
+}
+
+// When a process started. A file that's dated in the future shows only that the clock was set back.
+pub type Timing = before_file | after_file | unknown
+
+pub type Match =
+  | recorded(Pid)  // The service's file names it, and the other evidence agrees.
+  | found(Pid)     // The file doesn't show it, but only this process can be it.
+  | unclear(candidates: List<Pid>)
+  | not_running
+
+pub fn Match.process(self) -> Pid? {
+  match self {
+    :recorded(pid) | :found(pid) => pid
+    :unclear(_) | :not_running => none
+  }
+}
+
+pub fn Facts.timing(self, process: Process, record: Record) -> Timing {
+  allowance = @clock_slack + file_time_precision
+  if record.written > @snapshot.now + allowance { return :unknown }
+  if @snapshot.start_time(process) > record.written + allowance {
+    :after_file
+  } else {
+    :before_file
+  }
+}
+
+pub fn Facts.file_of(self, service: Service) -> read PidFile {
+  @files.get(service.listing.file) else panic("each service's file was read")
+}
+
+pub fn Facts.fit(self, service: Service, pid: Pid) -> Fit {
+  if @snapshot.running.get(pid) is some(process) { service.fit(process) } else { :no }
+}
+
+// A service's workers and threads look just like it, so only the topmost of them can be it.
+pub fn Facts.is_subordinate(self, service: Service, process: Process) -> Bool {
+  process.is_thread or (process.parent is some(parent) and @fit(service, parent) is :yes)
+}
+
+// Returns the number in the service's file, if program, arguments, ancestry and times bear it out.
+fn Facts.confirm(self, service: Service) -> Pid? {
+  :present(record) = @file_of(service) else return none
+  :number(pid, _) = record.contents else return none
+  process = try @snapshot.running.get(pid)
+  if service.fit(process) is not :yes or @is_subordinate(service, process) { return none }
+  if @trees.place(pid) is :outside or @timing(process, record) is :after_file { return none }
+  pid
+}
+
+// Returns the processes that could be the service, apart from those that are `taken`.
+fn Facts.candidates(self, service: Service, taken: Set<Pid>) -> List<Pid> {
+  @snapshot.running.filter_map((pid, process) => {
+    is_candidate = service.fit(process) is not :no
+      and not @is_subordinate(service, process)
+      and @trees.place(pid) is not :outside
+      and not taken.has(pid)
+    if is_candidate { pid } else { none }
+  })
+}
+
+pub fn Facts.unlisted_files(self) -> List<Text> {
+  listed = Set.of(@services.map(service => service.listing.file))
+  @files.keys().filter(name => not listed.has(name))
+}
+
+// Returns the processes that may belong to services which we weren't told about.
+fn Facts.unlisted_processes(self) -> List<Pid> {
+  @unlisted_files().filter_map(name => {
+    :present(record) = try @files.get(name) else return none
+    :number(pid, _) = record.contents else return none
+    if @timing(try @snapshot.running.get(pid), record) is :after_file { none } else { pid }
+  })
+}
+
+// Whether the process fits the service at this index, and couldn't be any of the others.
+fn Facts.fits_only(self, index: Size, pid: Pid) -> Bool {
+  @fit(@services[index], pid) is :yes
+    and every other in 0..@services.size { other == index or @fit(@services[other], pid) is :no }
+}
+
+// Returns each service's process, if its file is confirmed and no other file is for the same one.
+fn Facts.recorded_processes(self) -> List<Pid?> {
+  confirmed = @services.map(service => @confirm(service))
+  confirmed.map(pid => if confirmed.count(other => other == pid) == 1 { pid } else { none })
+}
+
+// Looks for a service whose file doesn't show where it is.
+fn Facts.search(self, index: Size, taken: Set<Pid>, unlisted: [Pid]) -> Match {
+  candidates = @candidates(@services[index], taken)
+  if candidates.is_empty() { return :not_running }
+  [pid] = candidates else return :unclear(candidates)
+
+  // With no file to vouch for it, an adopted orphan could have come from anywhere.
+  is_certain = @fits_only(index, pid) and @trees.place(pid) is :inside and not unlisted.has(pid)
+  if is_certain { :found(pid) } else { :unclear(candidates) }
+}
+
+// Returns a match for each service, in order. No match depends on that order.
+pub fn match_services(facts: Facts) -> List<Match> {
+  recorded = facts.recorded_processes()
+  taken = Set.of(recorded.filter_map(pid => pid))
+  unlisted = facts.unlisted_processes()
+
+  var matches = List<Match>()
+  for index, named in recorded {
+    matches.push(
+      if named is some(pid) { :recorded(pid) } else { facts.search(index, taken, unlisted) }
+    )
+  }
+
+  matches
+}
