@@ -36,6 +36,8 @@ pub fn PidFile.number(self) -> Pid? {
   if self is :present(record) and record.contents is :number(pid, _) { pid } else { none }
 }
 
+pub fn PidFile.is_open(self) -> Bool { self is :present(record) and record.is_open }
+
 // `is_whole` is false if the file goes on after `head`.
 fn parse(head: [u8], is_whole: Bool) -> Contents {
   if is_whole and head.trim().is_empty() { return :empty }

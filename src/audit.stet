@@ -1,0 +1,187 @@
+// Gives each file a verdict.
+import ./matching { Facts, Match }
+import ./pid_files { Pid, PidFile, Record }
+import ./processes { Process }
+import ./services { Service }
+
+pub type Verdict =
+  | live
+  | stale
+  | recycled
+  | misdirected
+  | missing
+  | stopped
+  | ambiguous
+  | unreadable
+
+// What a file was found to say. Where it holds a number, `phrase` follows that number.
+pub table Cause   | verdict: Verdict | phrase: Str {
+  confirmed       | :live            | "is the service"
+  empty           | :stale           | "is empty"
+  exited          | :stale           | "isn't running"
+  reused          | :recycled        | "is another process, which started after the file was written"
+  worker          | :misdirected     | "is a worker or a thread of the service"
+  launcher        | :misdirected     | "is the service's launcher"
+  exited_launcher | :misdirected     | "was the service's launcher, and has exited"
+  other_service   | :misdirected     | "belongs to another service"
+  stranger        | :misdirected     | "isn't the service, but was running when the file was written"
+  lost            | :missing         | "no file"
+  idle            | :stopped         | "no file"
+  contested       | :ambiguous       | "fits, but another service's file names it too"
+  too_new         | :ambiguous       | "fits, but started after the file was written, unless the clock was changed"
+  outside         | :ambiguous       | "fits, but is outside the inspected trees"
+  lookalike       | :ambiguous       | "resembles the service, but its program or arguments can't be confirmed"
+  child           | :ambiguous       | "fits, but so does its parent, so it may be a worker or a successor"
+  survivor        | :ambiguous       | "has exited, and the fork that it left may be just a worker"
+  hidden          | :ambiguous       | "is in use by a process that we may not inspect"
+  undated         | :ambiguous       | "isn't the service, but the file is dated in the future"
+  unlisted        | :ambiguous       | "is running, but the number alone proves nothing"
+  malformed       | :unreadable      | "doesn't hold a process number"
+  unopened        | :unreadable      | "can't be read"
+}
+
+// `service` is none if no service is listed for the file.
+pub data Finding { name: Text, file: PidFile, cause: Cause, service: Match? }
+
+// The verdict is the cause's own, unless something puts in doubt what the file ought to say.
+pub fn Finding.verdict(self) -> Verdict {
+  if @cause.verdict is :live | :unreadable { return @cause.verdict }
+  if @service is some(:unclear(_)) or @file.is_open() { :ambiguous } else { @cause.verdict }
+}
+
+pub fn Finding.needs_attention(self) -> Bool { @verdict() is not :live | :stopped }
+
+// The process that the service was found to be, when its file doesn't show that.
+fn found_process(facts: Facts, matched: Match) -> read Process? {
+  :found(pid) = matched else return none
+  facts.snapshot.running.get(pid)
+}
+
+// For a number that no process has.
+fn judge_exited(pid: Pid, found: read Process?) -> Cause {
+  process = found else return :exited
+  if process.group != pid and process.session != pid { return :exited }
+
+  // A fork of the recorded process looks the same whether that daemonized or crashed.
+  if process.is_fork { :survivor } else { :exited_launcher }
+}
+
+// A child that ran the program afresh, or left the session, may be about to take over.
+fn is_worker_of(process: Process, leader: Process) -> Bool {
+  process.parent == leader.pid
+    and (process.is_thread or (process.is_fork and process.session == leader.session))
+}
+
+// For a process that is like the service, though the file wasn't accepted as its record.
+fn judge_similar(
+  facts: Facts,
+  service: Service,
+  record: Record,
+  process: Process,
+  found: read Process?,
+) -> Cause {
+  if service.fit(process) is :maybe { return :lookalike }
+  if facts.is_subordinate(service, process) {
+    return if found is some(leader) and is_worker_of(process, leader) { :worker } else { :child }
+  }
+
+  if facts.trees.place(process.pid) is :outside { return :outside }
+  if facts.timing(process, record) is :after_file { :too_new } else { :contested }
+}
+
+// For a process that isn't the service. `assigned` has the processes that are some service.
+fn judge_foreign(
+  facts: Facts,
+  record: Record,
+  process: Process,
+  found: read Process?,
+  assigned: Set<Pid>,
+) -> Cause {
+  timing = facts.timing(process, record)
+  if timing is :after_file { return :reused }
+  if assigned.has(process.pid) { return :other_service }
+  if timing is :unknown { return :undated }
+  if process.program is :hidden { return :hidden }
+  if found is some(child) and child.parent == process.pid { :launcher } else { :stranger }
+}
+
+// Judges what's the same for every file, and leaves the rest to `if_running` and `if_exited`.
+fn judge_record(
+  facts: Facts,
+  record: Record,
+  if_exited: fn(Pid) -> Cause,
+  if_running: fn(Process) -> Cause,
+) -> Cause {
+  match record.contents {
+    :empty => :empty
+    :malformed => :malformed
+    :number(pid, _) if facts.snapshot.hidden.has(pid) => :hidden
+    :number(pid, _) => {
+      if facts.snapshot.running.get(pid) is some(process) {
+        if_running(process)
+      } else {
+        if_exited(pid)
+      }
+    }
+  }
+}
+
+fn judge_listed(facts: Facts, service: Service, matched: Match, assigned: Set<Pid>) -> Cause {
+  if matched is :recorded(_) { return :confirmed }
+
+  found = found_process(facts, matched)
+  match facts.file_of(service) {
+    :absent => if matched is :not_running { :idle } else { :lost }
+    :unreadable(_) => :unopened
+    :present(record) => judge_record(
+      facts,
+      record,
+      pid => judge_exited(pid, found),
+      process => {
+        if service.fit(process) is :no {
+          judge_foreign(facts, record, process, found, assigned)
+        } else {
+          judge_similar(facts, service, record, process, found)
+        }
+      },
+    )
+  }
+}
+
+fn judge_unlisted(facts: Facts, name: Str) -> Finding {
+  file = facts.files.get(name) else panic("the name came from these files")
+  cause: Cause = match file {
+    :absent => :idle
+    :unreadable(_) => :unopened
+    :present(record) => judge_record(
+      facts,
+      record,
+      _ => :exited,
+      process => {
+        if facts.timing(process, record) is :after_file { :reused } else { :unlisted }
+      },
+    )
+  }
+
+  Finding { name, file, cause, service: none }
+}
+
+// Returns a finding for each service, in order, and then for each other file.
+pub fn audit(facts: Facts) -> List<Finding> {
+  matches = matching.match_services(facts)
+  assigned = Set.of(matches.filter_map(matched => matched.process()))
+
+  var findings = List<Finding>()
+  for index, service in facts.services {
+    findings.push(Finding {
+      name: service.listing.file,
+      file: facts.file_of(service),
+      cause: judge_listed(facts, service, matches[index], assigned),
+      service: matches[index],
+    })
+  }
+
+  for name in facts.unlisted_files() { findings.push(judge_unlisted(facts, name)) }
+
+  findings
+}

@@ -1,0 +1,81 @@
+import ./examples { facts_of, holding, naming, process, service, worker_of }
+
+fn audit_web(file: PidFile, running: [Process], roots: [Pid] = []) -> Finding {
+  audit(facts_of([service("web", :web)], [("web", file)], running, roots))[0]
+}
+
+fn judged(file: PidFile, running: [Process], roots: [Pid] = []) -> (Verdict, Cause) {
+  finding = audit_web(file, running, roots)
+  (finding.verdict(), finding.cause)
+}
+
+test "live, stale, recycled and misdirected are told apart" {
+  expect judged(naming(10), [process(10, :web)]) == (:live, :confirmed)
+  expect judged(naming(10), []) == (:stale, :exited)
+  expect judged(naming(10, -10m), [process(10, :shell)]) == (:recycled, :reused)
+  expect judged(naming(10), [process(10, :shell)]) == (:misdirected, :stranger)
+}
+
+test "a file may be absent, empty or unreadable" {
+  expect judged(:absent, [process(10, :web)]) == (:missing, :lost)
+  expect judged(:absent, []) == (:stopped, :idle)
+  expect judged(holding(:empty), []) == (:stale, :empty)
+  expect judged(holding(:malformed), [process(10, :web)]) == (:unreadable, :malformed)
+  expect judged(:unreadable("denied"), []) == (:unreadable, :unopened)
+}
+
+test "a file may name the launcher, even one that has exited" {
+  launched = Process { ..process(11, :web, parent: 10), session: 10 }
+  expect judged(naming(10), [process(10, :shell), launched]) == (:misdirected, :launcher)
+  expect judged(naming(10), [launched]) == (:misdirected, :exited_launcher)
+  expect judged(naming(10), [Process { ..launched, is_fork: true }]) == (:ambiguous, :survivor)
+}
+
+test "a worker is the wrong process, but a successor may be the right one" {
+  leader = process(10, :web)
+  worker = worker_of(leader, 11)
+  thread = Process { ..worker, is_thread: true }
+  expect judged(naming(11), [leader, each(worker, thread)]) == (:misdirected, :worker)
+
+  successor = each(Process { ..worker, is_fork: false }, Process { ..worker, session: 11 })
+  expect judged(naming(11), [leader, successor]) == (:ambiguous, :child)
+}
+
+test "a changed clock makes a case ambiguous, and never condemns the service" {
+  expect judged(naming(10, -100_000h), [process(10, :web)]) == (:ambiguous, :too_new)
+  expect judged(naming(10, 100_000h), [process(10, :web)]) == (:live, :confirmed)
+  expect judged(naming(10, 100_000h), [process(10, :shell)]) == (:ambiguous, :undated)
+}
+
+test "what can't be confirmed is ambiguous" {
+  expect judged(naming(10, each(0s, -1h)), [process(10, :old_web)]) == (:ambiguous, :lookalike)
+  expect judged(naming(10), [Process { pid: 10 }]) == (:ambiguous, :hidden)
+  expect judged(naming(10), [process(5, :shell), process(10, :web, parent: 4)], [5])
+    == (:ambiguous, :outside)
+
+  var facts = facts_of([service("web", :web)], [("web", naming(10))], [])
+  facts.snapshot.hidden.add(10)
+  expect audit(facts)[0].cause == :hidden
+}
+
+test "a dead number is ambiguous if there are two candidates, or the file is still open" {
+  expect judged(naming(9), [process(10, :web), process(11, :web)]) == (:ambiguous, :exited)
+  expect judged(holding(:number(9, false), is_open: true), []) == (:ambiguous, :exited)
+  expect judged(holding(:number(9, false), is_open: true), [process(9, :web)])
+    == (:live, :confirmed)
+}
+
+test "two files that name one process" {
+  files: List<(Text, PidFile)> = [("a", naming(10)), ("b", naming(10))]
+  running = [process(10, :web)]
+  expect audit(facts_of([service("a", :web), service("b", :db)], files, running)).map(f => f.cause)
+    == [:confirmed, :other_service]
+  expect audit(facts_of([service("a", :web), service("b", :web)], files, running)).map(f => f.cause)
+    == [:contested, :contested]
+}
+
+test "an unlisted file gets a verdict, but is never live" {
+  files: List<(Text, PidFile)> = [("a", naming(10)), ("b", naming(10, -1h)), ("c", naming(9))]
+  expect audit(facts_of([], files, [process(10, :web)])).map(finding => finding.verdict())
+    == [:ambiguous, :recycled, :stale]
+}
