@@ -1,0 +1,48 @@
+// Words the findings for the administrator.
+import unicode
+import ./audit { Finding }
+import ./matching { Match }
+import ./pid_files { Pid }
+
+const max_shown_candidates = 5
+
+fn list_candidates(candidates: [Pid]) -> Text {
+  shown = candidates.first_items(max_shown_candidates).map(pid => "{pid}").join(" or ")
+  others = candidates.size - max_shown_candidates
+  if others > 0 { "{shown} or one of {others} more" } else { shown }
+}
+
+// Returns none if the file's own number says it all.
+fn whereabouts(service: Match?, number: Pid?) -> Text? {
+  match service else return "no service is listed for it" {
+    :recorded(_) => none
+    :found(pid) => if pid == number { none } else { "the service is {pid}" }
+    :unclear([pid]) if pid == number => none
+    :unclear(candidates) => "the service may be {list_candidates(candidates)}"
+    :not_running => "the service wasn't found"
+  }
+}
+
+fn explain(finding: Finding) -> Text {
+  number = finding.file.number()
+  var text = if number is some(pid) {
+    "{pid} {finding.cause.phrase}"
+  } else {
+    Text(finding.cause.phrase)
+  }
+
+  if finding.file is :unreadable(reason) { text += ": {reason}" }
+  if finding.file.is_open() and finding.verdict() is :ambiguous {
+    text += "; it's open for writing"
+  }
+
+  if whereabouts(finding.service, number) is some(more) { text += "; {more}" }
+  text
+}
+
+// The table replaces control characters, so a file's name can't forge a line.
+pub fn findings_table(findings: [Finding]) -> Text {
+  rows: List<List<Text>> =
+    findings.map(finding => [finding.name, finding.verdict().name, explain(finding)])
+  unicode.format_table(rows, [])
+}

@@ -1,0 +1,96 @@
+#!/usr/bin/env python3
+"""Checks the verdicts on what only a real kernel can show."""
+import os, subprocess, sys
+
+sys.dont_write_bytecode = True
+from harness import *
+
+expected = {}
+
+
+def case(name, pid, beginning, age=0):
+    record(name, pid, age)
+    expected[name] = beginning
+
+
+def launch(script, **options):
+    """Runs a shell that prints the number of a process that it starts. Returns both numbers."""
+    shell = spawn("sh", "-c", script, stdout=subprocess.PIPE, **options)
+    return shell, track(int(children[-1].stdout.readline()))
+
+
+live = start(expect_service("live"))
+case("live", live, "live")
+
+for name in "stale", "recycled", "stranger", "open":
+    expect_service(name)
+stranger = start(install("other"))
+case("stale", dead_number(), "stale")
+case("recycled", stranger, "recycled", age=3600)
+case("stranger", stranger, "misdirected")
+
+zombie = spawn(expect_service("zombie"), "0")
+os.waitid(os.P_PID, zombie, os.WEXITED | os.WNOWAIT)
+case("zombie", zombie, "stale")
+
+case("open", dead_number(), "ambiguous")
+held_open = open("run/open.pid", "a")
+
+case("forward", start(expect_service("forward")), "ambiguous", age=3600)
+case("back", start(expect_service("back")), "live", age=-3600)
+
+program = expect_service("upgraded")
+case("upgraded", start(program), "live")
+os.remove(program)
+install("upgraded")
+
+program = expect_service("moved")
+case("moved", start(program), "ambiguous")
+os.rename(program, program + ".old")
+install("moved")
+
+program = expect_service("wrapped")
+shell, child = launch(f"'{program}' {LIFETIME} & echo $!; wait")
+wait_for_exec(child, program)
+case("wrapped", shell, f"misdirected: {shell} is the service's launcher; the service is {child}")
+
+program = expect_service("orphan")
+launcher, orphan = launch(f"'{program}' {LIFETIME} & echo $!", start_new_session=True)
+children[-1].wait()
+wait_for_exec(orphan, program)
+case("orphan", launcher, f"misdirected: {launcher} was the service's launcher")
+
+# A service with a forked worker and a thread, known by its interpreter and an argument.
+token = f"pool-{os.getpid()}"
+pool = f"""
+import os, threading, time
+worker = os.fork()
+if worker:
+    thread = threading.Thread(target=time.sleep, args=({LIFETIME},))
+    thread.start()
+    print(worker, thread.native_id, flush=True)
+time.sleep({LIFETIME})
+"""
+expect_service("pool", sys.executable, [token])
+leader = spawn(sys.executable, "-c", pool, token, stdout=subprocess.PIPE)
+worker, thread = map(int, children[-1].stdout.readline().split())
+track(worker)
+case("pool", leader, "live")
+
+os.mkfifo("run/pipe.pid")
+os.symlink("live.pid", "run/link.pid")
+expected.update(pipe="unreadable", link="unreadable")
+
+findings = audit()
+assert findings.keys() == expected.keys(), findings
+for name, beginning in expected.items():
+    check(findings, name, beginning)
+
+for number in worker, thread:
+    record("pool", number)
+    check(audit(), "pool", f"misdirected: {number} is a worker or a thread of the service; the service is {leader}")
+
+# The launcher has exited, and still names a tree.
+findings = audit("--tree", str(launcher))
+check(findings, "orphan", expected["orphan"])
+check(audit("--tree", str(shell)), "live", f"ambiguous: {live} fits, but is outside")
