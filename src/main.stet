@@ -3,6 +3,7 @@ import cli
 import io
 import ./audit
 import ./pid_files { Pid }
+import ./proposals
 import ./report
 import ./services
 import ./survey { Scope }
@@ -30,8 +31,10 @@ fn run_audit(folder: Path, services_file: Path, options: AuditOptions) -> u8 {
     clock_slack: options.clock_slack,
   }
 
-  findings = audit.audit(survey.survey(io.Folder.open_to_read(folder), scope))
-  io.write_stdout(report.findings_table(findings))
+  facts = survey.survey(io.Folder.open_to_read(folder), scope)
+  findings = audit.audit(facts)
+  corrections = proposals.propose_all(findings, facts.snapshot)
+  io.write_stdout(report.findings_table(findings) + report.corrections_table(corrections))
   if findings.any(finding => finding.needs_attention()) { needs_attention } else { all_well }
 }
 

@@ -45,7 +45,7 @@ fn with_machine(scene: fn()) {
   })
 }
 
-test "an audit gives each file a verdict and a reason" with scenarios {
+test "an audit gives each file a verdict, and proposes corrections" with scenarios {
   with_machine(() => {
     expect run_command("audit run services.json") == CommandResult {
       exit_code: 1,
@@ -57,6 +57,12 @@ test "an audit gives each file a verdict and a reason" with scenarios {
         queue.pid  missing      no file; the service is 40
         cron.pid   stopped      no file; the service wasn't found
         old.pid    stale        98 isn't running; no service is listed for it
+
+        Proposed corrections:
+        db.pid     remove
+        cache.pid  remove
+        mail.pid   rewrite for 30
+        queue.pid  create for 40
 
         """,
     }

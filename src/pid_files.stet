@@ -38,6 +38,14 @@ pub fn PidFile.number(self) -> Pid? {
 
 pub fn PidFile.is_open(self) -> Bool { self is :present(record) and record.is_open }
 
+pub fn PidFile.has_more(self) -> Bool {
+  self is :present(record) and record.contents is :number(_, true)
+}
+
+pub fn PidFile.fingerprint(self) -> Fingerprint? {
+  if self is :present(record) { record.fingerprint } else { none }
+}
+
 // `is_whole` is false if the file goes on after `head`.
 fn parse(head: [u8], is_whole: Bool) -> Contents {
   if is_whole and head.trim().is_empty() { return :empty }

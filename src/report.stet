@@ -3,6 +3,7 @@ import unicode
 import ./audit { Finding }
 import ./matching { Match }
 import ./pid_files { Pid }
+import ./proposals { Correction }
 
 const max_shown_candidates = 5
 
@@ -45,4 +46,16 @@ pub fn findings_table(findings: [Finding]) -> Text {
   rows: List<List<Text>> =
     findings.map(finding => [finding.name, finding.verdict().name, explain(finding)])
   unicode.format_table(rows, [])
+}
+
+fn describe(correction: Correction) -> Text {
+  target = correction.target else return "remove"
+  if correction.was is none { "create for {target.pid}" } else { "rewrite for {target.pid}" }
+}
+
+pub fn corrections_table(corrections: [Correction]) -> Text {
+  if corrections.is_empty() { return "" }
+
+  rows: List<List<Text>> = corrections.map(correction => [correction.file, describe(correction)])
+  "\nProposed corrections:\n" + unicode.format_table(rows, [])
 }

@@ -1,0 +1,113 @@
+import ./examples { Binary, facts_of, holding, naming, process, service }
+import ./matching { Facts }
+import ./pid_files { PidFile }
+import ./processes { Process }
+import ./services
+
+fn corrections_for(facts: Facts) -> List<Correction> {
+  propose_all(audit.audit(facts), facts.snapshot)
+}
+
+// Returns the correction of one service's file, in words.
+fn offer(file: PidFile, running: [Process]) -> Text {
+  [correction] =
+    corrections_for(facts_of([service("web", :web)], [("web", file)], running)) else return "leave"
+
+  expect correction.was == file.fingerprint()
+  if correction.target is some(target) { "write {target.pid}" } else { "remove" }
+}
+
+test "a wrong or lost record is pointed at the running service" {
+  file = each(:absent, naming(9), naming(20), naming(20, -1h), holding(:empty))
+  expect offer(file, [process(10, :web), process(20, :shell)]) == "write 10"
+}
+
+test "a stale or recycled record is removed if the service isn't running" {
+  expect offer(each(naming(9), naming(20, -1h), holding(:empty)), [process(20, :shell)]) == "remove"
+}
+
+test "what may be a launcher that's still at work keeps its file" {
+  expect offer(naming(20), [process(20, :shell)]) == "leave"
+}
+
+test "live, stopped, unreadable and ambiguous cases are left" {
+  web = process(10, :web)
+  expect offer(each(naming(10), naming(10, -1h), holding(:malformed), :unreadable("")), [web])
+    == "leave"
+  expect offer(each(:absent, holding(:malformed), holding(:empty, is_open: true)), []) == "leave"
+  expect offer(each(:absent, naming(9)), [web, process(11, :web)]) == "leave"
+}
+
+test "a file with more lines may be removed, but isn't rewritten" {
+  expect offer(holding(:number(9, true)), []) == "remove"
+  expect offer(holding(:number(9, true)), [process(10, :web)]) == "leave"
+}
+
+test "an unlisted file is left, even if it's stale" {
+  expect corrections_for(facts_of([], [("x.pid", naming(9))], [])).is_empty()
+}
+
+// With so few numbers, programs and arguments, they often collide.
+type Number = Int where 2 <= it <= 5
+type Argument = x | y
+
+table Age | shift: Duration {
+  old     | -1h
+  same    | 0s
+  future  | 9h
+}
+
+data SomeProcess { pid: Number, binary: Binary, parent: Number?, argument: Argument, is_fork: Bool }
+data SomeService { is_db: Bool, argument: Argument?, names: Number?, age: Age }
+
+fn some_facts(listed: [SomeService], running: [SomeProcess]) -> Facts {
+  var expected = List<services.Service>(), files = List<(Text, PidFile)>()
+  for index, one in listed.first_items(4) {
+    args: List<Text> = if one.argument is some(argument) { [argument.name] } else { [] }
+    expected.push(service("{index}", if one.is_db { :db } else { :web }, args))
+    if one.names is some(pid) { files.push(("{index}", naming(pid, one.age.shift))) }
+  }
+
+  facts_of(expected, files, running.map(one => {
+    plain = process(one.pid, one.binary, one.parent else 1, [one.argument.name])
+    Process { ..plain, is_fork: one.is_fork, session: 1 }
+  }))
+}
+
+test "corrections make files live, and spoil none that was" (
+  listed: List<SomeService>,
+  running: List<SomeProcess>,
+) {
+  var facts = some_facts(listed, running)
+  before = audit.audit(facts)
+  corrections = corrections_for(facts)
+  for correction in corrections {
+    facts.files[correction.file] = if correction.target is some(target) {
+      naming(target.pid)
+    } else {
+      :absent
+    }
+  }
+
+  for index, finding in audit.audit(facts) {
+    if corrections.first_where(one => one.file == finding.name) is some(correction) {
+      expect finding.verdict() == if correction.target is none { :stopped } else { :live }
+    } else if before[index].verdict() is :live {
+      expect finding == before[index]
+    }
+  }
+}
+
+test "the order of the services and the processes changes no verdict" (
+  listed: List<SomeService>,
+  running: List<SomeProcess>,
+) {
+  facts = some_facts(listed, running)
+  var reversed = Facts { ..facts, services: facts.services.reversed() }
+  reversed.snapshot.running =
+    Map.of(facts.snapshot.running.values().reversed(), one => (one.pid, one))
+
+  expect audit.audit(reversed).reversed().map(finding => (finding.verdict(), finding.cause))
+    == audit.audit(facts).map(finding => (finding.verdict(), finding.cause))
+  expect corrections_for(reversed).reversed() == corrections_for(facts)
+}
