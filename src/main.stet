@@ -1,8 +1,10 @@
 // pidaudit matches a folder of PID files against the running services.
 import cli
+import error
 import io
 import ./audit
 import ./pid_files { Pid }
+import ./plan { Plan }
 import ./proposals
 import ./report
 import ./services
@@ -19,21 +21,35 @@ type Command =
 data AuditOptions {
   trees: List<Pid>,            // inspect only this process and what it started
   clock_slack: Duration = 1m,  // how far the clock may have been set since a file was written
+  plan: cli.File?,             // save the corrections here, for a later repair
 } where clock_slack >= 0s, "--clock-slack can't be negative"
 
 Command is cli.Cli
 AuditOptions is cli.Cli { trees as "--tree PID" }
 
-fn run_audit(folder: Path, services_file: Path, options: AuditOptions) -> u8 {
+fn check_plan_path(plan_file: Path, folder: Path, services_file: Path) {
+  if io.is_within(plan_file, folder) { fail error.other("--plan has to be outside the folder") }
+  if io.is_same_file(plan_file, services_file) { fail error.other("--plan is the services file") }
+}
+
+fn run_audit(folder_path: Path, services_file: Path, options: AuditOptions) -> u8 {
+  if options.plan is some(file) { check_plan_path(file.path(), folder_path, services_file) }
+
   scope = Scope {
     services: services.read_listings(services_file),
     roots: options.trees,
     clock_slack: options.clock_slack,
   }
 
-  facts = survey.survey(io.Folder.open_to_read(folder), scope)
+  folder = io.Folder.open_to_read(folder_path)
+  facts = survey.survey(folder, scope)
   findings = audit.audit(facts)
   corrections = proposals.propose_all(findings, facts.snapshot)
+  if options.plan is some(file) {
+    boot_id = facts.snapshot.boot_id
+    plan.save(file.path(), Plan { boot_id, folder: plan.identify(folder), scope, corrections })
+  }
+
   io.write_stdout(report.findings_table(findings) + report.corrections_table(corrections))
   if findings.any(finding => finding.needs_attention()) { needs_attention } else { all_well }
 }

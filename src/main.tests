@@ -23,6 +23,13 @@ fn backdate(path: Path) {
   main_host().run_function(() => file_details.set_times(path, long_ago, long_ago))
 }
 
+// Returns every file in the folder, as in "web.pid=10".
+fn pid_file_texts() -> List<Text> {
+  main_host().run_function(() => {
+    io.list_names("run").map(name => "{name}={io.read_text("run/{name}").trim()}")
+  })
+}
+
 // A machine with a file for each of the main verdicts.
 fn with_machine(scene: fn()) {
   scenarios.run(main, autostart: false, () => {
@@ -95,6 +102,19 @@ test "a file's name can't forge a line of the report" with scenarios {
   })
 }
 
+test "an audit saves its corrections as a plan, and changes no PID file" with scenarios {
+  with_machine(() => {
+    before = pid_file_texts()
+    expect run_command("audit run services.json --tree 30 --plan plan").exit_code == 1
+    expect pid_file_texts() == before
+
+    saved = main_host().run_function(() => plan.load("plan"))
+    expect saved.boot_id == "first" and saved.scope.roots == [30] and saved.scope.services.size == 6
+    expect saved.corrections.map(one => (one.file, one.target?.pid else 0))
+      == [("db.pid", 0), ("cache.pid", 0), ("mail.pid", 30)]
+  })
+}
+
 fn expect_refusal(command: Str, words: Str) {
   outcome = run_command(command)
   expect outcome.exit_code == 2 and outcome.stdout == "" and outcome.stderr.contains(words)
@@ -107,6 +127,8 @@ test "an audit that can't run says why" with scenarios {
     expect_refusal("audit run services.json --tree 77", "process 77 isn't running")
     expect_refusal("audit run services.json --tree 0", "--tree")
     expect_refusal("audit run services.json --clock-slack=-1s", "--clock-slack")
+    expect_refusal("audit run services.json --plan run/web.pid", "outside the folder")
+    expect_refusal("audit run services.json --plan ./services.json", "is the services file")
 
     scenarios.remove_file("/proc/sys/kernel/random/boot_id")
     expect_refusal("audit run services.json", "/proc")
