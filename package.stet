@@ -4,5 +4,5 @@ stet 55 sha384:26ddffcae810c9e652173bd82c143449b901fbec22662ef3d37be99e9c436ea6b
 limits src/main.stet
   // A process's program, and a service's, can be anywhere.
   may read anything
-  may edit $--plan
+  may edit $--plan, $1
   nobody may use network, programs

@@ -6,6 +6,7 @@ import ./audit
 import ./pid_files { Pid }
 import ./plan { Plan }
 import ./proposals
+import ./repair
 import ./report
 import ./services
 import ./survey { Scope }
@@ -17,6 +18,7 @@ const could_not_run: u8 = 2
 // Matches a folder of PID files against the running services.
 type Command =
   | audit(folder: cli.File, services: cli.File, AuditOptions)  // give each file a verdict
+  | repair(folder: cli.File, plan: cli.File)  // apply the corrections that an audit saved
 
 data AuditOptions {
   trees: List<Pid>,            // inspect only this process and what it started
@@ -54,10 +56,18 @@ fn run_audit(folder_path: Path, services_file: Path, options: AuditOptions) -> u
   if findings.any(finding => finding.needs_attention()) { needs_attention } else { all_well }
 }
 
+fn run_repair(folder: Path, plan_file: Path) -> u8 {
+  saved = plan.load(plan_file)
+  outcomes = repair.repair(io.Folder.open_to_edit(folder), saved)
+  io.write_stdout(report.outcomes_table(saved.corrections, outcomes))
+  if outcomes.all(outcome => outcome is :applied) { all_well } else { needs_attention }
+}
+
 fn run(command: Command) -> u8 {
   match command {
     :audit(folder, services_file, options) =>
       run_audit(folder.path(), services_file.path(), options)
+    :repair(folder, plan_file) => run_repair(folder.path(), plan_file.path())
   }
 }
 

@@ -134,3 +134,93 @@ test "an audit that can't run says why" with scenarios {
     expect_refusal("audit run services.json", "/proc")
   })
 }
+
+// The same machine, after an audit has saved a plan.
+fn with_plan(scene: fn()) {
+  with_machine(() => {
+    expect run_command("audit run services.json --plan plan").exit_code == 1
+    scene()
+  })
+}
+
+test "a repair applies the plan, and leaves the other files" with scenarios {
+  with_plan(() => {
+    expect run_command("repair run plan") == CommandResult {
+      stdout: """
+        db.pid     remove          done
+        cache.pid  remove          done
+        mail.pid   rewrite for 30  done
+        queue.pid  create for 40   done
+
+        """,
+    }
+
+    expect pid_file_texts() == ["mail.pid=30", "old.pid=98", "queue.pid=40", "web.pid=10"]
+    expect not run_command("audit run services.json").stdout.contains("Proposed")
+  })
+}
+
+test "a file that has changed is skipped, and the rest are repaired" with scenarios {
+  with_plan(() => {
+    name = each("db.pid", "mail.pid", "queue.pid")
+    write_file("run/{name}", "77\n")
+
+    outcome = run_command("repair run plan")
+    expect outcome.exit_code == 1 and outcome.stdout.count("done") == 3
+    expect outcome.stdout.contains("skipped: the file has changed")
+    expect pid_file_texts().has("{name}=77")
+  })
+}
+
+test "a file counts as changed even if it has the same number again, or has gone" with scenarios {
+  with_plan(() => {
+    write_file("run/cache.pid", "20\n")
+    scenarios.remove_file("run/mail.pid")
+    expect run_command("repair run plan").stdout.count("the file has changed") == 2
+    expect pid_file_texts() == ["cache.pid=20", "old.pid=98", "queue.pid=40", "web.pid=10"]
+  })
+}
+
+test "a correction is skipped if the processes have changed" with scenarios {
+  with_plan(() => {
+    before = pid_file_texts()
+    start_process(99, "db")              // The dead number is the service's again.
+    start_process(50, "cache")           // The service has started.
+    start_process(30, "mail", start: 1)  // Another process has the number.
+    start_process(41, "queue")           // There are two candidates.
+
+    outcome = run_command("repair run plan")
+    expect outcome.exit_code == 1 and outcome.stdout.count("no longer proposes") == 4
+    expect pid_file_texts() == before
+  })
+}
+
+test "a plan can be shortened, but can't be made to do what an audit wouldn't" with scenarios {
+  with_plan(() => {
+    main_host().run_function(() => {
+      var edited = plan.load("plan")
+      live = pid_files.read_one(io.Folder.open_to_read("run"), "web.pid").fingerprint()
+      edited.corrections = [
+        edited.corrections[0],
+        proposals.Correction { file: "web.pid", was: live, target: none },
+        proposals.Correction { ..edited.corrections[3], file: "../escaped" },
+      ]
+      plan.save("plan", edited)
+    })
+
+    expect run_command("repair run plan").stdout.count("skipped") == 2
+    expect pid_file_texts() == ["cache.pid=20", "mail.pid=10", "old.pid=98", "web.pid=10"]
+    expect scenarios.read_file("escaped") is none
+  })
+}
+
+test "a plan for another folder or boot is refused" with scenarios {
+  with_plan(() => {
+    before = pid_file_texts()
+    expect_refusal("repair /bin plan", "another folder")
+    expect_refusal("repair run services.json", "isn't a plan")
+    write_file("/proc/sys/kernel/random/boot_id", "second\n")
+    expect_refusal("repair run plan", "another boot")
+    expect pid_file_texts() == before
+  })
+}

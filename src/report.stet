@@ -4,6 +4,7 @@ import ./audit { Finding }
 import ./matching { Match }
 import ./pid_files { Pid }
 import ./proposals { Correction }
+import ./repair { Outcome }
 
 const max_shown_candidates = 5
 
@@ -58,4 +59,24 @@ pub fn corrections_table(corrections: [Correction]) -> Text {
 
   rows: List<List<Text>> = corrections.map(correction => [correction.file, describe(correction)])
   "\nProposed corrections:\n" + unicode.format_table(rows, [])
+}
+
+fn describe_outcome(outcome: Outcome) -> Text {
+  match outcome {
+    :applied => "done"
+    :changed => "skipped: the file has changed since the audit"
+    :outdated => "skipped: an audit no longer proposes this"
+    :failed(reason) => "failed: {reason}"
+  }
+}
+
+pub fn outcomes_table(corrections: [Correction], outcomes: [Outcome]) -> Text {
+  require corrections.size == outcomes.size
+
+  var rows = List<List<Text>>()
+  for index, correction in corrections {
+    rows.push([correction.file, describe(correction), describe_outcome(outcomes[index])])
+  }
+
+  unicode.format_table(rows, [])
 }
