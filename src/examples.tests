@@ -49,7 +49,9 @@ pub fn holding(contents: Contents, shift: Duration = 0s, is_open: Bool = false) 
     inode: 1,
     size: 0,
     modified: time,
-    changed: time,
+    mode: 0o644,
+    user: 0,
+    group: 0,
     head: "",
   }
 

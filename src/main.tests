@@ -1,6 +1,7 @@
 // These run the real main on a simulated machine, whose /proc the test fills in.
 import file_details
 import json
+import sim
 import system
 import server/scenarios { CommandResult, main_host, run_command, write_file }
 
@@ -208,7 +209,12 @@ test "a plan can be shortened, but can't be made to do what an audit wouldn't" w
       plan.save("plan", edited)
     })
 
-    expect run_command("repair run plan").stdout.count("skipped") == 2
+    expect run_command("repair run plan").stdout == """
+      db.pid      remove         done
+      web.pid     remove         skipped: an audit no longer proposes this
+      ../escaped  create for 40  failed: the path or the operation is invalid
+
+      """
     expect pid_file_texts() == ["cache.pid=20", "mail.pid=10", "old.pid=98", "web.pid=10"]
     expect scenarios.read_file("escaped") is none
   })
@@ -222,5 +228,86 @@ test "a plan for another folder or boot is refused" with scenarios {
     write_file("/proc/sys/kernel/random/boot_id", "second\n")
     expect_refusal("repair run plan", "another boot")
     expect pid_file_texts() == before
+  })
+}
+
+// Each kind of correction, with what the file holds beforehand.
+table Kind | file: Str   | program: Str | before: Text? {
+  removal  | "db.pid"    | "/bin/db"    | "99\n"
+  rewrite  | "mail.pid"  | "/bin/mail"  | "99\n"
+  creation | "queue.pid" | "/bin/queue" | none
+}
+
+// Saves a plan with just one correction, for the folder "one".
+fn plan_one(kind: Kind) {
+  write_file("one/keep", "")
+  if kind.before is some(text) {
+    write_file("one/{kind.file}", text)
+  } else {
+    scenarios.remove_file("one/{kind.file}")
+  }
+
+  listing = services.Listing { file: kind.file, program: kind.program }
+  write_file("one.json", "[{json.encode(listing)}]")
+  expect run_command("audit one one.json --plan plan").stdout.contains("Proposed")
+}
+
+test "two repairs at once act as if one ran after the other" with scenarios {
+  with_machine(() => {
+    plan_one(each(Kind.all))
+    scenarios.check_concurrent("repair one plan", "repair one plan", busy: ["busy"])
+  })
+}
+
+// A repair isn't synced, since a power cut ends the processes that the files are about. The state
+// is read by an audit, since a kill may leave a hidden file aside until the next repair.
+test "a kill or a failing disk leaves the old file or the new one" with scenarios {
+  with_machine(() => {
+    plan_one(each(Kind.all))
+    scenarios.check_all_or_nothing(
+      "repair one plan",
+      reads: ["audit one one.json"],
+      except: [:power_loss],
+      second_run_lasts: false,
+    )
+  })
+}
+
+test "a service that writes its file during a repair keeps it" with scenarios {
+  with_machine(() => {
+    kind = each(Kind.all)
+    var operation = 1
+    loop {
+      plan_one(kind)
+      (_, written) = sim.pause_at_file_operation(
+        operation,
+        1m,
+        () => run_command("repair one plan"),
+        _ => write_file("one/{kind.file}", "77\n"),
+      )
+
+      if written is none { break }
+      expect scenarios.read_file("one/{kind.file}") == "77\n"
+      operation += 1
+    }
+
+    expect operation > 20  // So the pauses did happen.
+  })
+}
+
+test "a repair clears what a killed one left aside" with scenarios {
+  with_plan(() => {
+    write_file("run/.mail.pid.pidaudit-aside", "30\n")
+    expect run_command("repair run plan").exit_code == 0
+    expect pid_file_texts() == ["mail.pid=30", "old.pid=98", "queue.pid=40", "web.pid=10"]
+  })
+}
+
+test "a correction that fails is reported, and the rest go on" with scenarios {
+  with_plan(() => {
+    main_host().edit_disk(disk => disk.write_errors_one_in = 1)
+    outcome = run_command("repair run plan")
+    expect outcome.exit_code == 1 and outcome.stdout.count("failed: ") == 2
+    expect pid_file_texts() == ["mail.pid=10", "old.pid=98", "web.pid=10"]
   })
 }

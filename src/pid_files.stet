@@ -14,15 +14,17 @@ const head_bytes = 4096
 // `has_more` means that other lines follow the number, as in PostgreSQL's postmaster.pid.
 pub type Contents = number(pid: Pid, has_more: Bool) | empty | malformed
 
-// What has to be the same for a file to count as unchanged. The times alone would miss an edit
+// What has to be the same for a file to count as unchanged. The time alone would miss an edit
 // within one tick of the disk's clock, and the bytes alone would miss a service that restarted
-// under the same number.
+// under the same number. The inode's time of change is left out, since a repair's own moves set it.
 pub data Fingerprint is Json {
   device: Int,
   inode: Int,
   size: Int,
   modified: system.FileTime,
-  changed: system.FileTime,
+  mode: Int,
+  user: Int,
+  group: Int,
   head: Text,
 }
 
@@ -78,7 +80,9 @@ fn read_record(folder: io.Folder, name: Str) -> Record {
       inode: metadata.inode,
       size: metadata.size,
       modified: metadata.modified,
-      changed: metadata.changed,
+      mode: metadata.mode,
+      user: metadata.user,
+      group: metadata.group,
       head: system.decode_file_name(head),
     },
   }

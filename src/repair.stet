@@ -1,21 +1,23 @@
 // Applies a plan. This is the only module that changes PID files.
 //
-// Nothing here is synced, since a PID file means nothing after a power cut, and a sync between the
-// last look at a file and its replacement would give its service time to write it.
+// Services take no lock of ours, and one may write its file just after we've looked at it. So the
+// old file is moved aside in one step, looked at again there, and put back if it has changed.
+//
+// Nothing is synced, since a PID file means nothing after a power cut.
 import error
-import file_changes
 import io
 import ./audit
-import ./pid_files { Fingerprint }
+import ./pid_files { Fingerprint, PidFile }
 import ./plan { Plan }
 import ./procfs
-import ./proposals { Correction, Target }
+import ./proposals { Correction }
 import ./survey
 
 // Anyone who can read the folder can lock it, so we don't wait for ever.
 const lock_wait = 30s
 
 const pid_file_mode = 0o644
+const aside_suffix = ".pidaudit-aside"
 
 pub type Outcome =
   | applied
@@ -24,52 +26,76 @@ pub type Outcome =
   | failed(reason: Text)
 
 // `was` is none if the audit saw no file.
-fn is_unchanged(folder: io.Folder, name: Str, was: Fingerprint?) -> Bool {
-  match pid_files.read_one(folder, name) {
+fn is_unchanged(file: PidFile, was: Fingerprint?) -> Bool {
+  match file {
     :absent => was is none
     :unreadable(_) => false
     :present(record) => was == record.fingerprint and not record.is_open
   }
 }
 
-fn remove(folder: io.Folder, name: Str, was: Fingerprint?) -> Outcome {
-  if not is_unchanged(folder, name, was) { return :changed }
-  folder.remove(name, durable: false)
-  :applied
+// For a file that wasn't shown to be unchanged.
+fn skipped(file: PidFile) -> Outcome {
+  if file is :unreadable(reason) { :failed(reason) } else { :changed }
 }
 
-// The new file is written aside first, so that only a rename follows the last look at the old one.
-fn write(folder: io.Folder, name: Str, was: Fingerprint?, target: Target) -> Outcome {
-  options = file_changes.SaveOptions {
-    mode: pid_file_mode,
-    overwrite: if was is none { :nothing } else { :read_only },
-  }
+fn aside_name(name: Str) -> Text { ".{name}{aside_suffix}" }
 
-  file_changes.with_uncommitted_file_in(folder, name, options, draft => {
-    if Disk.write_at(draft.file, 0, "{target.pid}\n") is :failed(reason) {
-      fail folder.error(name, reason)
+fn remove(folder: io.Folder, name: Str, was: Fingerprint) -> Outcome {
+  aside = aside_name(name)
+  folder.rename_new(name, aside, durable: false)
+  moved = pid_files.read_one(folder, aside)
+  if is_unchanged(moved, was) { return :applied }
+
+  // If this finds a file there, that one is newer still.
+  folder.rename_new(aside, name, durable: false)
+  skipped(moved)
+}
+
+fn rewrite(folder: io.Folder, name: Str, was: Fingerprint, text: Str) -> Outcome {
+  aside = aside_name(name)
+  folder.stage(name, text, at: aside, durable: false)
+  if not folder.swap(aside, name, durable: false) { fail folder.error(name, :unsupported) }
+  moved = pid_files.read_one(folder, aside)
+  if is_unchanged(moved, was) { return :applied }
+
+  folder.rename(aside, name, durable: false)
+  skipped(moved)
+}
+
+fn change_file(folder: io.Folder, correction: Correction) -> Outcome {
+  Correction { file, was, target } = correction
+  match (was, target) {
+    (some(seen), none) => remove(folder, file, seen)
+    (some(seen), some(process)) => rewrite(folder, file, seen, "{process.pid}\n")
+    (none, some(process)) => {
+      folder.save_new(file, "{process.pid}\n", mode: pid_file_mode, durable: false)
+      :applied
     }
-
-    if not procfs.is_running(target.pid, target.start) { return Outcome.outdated }
-    if not is_unchanged(folder, name, was) { return Outcome.changed }
-    draft.commit_unsynced()
-    Outcome.applied
-  }) catch io.Error { reason: :exists, .. } {
-    :changed
+    (none, none) => panic("no audit proposes to remove a file that's absent")
   }
 }
 
 // `offered` has the corrections that an audit proposes now.
 fn apply(folder: io.Folder, correction: Correction, offered: [Correction]) -> Outcome {
-  Correction { file, was, target } = correction
-  if not offered.has(correction) {
-    return if is_unchanged(folder, file, was) { :outdated } else { :changed }
+  current = pid_files.read_one(folder, correction.file)
+  if not is_unchanged(current, correction.was) { return skipped(current) }
+  if not offered.has(correction) { return :outdated }
+  if correction.target is some(target) and not procfs.is_running(target.pid, target.start) {
+    return :outdated
   }
 
-  if target is some(process) {
-    write(folder, file, was, process)
-  } else {
-    remove(folder, file, was)
+  change_file(folder, correction) catch io.Error { reason: :exists | :missing | :busy, .. } {
+    :changed
+  }
+}
+
+// Removes what has been moved aside, by this repair or by one that was killed.
+fn clear_aside(folder: io.Folder) {
+  for name in folder.list_names() {
+    if name.starts_with(".") and name.ends_with(aside_suffix) {
+      folder.remove(name, durable: false)
+    }
   }
 }
 
@@ -85,7 +111,12 @@ pub fn repair(folder: io.Folder, saved: Plan) -> List<Outcome> {
   }
 
   offered = proposals.propose_all(audit.audit(facts), facts.snapshot)
-  saved.corrections.map(correction => apply(folder, correction, offered) catch e {
+  clear_aside(folder)
+  outcomes = saved.corrections.map(correction => apply(folder, correction, offered) catch e {
     :failed("{e.reason}")
   })
+
+  // The outcomes matter more than the tidying, which the next repair will try again.
+  clear_aside(folder) catch e { Log.line("pidaudit: couldn't tidy up: {e}") }
+  outcomes
 }
