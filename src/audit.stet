@@ -49,6 +49,8 @@ pub fn Finding.verdict(self) -> Verdict {
   if @service is some(:unclear(_)) or @file.is_open() { :ambiguous } else { @cause.verdict }
 }
 
+pub fn Finding.process(self) -> Pid? { (try @service).process() }
+
 pub fn Finding.needs_attention(self) -> Bool { @verdict() is not :live | :stopped }
 
 // The process that the service was found to be, when its file doesn't show that.
@@ -166,13 +168,50 @@ fn judge_unlisted(facts: Facts, name: Str) -> Finding {
   Finding { name, file, cause, service: none }
 }
 
+// Whether the number may be this service's own: it's hidden, or it's a process that could be the
+// service and isn't one of its workers.
+pub spec fn may_be_right(facts: Facts, service: Service, pid: Pid) -> Bool {
+  facts.snapshot.hidden.has(pid)
+    or (facts.snapshot.running.get(pid) is some(process)
+      and (service.fit(process) is :maybe
+        or (service.fit(process) is :yes and not facts.is_subordinate(service, process))))
+}
+
 // Returns a finding for each service, in order, and then for each other file.
 pub fn audit(facts: Facts) -> List<Finding> {
+  // A matching number alone never proves that a service is alive.
+  claim every i in 0..result.size {
+    if result[i].verdict() is :live {
+      i < facts.services.size
+        and result[i].name == facts.services[i].listing.file
+        and result[i].process() is some(pid)
+        and facts.bears_out(facts.services[i], pid)
+    }
+  }
+
+  // A file that may be right is never called wrong, whatever the clock and the trees say.
+  claim result.size >= facts.services.size
+  claim every i, service in facts.services {
+    if facts.file_of(service).number() is some(pid) and may_be_right(facts, service, pid) {
+      result[i].verdict() is :live | :ambiguous
+    }
+  }
+
+  // No process is assigned to two services.
+  claim every i in 0..result.size {
+    every j in 0..i {
+      result[i].process() is none or result[i].process() != result[j].process()
+    }
+  }
+
   matches = matching.match_services(facts)
   assigned = Set.of(matches.filter_map(matched => matched.process()))
 
   var findings = List<Finding>()
   for index, service in facts.services {
+    invariant findings.size == index
+    invariant every i in 0..index { findings[i].service == matches[i] }
+
     findings.push(Finding {
       name: service.listing.file,
       file: facts.file_of(service),
@@ -181,7 +220,12 @@ pub fn audit(facts: Facts) -> List<Finding> {
     })
   }
 
-  for name in facts.unlisted_files() { findings.push(judge_unlisted(facts, name)) }
+  for name in facts.unlisted_files() {
+    invariant findings.size >= matches.size
+    invariant every i in 0..findings.size { findings[i].service == matches.get(i) }
+
+    findings.push(judge_unlisted(facts, name))
+  }
 
   findings
 }

@@ -35,6 +35,10 @@ fn check_plan_path(plan_file: Path, folder: Path, services_file: Path) {
 }
 
 fn run_audit(folder_path: Path, services_file: Path, options: AuditOptions) -> u8 {
+  // An audit writes nothing but its plan.
+  claim never uses files except [files.read, plan.save]
+  claim if options.plan is none { plan.save never called }
+
   if options.plan is some(file) { check_plan_path(file.path(), folder_path, services_file) }
 
   scope = Scope {

@@ -56,8 +56,29 @@ pub fn Facts.is_subordinate(self, service: Service, process: Process) -> Bool {
   process.is_thread or (process.parent is some(parent) and @fit(service, parent) is :yes)
 }
 
+// What it takes, besides the number, to show that this process is the service.
+pub spec fn Facts.bears_out(self, service: Service, pid: Pid) -> Bool {
+  some(:present(record)) = @files.get(service.listing.file) else return false
+  process = @snapshot.running.get(pid) else return false
+  :known(program) = process.program else return false
+
+  is_installed_file = service.installed is some(installed) and installed.id == program.id
+  had_its_path = program.path == service.listing.program or program.path == service.installed?.path
+  started = @snapshot.booted + Duration.from_ms(process.start * 10)
+  allowance = @clock_slack + 2s
+
+  record.contents is :number(number, _)
+    and number == pid
+    and (is_installed_file or (program.is_deleted and had_its_path))
+    and services.has_args(process.args, service.listing.args)
+    and @trees.place(pid) is not :outside
+    and (started <= record.written + allowance or record.written > @snapshot.now + allowance)
+}
+
 // Returns the number in the service's file, if program, arguments, ancestry and times bear it out.
 fn Facts.confirm(self, service: Service) -> Pid? {
+  claim if result is some(pid) { @bears_out(service, pid) and @fit(service, pid) is :yes }
+
   :present(record) = @file_of(service) else return none
   :number(pid, _) = record.contents else return none
   process = try @snapshot.running.get(pid)
@@ -99,12 +120,26 @@ fn Facts.fits_only(self, index: Size, pid: Pid) -> Bool {
 
 // Returns each service's process, if its file is confirmed and no other file is for the same one.
 fn Facts.recorded_processes(self) -> List<Pid?> {
+  claim result.size == @services.size
+  claim every i in 0..result.size {
+    if result[i] is some(pid) {
+      @bears_out(@services[i], pid) and @fit(@services[i], pid) is :yes
+    }
+  }
+
+  claim every i in 0..result.size {
+    every j in 0..i { result[i] is none or result[i] != result[j] }
+  }
+
   confirmed = @services.map(service => @confirm(service))
   confirmed.map(pid => if confirmed.count(other => other == pid) == 1 { pid } else { none })
 }
 
 // Looks for a service whose file doesn't show where it is.
 fn Facts.search(self, index: Size, taken: Set<Pid>, unlisted: [Pid]) -> Match {
+  claim result is not :recorded(_)
+  claim if result is :found(pid) { @fits_only(index, pid) }
+
   candidates = @candidates(@services[index], taken)
   if candidates.is_empty() { return :not_running }
   [pid] = candidates else return :unclear(candidates)
@@ -116,12 +151,33 @@ fn Facts.search(self, index: Size, taken: Set<Pid>, unlisted: [Pid]) -> Match {
 
 // Returns a match for each service, in order. No match depends on that order.
 pub fn match_services(facts: Facts) -> List<Match> {
+  claim result.size == facts.services.size
+  claim every i in 0..result.size {
+    if result[i] is :recorded(pid) { facts.bears_out(facts.services[i], pid) }
+  }
+
+  claim every i in 0..result.size {
+    every j in 0..i {
+      result[i].process() is none or result[i].process() != result[j].process()
+    }
+  }
+
   recorded = facts.recorded_processes()
   taken = Set.of(recorded.filter_map(pid => pid))
   unlisted = facts.unlisted_processes()
 
   var matches = List<Match>()
   for index, named in recorded {
+    // A found process fits no other service, and a recorded one fits its own, so they can't clash.
+    invariant matches.size == index
+    invariant every i in 0..index {
+      match matches[i] {
+        :recorded(pid) => recorded[i] == pid
+        :found(pid) => facts.fits_only(i, pid)
+        else => true
+      }
+    }
+
     matches.push(
       if named is some(pid) { :recorded(pid) } else { facts.search(index, taken, unlisted) }
     )

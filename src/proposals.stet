@@ -24,6 +24,17 @@ fn may_remove(finding: Finding) -> Bool {
 }
 
 pub fn propose(finding: Finding, snapshot: Snapshot) -> Correction? {
+  // An ambiguous case is left untouched, as is any file that's right, unreadable or unlisted.
+  claim if finding.verdict() is :ambiguous | :live | :unreadable { result is none }
+  claim if finding.service is none | some(:unclear(_)) { result is none }
+
+  // A correction is for the file as the audit saw it, and names the process that was assigned.
+  claim if result is some(correction) {
+    correction.file == finding.name
+      and correction.was == finding.file.fingerprint()
+      and correction.target?.pid == finding.process()
+  }
+
   removal = Correction { file: finding.name, was: finding.file.fingerprint(), target: none }
   match try finding.service {
     :found(pid) if may_write(finding) => {

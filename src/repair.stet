@@ -78,6 +78,16 @@ fn change_file(folder: io.Folder, correction: Correction) -> Outcome {
 
 // `offered` has the corrections that an audit proposes now.
 fn apply(folder: io.Folder, correction: Correction, offered: [Correction]) -> Outcome {
+  // A file found changed since the audit is skipped.
+  claim before change_file(_, made) {
+    made == correction
+      and offered.has(made)
+      and last pid_files.read_one(_, name) returned found
+      and name == made.file
+      and found is not :unreadable(_)
+      and found.fingerprint() == made.was
+  }
+
   current = pid_files.read_one(folder, correction.file)
   if not is_unchanged(current, correction.was) { return skipped(current) }
   if not offered.has(correction) { return :outdated }
@@ -102,6 +112,9 @@ fn clear_aside(folder: io.Folder) {
 // Audits again, and applies each correction that both audits agree on. Returns their outcomes in
 // the plan's order.
 pub fn repair(folder: io.Folder, saved: Plan) -> List<Outcome> {
+  claim never uses change_file except [apply]
+  claim never uses files except [files.read, io.Folder.lock, change_file, clear_aside]
+
   _lock = folder.lock(wait: lock_wait)
   if plan.identify(folder) != saved.folder { fail error.other("the plan is for another folder") }
 
