@@ -6,6 +6,12 @@
 - **How large a clock change is allowed for?** Linux keeps no record of them, so a clock that was
   set forward can't be told from an old file. The administrator gives an allowance. Beyond it, a
   file that names the right program is ambiguous, and is neither live nor removed.
+- **Can a file rightly name a forked child of its service?** I assumed not: a fork in its parent's
+  session is a worker, and the file is rewritten for the parent. For a daemon whose parent is just a
+  monitor, give `args` that only the child matches, or decline the correction.
+- **Is a lone survivor the service?** A worker that outlived its master can look just like a daemon
+  that forked. It's ambiguous if the file names the leader of its session or group, and is otherwise
+  taken for the service, unless `args` rule it out.
 
 ## Rules that must always hold
 1. A matching number alone never proves that a service is alive.
@@ -13,4 +19,29 @@
 3. An ambiguous case is left untouched.
 4. A file found changed since the audit is skipped during repair.
 5. A running service never loses a file that correctly names it.
-6. An audit changes no PID file, and no process is ever disturbed.
+6. An audit changes no PID file, and no process is ever signaled.
+
+## Other rules
+- A file's time is its modification time, with two seconds' leeway on top of `--clock-slack`.
+- A file dated in the future says nothing about order. It's live if all else agrees, and is ambiguous
+  if it names a process that's no service's.
+- A program that an upgrade deleted or replaced still counts. One that merely has the same name, such
+  as an older version or a container's copy, makes the case ambiguous.
+- A zombie has exited. A thread's number is never the service's.
+- A child that fits its parent's service, but ran the program afresh or left the session, may be a
+  successor, so a file that names it is ambiguous.
+- A tree includes the sessions and groups that its processes lead. Any other orphan that it could
+  have started is live if a file names it, but is too uncertain to be given a record.
+- A service that runs only outside the trees, or that /proc's hidepid conceals, counts as not
+  running, though a file that names its process is ambiguous.
+- A process isn't given a record if it could be another service, or if an unlisted file may rightly
+  name it.
+- A file that isn't live is ambiguous while some process has it open for writing.
+- The number is on a file's first line. A file with more lines may be removed, but isn't rewritten.
+- A file has changed if its inode, size, modification time, mode, owner or first 4,096 bytes have.
+- A rewritten file keeps its owner and mode. A new one belongs to whoever repairs, with mode 644 less
+  the umask.
+- A plan is refused for another folder, or after a reboot. A repair waits up to 30 seconds for another.
+- A repair moves the old file to `.NAME.pidaudit-aside`, and puts it back if it has just changed. One
+  that's killed may leave it there, and the next repair deletes it. Rewriting fails on a disk that
+  can't swap two names, such as NFS. Nothing is synced.
