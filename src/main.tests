@@ -19,6 +19,10 @@ fn start_process(pid: Pid, program: Literal, start: Int = 0) {
   })
 }
 
+fn end_process(pid: Pid) {
+  main_host().run_function(() => io.remove_tree("/proc/{pid}"))
+}
+
 fn backdate(path: Path) {
   long_ago = system.FileTime.from_seconds(1000)
   main_host().run_function(() => file_details.set_times(path, long_ago, long_ago))
@@ -113,6 +117,36 @@ test "an audit saves its corrections as a plan, and changes no PID file" with sc
     expect saved.boot_id == "first" and saved.scope.roots == [30] and saved.scope.services.size == 6
     expect saved.corrections.map(one => (one.file, one.target?.pid else 0))
       == [("db.pid", 0), ("cache.pid", 0), ("mail.pid", 30)]
+  })
+}
+
+// Runs the command, and does `act` just before its file operation of this number, counting from 1.
+// Returns none if it has fewer operations.
+fn interrupt(command: Str, operation: Int, act: concurrent fn()) -> CommandResult? {
+  (outcome, acted) =
+    sim.pause_at_file_operation(operation, 1m, () => run_command(command), _ => act())
+  if acted is none { none } else { outcome }
+}
+
+test "a service that starts during an audit isn't taken for stale" with scenarios {
+  with_machine(() => {
+    write_file("one/keep", "")
+    write_file("one.json", `[{"file": "cron.pid", "program": "/bin/cron"}]`)
+
+    var verdicts = List<Text>(), operation = 1
+    while interrupt("audit one one.json", operation, () => {
+      start_process(50, "cron")
+      write_file("one/cron.pid", "50\n")
+    }) is some(outcome) {
+      verdicts.push(outcome.stdout.words().get(1) else panic("there's no verdict"))
+      end_process(50)
+      scenarios.remove_file("one/cron.pid")
+      operation += 1
+    }
+
+    // It starts before its file is read, before the processes are listed, or after both.
+    verdicts.dedup()
+    expect verdicts == ["live", "missing", "stopped"]
   })
 }
 

@@ -12,10 +12,23 @@ import ./trees { Trees }
 pub data Scope is Json { services: List<Listing>, roots: List<Pid>, clock_slack: time.Milliseconds }
 
 pub fn survey(folder: io.Folder, scope: Scope) -> Facts {
-  expected = services.resolve(scope.services)
-
   // The files come first. Otherwise a service that started in between would have a file and no
   // process, and would look stale.
+  claim before pid_files.read_record(_, _) { procfs.read_snapshot never called }
+
+  // The facts are just what was read, and each number in a file was looked up, even if /proc
+  // doesn't list it.
+  claim if succeeds {
+    last pid_files.read_all(_, _) returned seen
+      and identical(seen, result.files)
+      and last procfs.read_snapshot(named) returned taken
+      and identical(taken, result.snapshot)
+      and every _, file in seen {
+        if file.number() is some(pid) { named.has(pid) }
+      }
+  }
+
+  expected = services.resolve(scope.services)
   files = pid_files.read_all(folder, scope.services.map(listing => listing.file))
   snapshot = procfs.read_snapshot(files.filter_map((_, file) => file.number()))
 
