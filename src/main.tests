@@ -216,6 +216,55 @@ test "a file counts as changed even if it has the same number again, or has gone
   })
 }
 
+// Each of these changes just one of the things that a file is known by.
+type Tampering = inode | size | time | mode | user | group | last_byte_read
+
+// Its first line is a dead number, and it goes on past the part that's read.
+fn long_file(last_byte_read: Str = "x") -> Text { "99\n{"x".repeat(4092)}{last_byte_read}more" }
+
+fn tamper(path: Path, how: Tampering) {
+  was = file_details.metadata(path, false) else panic("there's no such file")
+  var modified = copy was.modified
+  match how {
+    :inode => io.save(path, long_file())
+    :size => io.open_to_write(path).add("!")
+    :time => modified.subsecond_nanos = if modified.subsecond_nanos == 0 { 1 } else { 0 }
+    :mode => file_details.chmod(path, 0o600)
+    :user => file_details.chown(path, 7, none)
+    :group => file_details.chown(path, none, 7)
+    :last_byte_read => io.open_to_write(path).write_at(0, long_file("y"))
+  }
+
+  file_details.set_times(path, modified, modified)
+}
+
+test "a change to any one part of a file's fingerprint makes a repair skip it" with scenarios {
+  with_machine(() => {
+    write_file("run/db.pid", long_file())
+    expect run_command("audit run services.json --plan plan").exit_code == 1
+
+    how = each(Tampering.all)
+    main_host().run_function(() => tamper("run/db.pid", how))
+    outcome = run_command("repair run plan")
+    expect outcome.stdout.starts_with("db.pid     remove          skipped: the file has changed")
+    expect outcome.stdout.count("done") == 3 and scenarios.read_file("run/db.pid") is not none
+  })
+}
+
+test "bytes that aren't text survive the plan, and are told apart" with scenarios {
+  with_machine(() => {
+    write_file("run/db.pid", concat(["99\n", [0xff]]))
+    backdate("run/db.pid")
+    expect run_command("audit run services.json --plan plan").exit_code == 1
+
+    byte: u8 = each(0xff, 0xfe)
+    main_host().run_function(() => io.open_to_write("run/db.pid").write_at(3, [byte]))
+    backdate("run/db.pid")
+    expect run_command("repair run plan").exit_code == if byte == 0xff { 0 } else { 1 }
+    expect (scenarios.read_file_bytes("run/db.pid") is none) == (byte == 0xff)
+  })
+}
+
 test "a correction is skipped if the processes have changed" with scenarios {
   with_plan(() => {
     before = pid_file_texts()

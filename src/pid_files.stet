@@ -62,10 +62,31 @@ fn parse(head: [u8], is_whole: Bool) -> Contents {
 }
 
 fn read_record(folder: io.Folder, name: Str) -> Record {
-  // This comes first, so that a writer who has closed the file is seen in what's read below.
-  is_open = folder.is_open_for_writing(name) == true
+  // Writers are looked for first, so that one who has closed the file is seen in what's read.
+  claim before io.Folder.open(_, opened) {
+    opened == name and io.Folder.is_open_for_writing(_, name) returned _
+  }
 
   // The metadata is read before the bytes, so that a write in between shows up later as a change.
+  claim before io.File.read_with { file_details.metadata_of<io.File> returned _ }
+
+  // The record has what the system said, with nothing left out.
+  claim if succeeds {
+    last io.Folder.is_open_for_writing(_, _) returned answer and result.is_open == (answer == true)
+  }
+
+  claim if succeeds {
+    last file_details.metadata_of<io.File>(_) returned seen
+      and result.fingerprint.device == seen.device
+      and result.fingerprint.inode == seen.inode
+      and result.fingerprint.size == seen.size
+      and result.fingerprint.modified == seen.modified
+      and result.fingerprint.mode == seen.mode
+      and result.fingerprint.user == seen.user
+      and result.fingerprint.group == seen.group
+  }
+
+  is_open = folder.is_open_for_writing(name) == true
   file = folder.open(name)
   metadata = file_details.metadata_of(file)
   var head = List<u8>()
