@@ -378,6 +378,29 @@ test "a service that writes its file during a repair keeps it" with scenarios {
   })
 }
 
+test "a service that opens its file during a repair, and writes later, keeps it" with scenarios {
+  with_machine(() => {
+    kind = each(Kind.all)
+    var operation = 1
+    loop {
+      plan_one(kind)
+      (_, opened) = sim.pause_at_file_operation(
+        operation,
+        1m,
+        () => run_command("repair one plan"),
+        _ => main_host().run_function(() => io.open_to_write("one/{kind.file}")),
+      )
+
+      file = take opened else break
+      main_host().run_function(() => file.write_at(0, "77\n"))
+      expect scenarios.read_file("one/{kind.file}") == "77\n"
+      operation += 1
+    }
+
+    expect operation > 20  // So the pauses did happen.
+  })
+}
+
 test "a repair clears what a killed one left aside" with scenarios {
   with_plan(() => {
     write_file("run/.mail.pid.pidaudit-aside", "30\n")

@@ -25,6 +25,16 @@ pub type Outcome =
   | outdated  // The file is the same, but the processes no longer call for this correction.
   | failed(reason: Text)
 
+// Whether the latest look at any file was at this one, and found it as the audit did, with nobody
+// known to be writing it.
+spec fn was_just_seen(name: Str, was: Fingerprint?) -> Bool {
+  last pid_files.read_one(_, looked_at) returned found
+    and looked_at == name
+    and found is not :unreadable(_)
+    and found.fingerprint() == was
+    and not found.is_open()
+}
+
 // `was` is none if the audit saw no file.
 fn is_unchanged(file: PidFile, was: Fingerprint?) -> Bool {
   match file {
@@ -80,12 +90,14 @@ fn change_file(folder: io.Folder, correction: Correction) -> Outcome {
 fn apply(folder: io.Folder, correction: Correction, offered: [Correction]) -> Outcome {
   // A file found changed since the audit is skipped.
   claim before change_file(_, made) {
-    made == correction
-      and offered.has(made)
-      and last pid_files.read_one(_, name) returned found
-      and name == made.file
-      and found is not :unreadable(_)
-      and found.fingerprint() == made.was
+    made == correction and offered.has(made) and was_just_seen(made.file, made.was)
+  }
+
+  // No file is pointed at a process that was found to have gone.
+  claim before change_file(_, made) {
+    if made.target is some(target) {
+      last procfs.is_running(target.pid, target.start) returned true
+    }
   }
 
   current = pid_files.read_one(folder, correction.file)
