@@ -1,4 +1,5 @@
 // Gives each file a verdict.
+import ./evidence { may_be_right }
 import ./matching { Facts, Match }
 import ./pid_files { Pid, PidFile, Record }
 import ./processes { Process }
@@ -129,6 +130,8 @@ fn judge_record(
 }
 
 fn judge_listed(facts: Facts, service: Service, matched: Match, assigned: Set<Pid>) -> Cause {
+  claim (result.verdict is :live) == (matched is :recorded(_))
+
   if matched is :recorded(_) { return :confirmed }
 
   found = found_process(facts, matched)
@@ -168,15 +171,6 @@ fn judge_unlisted(facts: Facts, name: Str) -> Finding {
   Finding { name, file, cause, service: none }
 }
 
-// Whether the number may be this service's own: it's hidden, or it's a process that could be the
-// service and isn't one of its workers.
-pub spec fn may_be_right(facts: Facts, service: Service, pid: Pid) -> Bool {
-  facts.snapshot.hidden.has(pid)
-    or (facts.snapshot.running.get(pid) is some(process)
-      and (service.fit(process) is :maybe
-        or (service.fit(process) is :yes and not facts.is_subordinate(service, process))))
-}
-
 // Returns a finding for each service, in order, and then for each other file.
 pub fn audit(facts: Facts) -> List<Finding> {
   // A matching number alone never proves that a service is alive.
@@ -192,7 +186,7 @@ pub fn audit(facts: Facts) -> List<Finding> {
   // A file that may be right is never called wrong, whatever the clock and the trees say.
   claim result.size >= facts.services.size
   claim every i, service in facts.services {
-    if facts.file_of(service).number() is some(pid) and may_be_right(facts, service, pid) {
+    if facts.number_for(service) is some(pid) and may_be_right(facts.snapshot, service, pid) {
       result[i].verdict() is :live | :ambiguous
     }
   }

@@ -1,4 +1,5 @@
 // Decides which process, if any, is each service.
+import ./evidence
 import ./pid_files { Pid, PidFile, Record }
 import ./processes { Process, Snapshot }
 import ./services { Fit, Service }
@@ -53,24 +54,27 @@ pub fn Facts.fit(self, service: Service, pid: Pid) -> Fit {
 
 // A service's workers and threads look just like it, so only the topmost of them can be it.
 pub fn Facts.is_subordinate(self, service: Service, process: Process) -> Bool {
+  claim result == evidence.is_underling(@snapshot, service, process)
+
   process.is_thread or (process.parent is some(parent) and @fit(service, parent) is :yes)
+}
+
+// The number in the service's file.
+pub spec fn Facts.number_for(self, service: Service) -> Pid? {
+  some(:present(record)) = @files.get(service.listing.file) else return none
+  if record.contents is :number(pid, _) { pid } else { none }
 }
 
 // What it takes, besides the number, to show that this process is the service.
 pub spec fn Facts.bears_out(self, service: Service, pid: Pid) -> Bool {
   some(:present(record)) = @files.get(service.listing.file) else return false
   process = @snapshot.running.get(pid) else return false
-  :known(program) = process.program else return false
-
-  is_installed_file = service.installed is some(installed) and installed.id == program.id
-  had_its_path = program.path == service.listing.program or program.path == service.installed?.path
   started = @snapshot.booted + Duration.from_ms(process.start * 10)
   allowance = @clock_slack + 2s
 
   record.contents is :number(number, _)
     and number == pid
-    and (is_installed_file or (program.is_deleted and had_its_path))
-    and services.has_args(process.args, service.listing.args)
+    and evidence.is_main_process(@snapshot, service, pid)
     and @trees.place(pid) is not :outside
     and (started <= record.written + allowance or record.written > @snapshot.now + allowance)
 }

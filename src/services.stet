@@ -5,6 +5,7 @@ import glob
 import io
 import json { Json }
 import system
+import ./evidence
 import ./processes { Executable, FileId, Process }
 
 // Linux keeps this many bytes of a process's name.
@@ -53,12 +54,17 @@ fn Service.is_namesake_of(self, process: Process) -> Bool {
 
 // The patterns have to match consecutive arguments, so that an option stays with its value.
 pub fn has_args(args: [Text], patterns: [Text]) -> Bool {
+  claim result == evidence.has_words(args, patterns)
+
   any start in 0..=args.size - patterns.size {
     every i in 0..patterns.size { glob.matches_wildcard(patterns[i], args[start + i]) }
   }
 }
 
 pub fn Service.fit(self, process: Process) -> Fit {
+  claim (result is :yes) == evidence.is_instance(self, process)
+  claim (result is not :no) == evidence.resembles(self, process)
+
   if process.program is :kernel { return :no }
 
   is_program = @is_program_of(process)

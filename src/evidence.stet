@@ -1,0 +1,72 @@
+// What the claims mean by a service's process, in terms of just what was read from the machine.
+//
+// This repeats some of the code that it judges, on purpose. Nothing here may call that code, or one
+// slip would change a claim along with it.
+import glob
+import ./pid_files { Pid }
+import ./processes { Process, Snapshot }
+import ./services { Service }
+
+// It runs the installed file, or a deleted one from the same path.
+pub spec fn runs_program(service: Service, process: Process) -> Bool {
+  :known(program) = process.program else return false
+  is_installed_file = service.installed is some(installed) and installed.id == program.id
+  had_its_path = program.path == service.listing.program or program.path == service.installed?.path
+  is_installed_file or (program.is_deleted and had_its_path)
+}
+
+pub spec fn has_words(args: [Text], patterns: [Text]) -> Bool {
+  any start in 0..=args.size - patterns.size {
+    every i in 0..patterns.size { glob.matches_wildcard(patterns[i], args[start + i]) }
+  }
+}
+
+// It has the service's program and arguments, as the service's workers and threads do too.
+pub spec fn is_instance(service: Service, process: Process) -> Bool {
+  runs_program(service, process) and has_words(process.args, service.listing.args)
+}
+
+spec fn last_part(path: Str) -> Str {
+  if path.find_last('/') is some(slash) { path[slash + 1..] } else { path }
+}
+
+spec fn goes_by(process: Process, name: Str) -> Bool {
+  process.name == name.first_bytes(15)
+    or (process.args.size > 0 and last_part(process.args[0]) == name)
+    or (process.program is :known(program) and last_part(program.path) == name)
+}
+
+// It has the program or at least its name, and no arguments that rule it out.
+pub spec fn resembles(service: Service, process: Process) -> Bool {
+  has_name = goes_by(process, last_part(service.listing.program))
+    or (service.installed is some(installed) and goes_by(process, last_part(installed.path)))
+
+  process.program is not :kernel
+    and (runs_program(service, process) or has_name)
+    and (process.args.size == 0 or has_words(process.args, service.listing.args))
+}
+
+// It's a thread, or a child of one of the service's processes.
+pub spec fn is_underling(snapshot: Snapshot, service: Service, process: Process) -> Bool {
+  process.is_thread
+    or (process.parent is some(pid)
+      and snapshot.running.get(pid) is some(parent)
+      and is_instance(service, parent))
+}
+
+// The number is that of a process which runs the service, and isn't a thread or a worker.
+pub spec fn is_main_process(snapshot: Snapshot, service: Service, pid: Pid) -> Bool {
+  snapshot.running.get(pid) is some(process)
+    and is_instance(service, process)
+    and not is_underling(snapshot, service, process)
+}
+
+// Whether the number may be this service's own: it's hidden, or it's a process that could be the
+// service, and isn't known to be one of its threads or workers.
+pub spec fn may_be_right(snapshot: Snapshot, service: Service, pid: Pid) -> Bool {
+  snapshot.hidden.has(pid)
+    or is_main_process(snapshot, service, pid)
+    or (snapshot.running.get(pid) is some(process)
+      and resembles(service, process)
+      and not is_instance(service, process))
+}
