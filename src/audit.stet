@@ -198,6 +198,18 @@ pub fn audit(facts: Facts) -> List<Finding> {
     }
   }
 
+  // Each service's finding is about its own file, and only those findings have a service.
+  claim every i, finding in result {
+    if facts.services.get(i) is some(service) {
+      finding.name == service.listing.file
+        and facts.files.get(finding.name) == finding.file
+        and finding.service is some(matched)
+        and facts.supports(i, matched)
+    } else {
+      finding.service is none
+    }
+  }
+
   matches = matching.match_services(facts)
   assigned = Set.of(matches.filter_map(matched => matched.process()))
 

@@ -79,6 +79,47 @@ pub spec fn Facts.bears_out(self, service: Service, pid: Pid) -> Bool {
     and (started <= record.written + allowance or record.written > @snapshot.now + allowance)
 }
 
+pub spec fn Facts.is_spoken_for(self, pid: Pid) -> Bool {
+  any i in 0..@services.size { @bears_out(@services[i], pid) }
+}
+
+// The process is in the trees and could be the service, and no file shows whose it is.
+pub spec fn Facts.is_contender(self, service: Service, pid: Pid) -> Bool {
+  @snapshot.running.get(pid) is some(process)
+    and evidence.resembles(service, process)
+    and not evidence.is_underling(@snapshot, service, process)
+    and @trees.place(pid) is not :outside
+    and not @is_spoken_for(pid)
+}
+
+// With no file to go by, nothing could be the service but this process, or none at all.
+pub spec fn Facts.leaves_only(self, service: Service, only: Pid?) -> Bool {
+  every pid: Pid {
+    if @is_contender(service, pid) { only == pid }
+  }
+}
+
+// The process is in the trees, runs the service at this index, and couldn't be any other.
+pub spec fn Facts.singles_out(self, index: Size, pid: Pid) -> Bool {
+  some(service) = @services.get(index) else return false
+  process = @snapshot.running.get(pid) else return false
+
+  evidence.is_main_process(@snapshot, service, pid)
+    and @trees.place(pid) is :inside
+    and every i, other in @services { i == index or not evidence.resembles(other, process) }
+}
+
+// What each kind of match has to rest on.
+pub spec fn Facts.supports(self, index: Size, matched: Match) -> Bool {
+  some(service) = @services.get(index) else return false
+  match matched {
+    :recorded(pid) => @bears_out(service, pid)
+    :found(pid) => @singles_out(index, pid) and @leaves_only(service, pid)
+    :not_running => @leaves_only(service, none)
+    :unclear(_) => true
+  }
+}
+
 // Returns the number in the service's file, if program, arguments, ancestry and times bear it out.
 fn Facts.confirm(self, service: Service) -> Pid? {
   claim if result is some(pid) { @bears_out(service, pid) and @fit(service, pid) is :yes }
@@ -93,6 +134,15 @@ fn Facts.confirm(self, service: Service) -> Pid? {
 
 // Returns the processes that could be the service, apart from those that are `taken`.
 fn Facts.candidates(self, service: Service, taken: Set<Pid>) -> List<Pid> {
+  claim every pid: Pid {
+    if @is_contender(service, pid) { taken.has(pid) or result.has(pid) }
+  }
+
+  claim every pid in result {
+    @snapshot.running.get(pid) is some(process)
+      and not evidence.is_underling(@snapshot, service, process)
+  }
+
   @snapshot.running.filter_map((pid, process) => {
     is_candidate = service.fit(process) is not :no
       and not @is_subordinate(service, process)
@@ -141,7 +191,10 @@ fn Facts.recorded_processes(self) -> List<Pid?> {
 
 // Looks for a service whose file doesn't show where it is.
 fn Facts.search(self, index: Size, taken: Set<Pid>, unlisted: [Pid]) -> Match {
+  proved require every pid in taken { @is_spoken_for(pid) }
+
   claim result is not :recorded(_)
+  claim @supports(index, result)
   claim if result is :found(pid) { @fits_only(index, pid) }
 
   candidates = @candidates(@services[index], taken)
@@ -156,10 +209,7 @@ fn Facts.search(self, index: Size, taken: Set<Pid>, unlisted: [Pid]) -> Match {
 // Returns a match for each service, in order. No match depends on that order.
 pub fn match_services(facts: Facts) -> List<Match> {
   claim result.size == facts.services.size
-  claim every i in 0..result.size {
-    if result[i] is :recorded(pid) { facts.bears_out(facts.services[i], pid) }
-  }
-
+  claim every i, matched in result { facts.supports(i, matched) }
   claim every i in 0..result.size {
     every j in 0..i {
       result[i].process() is none or result[i].process() != result[j].process()
@@ -168,12 +218,18 @@ pub fn match_services(facts: Facts) -> List<Match> {
 
   recorded = facts.recorded_processes()
   taken = Set.of(recorded.filter_map(pid => pid))
+  prove every pid in taken {
+    any i in 0..recorded.size { recorded[i] == pid }
+  }
+
+  prove every pid in taken { facts.is_spoken_for(pid) }
   unlisted = facts.unlisted_processes()
 
   var matches = List<Match>()
   for index, named in recorded {
     // A found process fits no other service, and a recorded one fits its own, so they can't clash.
     invariant matches.size == index
+    invariant every i, matched in matches { facts.supports(i, matched) }
     invariant every i in 0..index {
       match matches[i] {
         :recorded(pid) => recorded[i] == pid
