@@ -191,6 +191,11 @@ pub fn audit(facts: Facts) -> List<Finding> {
     }
   }
 
+  // Nor is a file that couldn't be read.
+  claim every finding in result {
+    if finding.file is :unreadable(_) { finding.verdict() is :unreadable }
+  }
+
   // No process is assigned to two services.
   claim every i in 0..result.size {
     every j in 0..i {

@@ -1,8 +1,11 @@
 // Decides which corrections to offer.
 import json { Json }
 import ./audit { Finding }
+import ./evidence { may_be_right }
+import ./matching { Facts }
 import ./pid_files { Fingerprint, Pid }
 import ./processes { Snapshot, Ticks }
+import ./services { Service }
 
 // Within one boot, a number and a start time name just one process.
 pub data Target is Json { pid: Pid, start: Ticks }
@@ -35,6 +38,9 @@ pub fn propose(finding: Finding, snapshot: Snapshot) -> Correction? {
       and correction.target?.pid == finding.process()
   }
 
+  claim if result is some(correction) { calls_for(finding, correction) }
+  claim (result is not none) == needs_correction(finding)
+
   removal = Correction { file: finding.name, was: finding.file.fingerprint(), target: none }
   match try finding.service {
     :found(pid) if may_write(finding) => {
@@ -46,6 +52,83 @@ pub fn propose(finding: Finding, snapshot: Snapshot) -> Correction? {
   }
 }
 
+// The finding is clear, and this is the correction that goes with it.
+pub spec fn calls_for(finding: Finding, correction: Correction) -> Bool {
+  is_matched = match finding.service {
+    some(:found(pid)) => correction.target?.pid == pid
+    some(:not_running) => correction.target is none
+    else => false
+  }
+
+  is_matched
+    and finding.verdict() is :stale | :recycled | :misdirected | :missing
+    and correction.file == finding.name
+    and correction.was == finding.file.fingerprint()
+}
+
+// The cases that README.md promises to correct.
+spec fn needs_correction(finding: Finding) -> Bool {
+  is_found = finding.service is some(:found(_))
+  is_stopped = finding.service is some(:not_running)
+  can_write = is_found and not finding.file.has_more()
+  match finding.verdict() {
+    :stale | :recycled => can_write or is_stopped
+    :misdirected => can_write or (is_stopped and finding.cause is :other_service)
+    :missing => can_write
+    else => false
+  }
+}
+
 pub fn propose_all(findings: [Finding], snapshot: Snapshot) -> List<Correction> {
+  claim every correction in result {
+    any finding in findings { calls_for(finding, correction) }
+  }
+
+  claim every finding in findings {
+    if needs_correction(finding) {
+      any correction in result { calls_for(finding, correction) }
+    }
+  }
+
   findings.filter_map(finding => propose(finding, snapshot))
+}
+
+// The service's file is as the correction expects, isn't being written, and doesn't hold a number
+// that may be right.
+pub spec fn is_expendable(facts: Facts, service: Service, was: Fingerprint?) -> Bool {
+  match facts.files.get(service.listing.file) {
+    some(:absent) => was is none
+    some(:present(record)) => was == record.fingerprint
+      and not record.is_open
+      and not (record.contents is :number(pid, _) and may_be_right(facts.snapshot, service, pid))
+    else => false
+  }
+}
+
+// What a correction has to be, in terms of the facts and not of any verdict. It points the file of
+// the service at this index at the only process that can be it, or removes it if there's none.
+pub spec fn is_harmless_to(facts: Facts, index: Size, correction: Correction) -> Bool {
+  some(service) = facts.services.get(index) else return false
+
+  correction.file == service.listing.file
+    and is_expendable(facts, service, correction.was)
+    and facts.leaves_only(service, correction.target?.pid)
+    and if correction.target is some(target) { facts.singles_out(index, target.pid) } else { true }
+}
+
+pub spec fn is_harmless(facts: Facts, correction: Correction) -> Bool {
+  any index in 0..facts.services.size { is_harmless_to(facts, index, correction) }
+}
+
+pub proof fn corrections_are_harmless(facts: Facts) {
+  claim every correction in propose_all(audit.audit(facts), facts.snapshot) {
+    is_harmless(facts, correction)
+  }
+
+  findings = audit.audit(facts)
+  prove every index, finding in findings {
+    every correction: Correction {
+      if calls_for(finding, correction) { is_harmless_to(facts, index, correction) }
+    }
+  }
 }

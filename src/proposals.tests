@@ -1,8 +1,6 @@
 import ./examples { Binary, facts_of, holding, naming, process, service }
-import ./matching { Facts }
 import ./pid_files { PidFile }
 import ./processes { Process }
-import ./services
 
 fn corrections_for(facts: Facts) -> List<Correction> {
   propose_all(audit.audit(facts), facts.snapshot)
@@ -61,7 +59,7 @@ data SomeProcess { pid: Number, binary: Binary, parent: Number?, argument: Argum
 data SomeService { is_db: Bool, argument: Argument?, names: Number?, age: Age }
 
 fn some_facts(listed: [SomeService], running: [SomeProcess]) -> Facts {
-  var expected = List<services.Service>(), files = List<(Text, PidFile)>()
+  var expected = List<Service>(), files = List<(Text, PidFile)>()
   for index, one in listed.first_items(4) {
     args: List<Text> = if one.argument is some(argument) { [argument.name] } else { [] }
     expected.push(service("{index}", if one.is_db { :db } else { :web }, args))
