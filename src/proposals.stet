@@ -117,12 +117,17 @@ pub spec fn is_harmless_to(facts: Facts, index: Size, correction: Correction) ->
 }
 
 pub spec fn is_harmless(facts: Facts, correction: Correction) -> Bool {
-  any index in 0..facts.services.size { is_harmless_to(facts, index, correction) }
+  every index, service in facts.services {
+    if service.listing.file == correction.file { is_harmless_to(facts, index, correction) }
+  }
 }
 
 pub proof fn corrections_are_harmless(facts: Facts) {
-  claim every correction in propose_all(audit.audit(facts), facts.snapshot) {
-    is_harmless(facts, correction)
+  require services.have_separate_files(facts.services)
+  claim every finding in audit.audit(facts) {
+    every correction: Correction {
+      if calls_for(finding, correction) { is_harmless(facts, correction) }
+    }
   }
 
   findings = audit.audit(facts)

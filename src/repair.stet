@@ -26,13 +26,13 @@ pub type Outcome =
   | failed(reason: Text)
 
 // Whether the latest look at any file was at this one, and found it as the audit did, with nobody
-// known to be writing it.
+// known to be writing it. This doesn't call `is_unchanged`, since it's there to check that.
 spec fn was_just_seen(name: Str, was: Fingerprint?) -> Bool {
-  last pid_files.read_one(_, looked_at) returned found
-    and looked_at == name
-    and found is not :unreadable(_)
-    and found.fingerprint() == was
-    and not found.is_open()
+  last pid_files.read_one(_, looked_at) returned found and looked_at == name and match found {
+    :absent => was is none
+    :unreadable(_) => false
+    :present(record) => was == record.fingerprint and not record.is_open
+  }
 }
 
 // `was` is none if the audit saw no file.
@@ -73,7 +73,40 @@ fn rewrite(folder: io.Folder, name: Str, was: Fingerprint, text: Str) -> Outcome
   skipped(moved)
 }
 
+spec fn is_move_of(name: Str, from: Str, to: Str) -> Bool {
+  (from == name and to == aside_name(name)) or (from == aside_name(name) and to == name)
+}
+
+spec fn is_text_of(correction: Correction, bytes: [u8]) -> Bool {
+  correction.target is some(target) and bytes == "{target.pid}\n".bytes
+}
+
 fn change_file(folder: io.Folder, correction: Correction) -> Outcome {
+  // It touches only this file and its place aside, and writes only the target's number.
+  claim never uses files except [
+    files.read,
+    io.Folder.rename,
+    io.Folder.rename_new,
+    io.Folder.swap,
+    io.Folder.stage,
+    io.Folder.save_new,
+  ]
+  claim before io.Folder.rename(_, from, to) { is_move_of(correction.file, from, to) }
+  claim before io.Folder.rename_new(_, from, to) { is_move_of(correction.file, from, to) }
+  claim before io.Folder.swap(_, from, to) { is_move_of(correction.file, from, to) }
+  claim before io.Folder.stage(_, _, bytes, at) {
+    at == aside_name(correction.file) and is_text_of(correction, bytes)
+  }
+
+  claim before io.Folder.save_new(_, name, bytes) {
+    name == correction.file and is_text_of(correction, bytes)
+  }
+
+  // An old file is given up only if it's still unchanged once it has been moved aside.
+  claim if succeeds and result is :applied and correction.was is not none {
+    was_just_seen(aside_name(correction.file), correction.was)
+  }
+
   Correction { file, was, target } = correction
   match (was, target) {
     (some(seen), none) => remove(folder, file, seen)
@@ -114,6 +147,11 @@ fn apply(folder: io.Folder, correction: Correction, offered: [Correction]) -> Ou
 
 // Removes what has been moved aside, by this repair or by one that was killed.
 fn clear_aside(folder: io.Folder) {
+  claim never uses files except [files.read, io.Folder.remove]
+  claim before io.Folder.remove(_, name) {
+    name.starts_with(".") and name.ends_with(".pidaudit-aside")
+  }
+
   for name in folder.list_names() {
     if name.starts_with(".") and name.ends_with(aside_suffix) {
       folder.remove(name, durable: false)
@@ -127,6 +165,21 @@ pub fn repair(folder: io.Folder, saved: Plan) -> List<Outcome> {
   claim never uses change_file except [apply]
   claim never uses files except [files.read, io.Folder.lock, change_file, clear_aside]
 
+  // A repair changes only what's in the plan, and what its own audit, of the plan's scope and in
+  // the same boot, proposes for a file that isn't ambiguous.
+  claim before survey.survey(_, scope) { scope == saved.scope }
+  claim before change_file(_, made) {
+    saved.corrections.has(made)
+      and last survey.survey(_, _) returned facts
+      and facts.snapshot.boot_id == saved.boot_id
+      and any finding in audit.audit(facts) { proposals.calls_for(finding, made) }
+  }
+
+  // No such change harms a running service.
+  claim before change_file(_, made) {
+    last survey.survey(_, _) returned facts and proposals.is_harmless(facts, made)
+  }
+
   _lock = folder.lock(wait: lock_wait)
   if plan.identify(folder) != saved.folder { fail error.other("the plan is for another folder") }
 
@@ -136,6 +189,7 @@ pub fn repair(folder: io.Folder, saved: Plan) -> List<Outcome> {
   }
 
   offered = proposals.propose_all(audit.audit(facts), facts.snapshot)
+  proof proposals.corrections_are_harmless(facts)
   clear_aside(folder)
   outcomes = saved.corrections.map(correction => apply(folder, correction, offered) catch e {
     :failed("{e.reason}")

@@ -98,10 +98,26 @@ fn find_program(text: ProgramPath) -> Executable? {
   }
 }
 
+// Otherwise one service's correction could remove the file of another that's running.
+pub spec fn have_separate_files(listed: [Service]) -> Bool {
+  every i in 0..listed.size {
+    every j in 0..i { listed[i].listing.file != listed[j].listing.file }
+  }
+}
+
 // Checks the listings, and looks up their programs.
 pub fn resolve(listings: [Listing]) -> List<Service> {
+  claim if succeeds {
+    result.map(service => service.listing) == listings and have_separate_files(result)
+  }
+
   var files = Set<Text>()
-  for listing in listings {
+  for index, listing in listings {
+    invariant every i in 0..index { files.has(listings[i].file) }
+    invariant every i in 0..index {
+      every j in 0..i { listings[i].file != listings[j].file }
+    }
+
     if files.has(listing.file) { fail error.other("{listing.file} is listed twice") }
     files.add(listing.file)
   }

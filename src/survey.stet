@@ -28,6 +28,12 @@ pub fn survey(folder: io.Folder, scope: Scope) -> Facts {
       }
   }
 
+  claim if succeeds {
+    result.services.map(service => service.listing) == scope.services
+      and services.have_separate_files(result.services)
+      and result.clock_slack == scope.clock_slack
+  }
+
   expected = services.resolve(scope.services)
   files = pid_files.read_all(folder, scope.services.map(listing => listing.file))
   snapshot = procfs.read_snapshot(files.filter_map((_, file) => file.number()))
