@@ -404,6 +404,7 @@ test "a service that opens its file during a repair, and writes later, keeps it"
 test "a repair clears what a killed one left aside" with scenarios {
   with_plan(() => {
     write_file("run/.mail.pid.pidaudit-aside", "30\n")
+    write_file("run/.mail.pid.pidaudit-undo", "30\n")
     expect run_command("repair run plan").exit_code == 0
     expect pid_file_texts() == ["mail.pid=30", "old.pid=98", "queue.pid=40", "web.pid=10"]
   })

@@ -1,7 +1,8 @@
 // Applies a plan. This is the only module that changes PID files.
 //
 // Services take no lock of ours, and one may write its file just after we've looked at it. So the
-// old file is moved aside in one step, looked at again there, and put back if it has changed.
+// old file is moved aside in one step, looked at again there, and put back if it has changed. No
+// move replaces a file, since that one could be newer still.
 //
 // Nothing is synced, since a PID file means nothing after a power cut.
 import error
@@ -18,6 +19,7 @@ const lock_wait = 30s
 
 const pid_file_mode = 0o644
 const aside_suffix = ".pidaudit-aside"
+const undone_suffix = ".pidaudit-undo"
 
 pub type Outcome =
   | applied
@@ -51,6 +53,8 @@ fn skipped(file: PidFile) -> Outcome {
 
 fn aside_name(name: Str) -> Text { ".{name}{aside_suffix}" }
 
+fn undone_name(name: Str) -> Text { ".{name}{undone_suffix}" }
+
 fn remove(folder: io.Folder, name: Str, was: Fingerprint) -> Outcome {
   aside = aside_name(name)
   folder.rename_new(name, aside, durable: false)
@@ -62,19 +66,32 @@ fn remove(folder: io.Folder, name: Str, was: Fingerprint) -> Outcome {
   skipped(moved)
 }
 
+// Takes our draft out of the old file's place. The service may have written that too by now, and
+// then it's the one to keep.
+fn undo_swap(folder: io.Folder, name: Str, draft: Fingerprint) {
+  undone = undone_name(name)
+  folder.rename_new(name, undone, durable: false)
+  moved = pid_files.read_one(folder, undone)
+  is_newer = moved is :present(_) and not is_unchanged(moved, draft)
+  folder.rename_new(if is_newer { undone } else { aside_name(name) }, name, durable: false)
+}
+
 fn rewrite(folder: io.Folder, name: Str, was: Fingerprint, text: Str) -> Outcome {
   aside = aside_name(name)
   folder.stage(name, text, at: aside, durable: false)
+  staged = pid_files.read_one(folder, aside)
+  draft = staged.fingerprint() else return skipped(staged)
   if not folder.swap(aside, name, durable: false) { fail folder.error(name, :unsupported) }
   moved = pid_files.read_one(folder, aside)
   if is_unchanged(moved, was) { return :applied }
 
-  folder.rename(aside, name, durable: false)
+  undo_swap(folder, name, draft)
   skipped(moved)
 }
 
 spec fn is_move_of(name: Str, from: Str, to: Str) -> Bool {
-  (from == name and to == aside_name(name)) or (from == aside_name(name) and to == name)
+  (from == name and (to == aside_name(name) or to == undone_name(name)))
+    or (to == name and (from == aside_name(name) or from == undone_name(name)))
 }
 
 spec fn is_text_of(correction: Correction, bytes: [u8]) -> Bool {
@@ -82,16 +99,16 @@ spec fn is_text_of(correction: Correction, bytes: [u8]) -> Bool {
 }
 
 fn change_file(folder: io.Folder, correction: Correction) -> Outcome {
-  // It touches only this file and its place aside, and writes only the target's number.
+  // It touches only this file and its places aside, and writes only the target's number. None of
+  // these calls destroys a file.
   claim never uses files except [
     files.read,
-    io.Folder.rename,
     io.Folder.rename_new,
     io.Folder.swap,
     io.Folder.stage,
     io.Folder.save_new,
   ]
-  claim before io.Folder.rename(_, from, to) { is_move_of(correction.file, from, to) }
+
   claim before io.Folder.rename_new(_, from, to) { is_move_of(correction.file, from, to) }
   claim before io.Folder.swap(_, from, to) { is_move_of(correction.file, from, to) }
   claim before io.Folder.stage(_, _, bytes, at) {
@@ -149,11 +166,12 @@ fn apply(folder: io.Folder, correction: Correction, offered: [Correction]) -> Ou
 fn clear_aside(folder: io.Folder) {
   claim never uses files except [files.read, io.Folder.remove]
   claim before io.Folder.remove(_, name) {
-    name.starts_with(".") and name.ends_with(".pidaudit-aside")
+    name.starts_with(".")
+      and (name.ends_with(".pidaudit-aside") or name.ends_with(".pidaudit-undo"))
   }
 
   for name in folder.list_names() {
-    if name.starts_with(".") and name.ends_with(aside_suffix) {
+    if name.starts_with(".") and (name.ends_with(aside_suffix) or name.ends_with(undone_suffix)) {
       folder.remove(name, durable: false)
     }
   }

@@ -1,5 +1,6 @@
 // These begin where the repair's own audit ends, with a correction that it has proposed.
-import system { FakeDisk }
+import system { FakeDisk, OpenFile }
+import unix { FileControl }
 import ./proposals { Target }
 
 with Fs, Disk, FileInfo, FileControl = FakeDisk.new()
@@ -13,7 +14,7 @@ fn put_process(pid: Int, start: Int, state: Str = "S") {
   )
 }
 
-fn folder() -> io.Folder { io.Folder.open_or_create("run") }
+fn run_folder() -> io.Folder { io.Folder.open_or_create("run") }
 
 // Returns every file in the folder, as in "web.pid=10".
 fn texts() -> List<Text> {
@@ -21,12 +22,16 @@ fn texts() -> List<Text> {
 }
 
 fn correction_to(target: Target?) -> Correction {
-  Correction { file: "web.pid", was: pid_files.read_one(folder(), "web.pid").fingerprint(), target }
+  Correction {
+    file: "web.pid",
+    was: pid_files.read_one(run_folder(), "web.pid").fingerprint(),
+    target,
+  }
 }
 
 fn carry_out(correction: Correction) -> Outcome {
-  outcome = apply(folder(), correction, [correction])
-  clear_aside(folder())
+  outcome = apply(run_folder(), correction, [correction])
+  clear_aside(run_folder())
   outcome
 }
 
@@ -62,4 +67,86 @@ test "a file that's open for writing is skipped, though nothing is written yet" 
   expect carry_out(correction) == :changed
   writer.write_at(0, "77")
   expect texts() == ["web.pid=77"]
+}
+
+type Writing = in_place | as_new_file
+
+// A service that writes its file around a repair's moves. The moments just before and just after
+// each move are counted from 0, and it writes a new number at each that's in `writes_at`.
+type BusyService { how: Writing, writes_at: List<Int>, moment: Int = 0, last_written: Text? = none }
+
+fn write_number(how: Writing, number: Str) {
+  folder = io.Folder.open_to_edit("run")
+  if how is :as_new_file { _ = FileControl.remove_in(folder.handle, "web.pid") }
+  folder.open_to_write("web.pid", durable: false).write_at(0, number)
+}
+
+fn BusyService.take_turn(edit self) {
+  if @writes_at.has(@moment) {
+    number = "{100 + @moment}"
+    write_number(@how, number) catch e { panic("{e}") }
+    @last_written = number
+  }
+
+  @moment += 1
+}
+
+BusyService is FileControl {
+  fn swap_in(edit self, a: OpenFile, from: [u8], b: OpenFile, to: [u8]) -> FileControl.swap_in {
+    @take_turn()
+    answer = FileControl.swap_in(a, from, b, to)
+    @take_turn()
+    answer
+  }
+
+  fn rename_new_in(
+    edit self,
+    a: OpenFile,
+    from: [u8],
+    b: OpenFile,
+    to: [u8],
+  ) -> FileControl.rename_new_in {
+    @take_turn()
+    answer = FileControl.rename_new_in(a, from, b, to)
+    @take_turn()
+    answer
+  }
+
+  forward reopen,
+    check_write_access_in,
+    open_append,
+    append,
+    set_crash_log,
+    set_crash_file,
+    make_pipe_in,
+    remove_in,
+    remove_folder_in,
+    link_in,
+    symlink_in,
+    any_link_in,
+    chmod_in,
+    chown_in,
+    set_times_in,
+    flock,
+    sync_filesystem,
+    send_to_drive,
+    set_attribute,
+    clone_file
+}
+
+test "however often a service writes its file during a repair, its last write is kept" {
+  put("run/web.pid", "99")
+  put_process(10, start: 5)
+  correction = correction_to(each(none, Target { pid: 10, start: 5 }))
+
+  // It writes before the first move, and then at any of the later moments.
+  var writes_at: List<Int> = [0]
+  for moment in 1..6 {
+    if each(false, true) { writes_at.push(moment) }
+  }
+
+  var service = BusyService { how: each(Writing.all), writes_at }
+  outcome = with FileControl = edit service { carry_out(correction) }
+  expect outcome == :changed and service.moment <= 6
+  expect service.last_written is some(number) and texts() == ["web.pid={number}"]
 }
