@@ -418,3 +418,28 @@ test "a correction that fails is reported, and the rest go on" with scenarios {
     expect pid_file_texts() == ["mail.pid=10", "old.pid=98", "web.pid=10"]
   })
 }
+
+test "a file that's written during a repair isn't deleted if the disk then fails" with scenarios {
+  with_machine(() => {
+    kind = each(Kind.removal, Kind.rewrite)
+    good_changes = each(0..4)
+    var operation = 1
+    loop {
+      main_host().edit_disk(disk => disk.failing_changes = [])
+      main_host().run_function(() => io.remove_tree("one"))
+      plan_one(kind)
+      outcome = interrupt("repair one plan", operation, () => {
+        write_file("one/{kind.file}", "77\n")
+        main_host().edit_disk(disk => disk.failing_changes = [good_changes])
+      }) else break
+
+      // It's in its place, or else where the report says.
+      aside = ".{kind.file}.pidaudit-aside"
+      place = if outcome.stdout.contains(aside) { aside } else { Text(kind.file) }
+      expect scenarios.read_file("one/{place}") == "77\n"
+      operation += 1
+    }
+
+    expect operation > 20  // So the pauses did happen.
+  })
+}

@@ -26,6 +26,7 @@ pub type Outcome =
   | changed   // The file isn't the one that the audit saw.
   | outdated  // The file is the same, but the processes no longer call for this correction.
   | failed(reason: Text)
+  | stranded(place: Text, reason: Text)  // The file was moved aside, and couldn't be put back.
 
 // Whether the latest look at any file was at this one, and found it as the audit did, with nobody
 // known to be writing it. This doesn't call `is_unchanged`, since it's there to check that.
@@ -55,25 +56,29 @@ fn aside_name(name: Str) -> Text { ".{name}{aside_suffix}" }
 
 fn undone_name(name: Str) -> Text { ".{name}{undone_suffix}" }
 
+// If a file has turned up in its place, that one is newer still. If one has gone, its service has
+// removed it.
+fn not_put_back(place: Str, failure: io.Error) -> Outcome {
+  if failure.reason is :exists | :missing { :changed } else { :stranded(place, "{failure.reason}") }
+}
+
 fn remove(folder: io.Folder, name: Str, was: Fingerprint) -> Outcome {
   aside = aside_name(name)
   folder.rename_new(name, aside, durable: false)
   moved = pid_files.read_one(folder, aside)
   if is_unchanged(moved, was) { return :applied }
 
-  // If this finds a file there, that one is newer still.
-  folder.rename_new(aside, name, durable: false)
+  folder.rename_new(aside, name, durable: false) catch e { return not_put_back(aside, e) }
   skipped(moved)
 }
 
-// Takes our draft out of the old file's place. The service may have written that too by now, and
-// then it's the one to keep.
-fn undo_swap(folder: io.Folder, name: Str, draft: Fingerprint) {
+// Takes our draft out of the old file's place, and returns where the file that belongs there is.
+// That's the draft itself, if the service has written it by now.
+fn withdraw(folder: io.Folder, name: Str, draft: Fingerprint) -> Text {
   undone = undone_name(name)
   folder.rename_new(name, undone, durable: false)
   moved = pid_files.read_one(folder, undone)
-  is_newer = moved is :present(_) and not is_unchanged(moved, draft)
-  folder.rename_new(if is_newer { undone } else { aside_name(name) }, name, durable: false)
+  if moved is :present(_) and not is_unchanged(moved, draft) { undone } else { aside_name(name) }
 }
 
 fn rewrite(folder: io.Folder, name: Str, was: Fingerprint, text: Str) -> Outcome {
@@ -85,7 +90,8 @@ fn rewrite(folder: io.Folder, name: Str, was: Fingerprint, text: Str) -> Outcome
   moved = pid_files.read_one(folder, aside)
   if is_unchanged(moved, was) { return :applied }
 
-  undo_swap(folder, name, draft)
+  newest = withdraw(folder, name, draft) catch e { return not_put_back(aside, e) }
+  folder.rename_new(newest, name, durable: false) catch e { return not_put_back(newest, e) }
   skipped(moved)
 }
 
@@ -212,6 +218,8 @@ pub fn repair(folder: io.Folder, saved: Plan) -> List<Outcome> {
   outcomes = saved.corrections.map(correction => apply(folder, correction, offered) catch e {
     :failed("{e.reason}")
   })
+
+  if outcomes.any(outcome => outcome is :stranded(_, _)) { return outcomes }
 
   // The outcomes matter more than the tidying, which the next repair will try again.
   clear_aside(folder) catch e { Log.line("pidaudit: couldn't tidy up: {e}") }
