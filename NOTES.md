@@ -45,5 +45,5 @@
 - A repair moves the old file to `.NAME.pidaudit-aside`, and puts it back if it has just changed,
   unless the service has written a newer one since. Its own draft then goes to `.NAME.pidaudit-undo`.
   One that's killed may leave those there. So does one that can't put a file back, and it says where
-  that is. The next repair deletes them. Rewriting fails on a disk that can't swap two names, such as
-  NFS. Nothing is synced.
+  that is. The next repair deletes them, so no service's file may have such a name.
+- Rewriting fails on a disk that can't swap two names, such as NFS. Nothing is synced.

@@ -11,6 +11,19 @@ pub type Pid = Int where 1 <= it <= max_pid
 // The number is on the first line, so a large file that's misnamed needn't be read whole.
 const head_bytes = 4096
 
+const aside_suffix = ".pidaudit-aside"
+const undone_suffix = ".pidaudit-undo"
+
+// Where a repair moves a file that it removes or replaces.
+pub fn aside_name(name: Str) -> Text { ".{name}{aside_suffix}" }
+
+// Where it moves its own draft, if it has to take that back.
+pub fn undone_name(name: Str) -> Text { ".{name}{undone_suffix}" }
+
+pub fn is_set_aside(name: Str) -> Bool {
+  name.starts_with(".") and (name.ends_with(aside_suffix) or name.ends_with(undone_suffix))
+}
+
 // `has_more` means that other lines follow the number, as in PostgreSQL's postmaster.pid.
 pub type Contents = number(pid: Pid, has_more: Bool) | empty | malformed
 

@@ -8,18 +8,17 @@
 import error
 import io
 import ./audit
-import ./pid_files { Fingerprint, PidFile }
+import ./pid_files { Fingerprint, PidFile, aside_name, undone_name }
 import ./plan { Plan }
 import ./procfs
 import ./proposals { Correction }
+import ./services
 import ./survey
 
 // Anyone who can read the folder can lock it, so we don't wait for ever.
 const lock_wait = 30s
 
 const pid_file_mode = 0o644
-const aside_suffix = ".pidaudit-aside"
-const undone_suffix = ".pidaudit-undo"
 
 pub type Outcome =
   | applied
@@ -51,10 +50,6 @@ fn is_unchanged(file: PidFile, was: Fingerprint?) -> Bool {
 fn skipped(file: PidFile) -> Outcome {
   if file is :unreadable(reason) { :failed(reason) } else { :changed }
 }
-
-fn aside_name(name: Str) -> Text { ".{name}{aside_suffix}" }
-
-fn undone_name(name: Str) -> Text { ".{name}{undone_suffix}" }
 
 // If a file has turned up in its place, that one is newer still. If one has gone, its service has
 // removed it.
@@ -177,9 +172,7 @@ fn clear_aside(folder: io.Folder) {
   }
 
   for name in folder.list_names() {
-    if name.starts_with(".") and (name.ends_with(aside_suffix) or name.ends_with(undone_suffix)) {
-      folder.remove(name, durable: false)
-    }
+    if pid_files.is_set_aside(name) { folder.remove(name, durable: false) }
   }
 }
 
@@ -190,18 +183,20 @@ pub fn repair(folder: io.Folder, saved: Plan) -> List<Outcome> {
   claim never uses files except [files.read, io.Folder.lock, change_file, clear_aside]
 
   // A repair changes only what's in the plan, and what its own audit, of the plan's scope and in
-  // the same boot, proposes for a file that isn't ambiguous.
+  // the same boot, proposes for a file that isn't ambiguous. That's all that
+  // `proposals.corrections_are_harmless` asks for.
   claim before survey.survey(_, scope) { scope == saved.scope }
   claim before change_file(_, made) {
     saved.corrections.has(made)
       and last survey.survey(_, _) returned facts
       and facts.snapshot.boot_id == saved.boot_id
+      and services.have_separate_files(facts.services)
       and any finding in audit.audit(facts) { proposals.calls_for(finding, made) }
   }
 
-  // No such change harms a running service.
-  claim before change_file(_, made) {
-    last survey.survey(_, _) returned facts and proposals.is_harmless(facts, made)
+  // Tidying never deletes a service's file.
+  claim before io.Folder.remove(_, name) {
+    every listing in saved.scope.services { listing.file != name }
   }
 
   _lock = folder.lock(wait: lock_wait)
@@ -213,7 +208,6 @@ pub fn repair(folder: io.Folder, saved: Plan) -> List<Outcome> {
   }
 
   offered = proposals.propose_all(audit.audit(facts), facts.snapshot)
-  proof proposals.corrections_are_harmless(facts)
   clear_aside(folder)
   outcomes = saved.corrections.map(correction => apply(folder, correction, offered) catch e {
     :failed("{e.reason}")

@@ -6,6 +6,7 @@ import io
 import json { Json }
 import system
 import ./evidence
+import ./pid_files
 import ./processes { Executable, FileId, Process }
 
 // Linux keeps this many bytes of a process's name.
@@ -98,6 +99,10 @@ fn find_program(text: ProgramPath) -> Executable? {
   }
 }
 
+pub spec fn are_listed_as(listed: [Service], listings: [Listing]) -> Bool {
+  listed.size == listings.size and every i, service in listed { service.listing == listings[i] }
+}
+
 // Otherwise one service's correction could remove the file of another that's running.
 pub spec fn have_separate_files(listed: [Service]) -> Bool {
   every i in 0..listed.size {
@@ -108,7 +113,11 @@ pub spec fn have_separate_files(listed: [Service]) -> Bool {
 // Checks the listings, and looks up their programs.
 pub fn resolve(listings: [Listing]) -> List<Service> {
   claim if succeeds {
-    result.map(service => service.listing) == listings and have_separate_files(result)
+    are_listed_as(result, listings) and have_separate_files(result)
+  }
+
+  claim if succeeds {
+    every listing in listings { not pid_files.is_set_aside(listing.file) }
   }
 
   var files = Set<Text>()
@@ -119,6 +128,10 @@ pub fn resolve(listings: [Listing]) -> List<Service> {
     }
 
     if files.has(listing.file) { fail error.other("{listing.file} is listed twice") }
+    if pid_files.is_set_aside(listing.file) {
+      fail error.other("{listing.file} is a name that a repair keeps for itself")
+    }
+
     files.add(listing.file)
   }
 

@@ -86,4 +86,6 @@ test "mistakes in the services file are refused" {
   expect refusal(`[{"file": "a", "program": "/opt/run"}]`).contains("is a script")
   expect refusal(`[{"file": "a", "program": "/a"}, {"file": "a", "program": "/b"}]`)
     .contains("twice")
+  expect refusal(`[{"file": ".a.pidaudit-aside", "program": "/a"}]`).contains("keeps for itself")
+  expect refusal(`[{"file": ".a.pidaudit-undo", "program": "/a"}]`).contains("keeps for itself")
 }

@@ -29,7 +29,7 @@ pub fn survey(folder: io.Folder, scope: Scope) -> Facts {
   }
 
   claim if succeeds {
-    result.services.map(service => service.listing) == scope.services
+    services.are_listed_as(result.services, scope.services)
       and services.have_separate_files(result.services)
       and result.clock_slack == scope.clock_slack
   }
