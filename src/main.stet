@@ -1,7 +1,9 @@
 // pidaudit matches a folder of PID files against the running services.
 import cli
 import error
+import file_details
 import io
+import unix
 import ./audit
 import ./pid_files { Pid }
 import ./plan { Plan }
@@ -29,8 +31,17 @@ data AuditOptions {
 Command is cli.Cli
 AuditOptions is cli.Cli { trees as "--tree PID" }
 
+// No command changes a file in any other way, or signals a process.
+claim never uses files except [files.read, plan.save, io.Folder.open_to_edit, repair.repair]
+claim never uses unix.ProcessControl
+claim never uses plan.save except [run_audit]
+
 fn check_plan_path(plan_file: Path, folder: Path, services_file: Path) {
-  if io.is_within(plan_file, folder) { fail error.other("--plan has to be outside the folder") }
+  // A save follows a link to a missing file, which `is_within` doesn't.
+  if io.is_within(plan_file, folder) or io.is_within(file_details.resolve_link(plan_file), folder) {
+    fail error.other("--plan has to be outside the folder")
+  }
+
   if io.is_same_file(plan_file, services_file) { fail error.other("--plan is the services file") }
 }
 
@@ -38,6 +49,20 @@ fn run_audit(folder_path: Path, services_file: Path, options: AuditOptions) -> u
   // An audit writes nothing but its plan.
   claim never uses files except [files.read, plan.save]
   claim if options.plan is none { plan.save never called }
+
+  // The plan is written only where it was found to be outside the folder.
+  claim before plan.save(path, _) {
+    any io.is_within(checked, within) returned false {
+      identical(checked, path) and identical(within, folder_path)
+    }
+  }
+
+  // What it saves is what its findings call for.
+  claim before plan.save(_, saved) {
+    last audit.audit(_) returned findings and every correction in saved.corrections {
+      any finding in findings { proposals.calls_for(finding, correction) }
+    }
+  }
 
   if options.plan is some(file) { check_plan_path(file.path(), folder_path, services_file) }
 
@@ -68,6 +93,8 @@ fn run_repair(folder: Path, plan_file: Path) -> u8 {
 }
 
 fn run(command: Command) -> u8 {
+  claim if command is :audit(_, _, _) { repair.repair never called }
+
   match command {
     :audit(folder, services_file, options) =>
       run_audit(folder.path(), services_file.path(), options)

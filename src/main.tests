@@ -170,6 +170,21 @@ test "an audit that can't run says why" with scenarios {
   })
 }
 
+test "a plan can't reach the folder by a link" with scenarios {
+  with_machine(() => {
+    before = pid_file_texts()
+    main_host().run_function(() => {
+      file_details.make_symlink("run/web.pid", "to-file")
+      file_details.make_symlink("run/queue.pid", "to-missing-file")
+      file_details.make_symlink("run", "to-folder")
+    })
+
+    link = each("to-file", "to-missing-file", "to-folder/web.pid")
+    expect_refusal("audit run services.json --plan {link}", "outside the folder")
+    expect pid_file_texts() == before
+  })
+}
+
 // The same machine, after an audit has saved a plan.
 fn with_plan(scene: fn()) {
   with_machine(() => {

@@ -17,7 +17,12 @@ pub fn identify(folder: io.Folder) -> FileId {
   FileId { device: metadata.device, inode: metadata.inode }
 }
 
-pub fn save(path: Path, plan: Plan) { io.save(path, json.pretty(json.encode(plan)) + "\n") }
+pub fn save(path: Path, plan: Plan) {
+  claim never uses files except [io.save]
+  claim before io.save(written, _) { identical(written, path) }
+
+  io.save(path, json.pretty(json.encode(plan)) + "\n")
+}
 
 pub fn load(path: Path) -> Plan {
   json.decode_saved<Plan>(io.read(path)) catch json.Error(e) {

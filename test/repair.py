@@ -1,6 +1,6 @@
 #!/usr/bin/env python3
 """Repairs the records of real processes, some of which change after the audit."""
-import os, signal, stat, sys
+import os, signal, stat, subprocess, sys
 
 sys.dont_write_bytecode = True
 from harness import *
@@ -20,6 +20,16 @@ os.chmod("run/moved.pid", 0o440)
 
 before = contents()
 audit("--plan", "plan.json")
+
+# A plan may be saved through a link, but not through one that leads into the folder.
+os.symlink("copy.json", "outward")
+audit("--plan", "outward")
+assert os.path.isfile("copy.json")
+for name in "live", "lost":
+    os.symlink(f"run/{name}.pid", f"to-{name}")
+    command = [os.environ["PROGRAM"], "audit", "run", "services.json", "--plan", f"to-{name}"]
+    refusal = subprocess.run(command, capture_output=True, text=True)
+    assert refusal.returncode == 2 and "outside the folder" in refusal.stderr, refusal
 assert contents() == before
 
 # The edit keeps the file's size, and puts its time back.
