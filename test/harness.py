@@ -24,10 +24,10 @@ def track(pid):
     return pid
 
 
-def install(name):
-    """Makes a program that sleeps, under a name that no other process on the machine has."""
+def install(name, original="sleep"):
+    """Copies a program, under a name that no other process on the machine has."""
     path = os.path.abspath(f"bin/{os.getpid()}{name}")
-    shutil.copy(shutil.which("sleep"), path)
+    shutil.copy(shutil.which(original), path)
     return path
 
 

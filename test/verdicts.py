@@ -60,7 +60,8 @@ children[-1].wait()
 wait_for_exec(orphan, program)
 case("orphan", launcher, f"misdirected: {launcher} was the service's launcher")
 
-# A service with a forked worker and a thread, known by its interpreter and an argument.
+# A service with a forked worker and a thread, known by its interpreter and an argument. It gets its
+# own copy of that, since any other Python has no arguments while it exits, and so could be it.
 token = f"pool-{os.getpid()}"
 pool = f"""
 import os, threading, time
@@ -71,8 +72,9 @@ if worker:
     print(worker, thread.native_id, flush=True)
 time.sleep({LIFETIME})
 """
-expect_service("pool", sys.executable, [token])
-leader = spawn(sys.executable, "-c", pool, token, stdout=subprocess.PIPE)
+interpreter = expect_service("pool", install("pool", sys.executable), [token])
+environment = {**os.environ, "PYTHONHOME": sys.base_prefix}
+leader = spawn(interpreter, "-c", pool, token, stdout=subprocess.PIPE, env=environment)
 worker, thread = map(int, children[-1].stdout.readline().split())
 track(worker)
 case("pool", leader, "live")
