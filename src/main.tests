@@ -150,6 +150,55 @@ test "a service that starts during an audit isn't taken for stale" with scenario
   })
 }
 
+test "a number that changes hands during an audit isn't taken for live" with scenarios {
+  with_machine(() => {
+    write_file("one/cron.pid", "50\n")
+    write_file("one.json", `[{"file": "cron.pid", "program": "/bin/cron"}]`)
+
+    // The first has the right time and the second the right program, but neither has both.
+    var operation = 1
+    loop {
+      start_process(50, "sh")
+      outcome = interrupt("audit one one.json", operation, () => {
+        start_process(50, "cron", start: 1 << 40)
+      }) else break
+
+      expect outcome.exit_code == 1 and not outcome.stdout.contains("live")
+      operation += 1
+    }
+
+    expect operation > 20  // So the pauses did happen.
+  })
+}
+
+test "whichever call fails in an audit, a running service's file gets no correction"
+    with scenarios {
+  with_machine(() => {
+    write_file("one/web.pid", "10\n")
+    write_file("one.json", `[{"file": "web.pid", "program": "/bin/web"}]`)
+
+    var good_calls = 0, has_failed = true
+    while has_failed {
+      main_host().edit_disk(disk => disk.failing_calls = [good_calls])
+      expect not run_command("audit one one.json").stdout.contains("Proposed")
+      main_host().edit_disk(disk => has_failed = disk.failing_calls.is_empty())
+      good_calls += 1
+    }
+
+    expect good_calls > 20  // So the failures did happen.
+  })
+}
+
+test "a file may be dated at either end of time" with scenarios {
+  with_machine(() => {
+    seconds = each(Int.min_value(), Int.max_value())
+    time = system.FileTime.from_seconds(seconds)
+    main_host().run_function(() => file_details.set_times("run/web.pid", time, time))
+    expect run_command("audit run services.json").stdout
+      .starts_with(if seconds < 0 { "web.pid    ambiguous" } else { "web.pid    live" })
+  })
+}
+
 fn expect_refusal(command: Str, words: Str) {
   outcome = run_command(command)
   expect outcome.exit_code == 2 and outcome.stdout == "" and outcome.stderr.contains(words)

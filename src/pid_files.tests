@@ -49,3 +49,17 @@ test "only the head of a large file is read" {
     and record.contents == :number(7, true)
     and record.fingerprint.head.size == head_bytes
 }
+
+test "a long file isn't judged as if its head were all of it" {
+  Fs.files["run/big.pid"] = concat([" ".repeat(head_bytes - 1), each("77", " 7")])
+  expect read_one(io.Folder.open_to_read("run"), "big.pid") is :present(record)
+    and record.contents == :malformed
+}
+
+test "a file's time is when it was modified, and not when it was read" {
+  Fs.files["run/web.pid"] = copy "7".bytes
+  modified = system.FileTime.from_seconds(1000)
+  file_details.set_times("run/web.pid", modified, system.FileTime.from_seconds(2000))
+  expect read_one(io.Folder.open_to_read("run"), "web.pid") is :present(record)
+    and record.written == Moment.from_seconds(1000)
+}

@@ -76,3 +76,44 @@ test "a thread is put under its process" {
   put("/proc/21/status", "Name:\tcat\nTgid:\t20\nPid:\t21\n")
   expect read_unlisted(21) is :running(thread) and thread.is_thread and thread.parent == 20
 }
+
+test "a process that started after /proc was listed isn't taken for a thread" {
+  put("/proc/21/stat", stat_line())
+  put("/proc/21/status", "Tgid:\t21\n")
+  expect read_unlisted(21) is :running(newer) and not newer.is_thread and newer.parent == 2161
+}
+
+test "a number is hidden if it can't be told from a thread's" {
+  put("/proc/21/stat", stat_line())
+  if each(true, false) { put("/proc/21/status", "Name:\tcat\n") }
+  expect read_unlisted(21) is :hidden
+}
+
+test "a stat file that's garbled or fails doesn't mean that the process has gone" {
+  put("/proc/21/stat", "21 (cat) S")
+  expect read_process(21) fails io.Error { reason: :invalid, .. }
+
+  put("/proc/21/stat", stat_line())
+  Fs.failing_calls = [0]
+  expect read_process(21) fails io.Error { reason: :other, .. }
+}
+
+test "a kernel thread runs no program" {
+  put("/proc/2/stat", stat_line(flags: 0x20_8040))
+  expect read_process(2) is :running(thread) and thread.program is :kernel
+}
+
+test "a program with no real path counts as deleted only if the memory map says so" {
+  put("/bin/cat", "")
+  is_deleted = each(true, false)
+  put(
+    "/proc/21/maps",
+    "10-20 r-xp 0 fe:00 9   /bin/cat{if is_deleted { " (deleted)" } else { "" }}\n",
+  )
+  file_details.make_symlink("/bin/cat", "/proc/21/exe")
+
+  Disk.real_path.answer_next(:failed(:missing))
+  expect read_program(21, 0x10) is :known(program)
+    and program.path == "/bin/cat"
+    and program.is_deleted == is_deleted
+}

@@ -77,6 +77,12 @@ test "a program's links are followed, and it needn't be installed" {
   expect services[1].installed is none
 }
 
+test "a program needn't be readable" {
+  Fs.files["/opt/webd"] = copy "ELF".bytes
+  file_details.chmod("/opt/webd", 0o111)
+  expect load(`[{"file": "a", "program": "/opt/webd"}]`)[0].installed?.path == "/opt/webd"
+}
+
 test "mistakes in the services file are refused" {
   Fs.files["/opt/run"] = copy "#!/bin/sh".bytes
   expect refusal(`[{"file": "../a", "program": "/a"}]`).contains("a file in the folder")
