@@ -41,6 +41,26 @@ test "a worker is the wrong process, but a successor may be the right one" {
   expect judged(naming(11), [leader, successor]) == (:ambiguous, :child)
 }
 
+test "a fork is a survivor if the file names the leader of just its group, or just its session" {
+  fork = Process { ..process(11, :web), is_fork: true }
+  survivor = each(Process { ..fork, group: 10 }, Process { ..fork, session: 10 })
+  expect judged(naming(10), [survivor]) == (:ambiguous, :survivor)
+}
+
+test "a thread is the wrong process even if it's no fork, but a grandchild may be right" {
+  leader = process(10, :web)
+  thread = Process { ..leader, pid: 11, parent: 10, is_thread: true }
+  expect judged(naming(11), [leader, thread]) == (:misdirected, :worker)
+
+  worker = worker_of(leader, 11)
+  expect judged(naming(12), [leader, worker, worker_of(worker, 12)]) == (:ambiguous, :child)
+}
+
+test "a file is dated in the future if it's ahead by more than the slack" {
+  expect judged(naming(10, 1h + 62s), [process(10, :shell)]) == (:misdirected, :stranger)
+  expect judged(naming(10, 1h + 63s), [process(10, :shell)]) == (:ambiguous, :undated)
+}
+
 test "a changed clock makes a case ambiguous, and never condemns the service" {
   expect judged(naming(10, -100_000h), [process(10, :web)]) == (:ambiguous, :too_new)
   expect judged(naming(10, 100_000h), [process(10, :web)]) == (:live, :confirmed)

@@ -43,3 +43,47 @@ test "a loop of parents does no harm" {
   trees = Trees(machine([process(30, 31, 30), process(31, 30, 30), process(32, 31, 32)]), [32])
   expect trees.place(32) == :inside and trees.place(30) == :outside
 }
+
+test "an orphan in a group of its own is inside if it kept the session" {
+  job = Process { pid: 32, parent: 1, group: 32, session: 20 }
+  expect Trees(machine([job]), [20]).place(32) == :inside
+}
+
+test "init may have adopted a process, even one in its own session" {
+  expect Trees(machine([process(30, 1, 1)]), [20]).place(30) == :adopted
+}
+
+test "an orphan needs to be newer than only the oldest root" {
+  running = [process(30, 1, 30, 60), process(40, 10, 40, 70)]
+  expect Trees(machine(running), [40, 20]).place(30) == :adopted
+}
+
+test "neither a tree's ancestor nor init's thread is an orphan, however new" {
+  thread = Process { ..process(33, 1, 1), is_thread: true }
+  trees = Trees(machine([process(30, 1, 30), process(31, 30, 31), thread]), [31])
+  expect trees.place(each(30, 33)) == :outside
+}
+
+// With so few numbers, they make chains and loops.
+type Number = Int where 2 <= it <= 7
+data Relatives { pid: Number, parent: Number?, group: Number?, session: Number? }
+
+test "what's inside agrees with a plain search" (all: List<Relatives>, root: Number) {
+  running = [process(root, none, root)] + all.map(one => {
+    Process { pid: one.pid, parent: one.parent, group: one.group, session: one.session }
+  })
+
+  snapshot = machine(running)
+
+  // Each pass adds what has a relative inside, and no chain is longer than the list.
+  var inside: List<Pid> = [root]
+  for _ in running {
+    for pid, one in snapshot.running {
+      relatives = [one.parent, one.group, one.session].filter_map(relative => relative)
+      if relatives.any(relative => inside.has(relative)) { inside.push_unique(pid) }
+    }
+  }
+
+  trees = Trees(snapshot, [root])
+  for pid in snapshot.running.keys() { expect (trees.place(pid) is :inside) == inside.has(pid) }
+}
