@@ -12,6 +12,14 @@
 - **Is a lone survivor the service?** A worker that outlived its master can look just like a daemon
   that forked. It's ambiguous if the file names the leader of its session or group, and is otherwise
   taken for the service, unless `args` rule it out.
+- **Should a repair restore what an earlier one left aside?** If a service writes its file just as
+  it's moved, and the repair is then killed or can't put it back, that file is left aside, and the
+  next repair deletes it. That falls short of rule 5. Restoring it would be a change that no audit
+  proposed, so I left it. A new audit still finds the service.
+- **Is a newer process whose program can't be read always someone else?** If it doesn't have the
+  service's name either, its file is called recycled. That's wrong for a service that renamed itself,
+  if the clock was set forward beyond the slack and the audit isn't run as root. But calling it
+  ambiguous would hide most recycled numbers from such an audit.
 
 ## Rules that must always hold
 1. A matching number alone never proves that a service is alive.
@@ -41,6 +49,7 @@
 - A file has changed if its inode, size, modification time, mode, owner or first 4,096 bytes have.
 - A rewritten file keeps its owner and mode. A new one belongs to whoever repairs, with mode 644 less
   the umask.
+- `--plan` may be a link, unless it leads into the folder, even to a missing file.
 - A plan is refused for another folder, or after a reboot. A repair waits up to 30 seconds for another.
 - A repair moves the old file to `.NAME.pidaudit-aside`, and puts it back if it has just changed,
   unless the service has written a newer one since. Its own draft then goes to `.NAME.pidaudit-undo`.
