@@ -28,6 +28,12 @@ test "what may be a launcher that's still at work keeps its file" {
   expect offer(naming(20), [process(20, :shell)]) == "leave"
 }
 
+test "a service whose program can't be read keeps its file after the clock is set forward" {
+  renamed = Process { ..process(10, :web), program: :hidden, name: "main-loop" }
+  args: List<Text> = each([], ["serving"])
+  expect offer(naming(10, -1h), [Process { ..renamed, args }]) == "leave"
+}
+
 test "live, stopped, unreadable and ambiguous cases are left" {
   web = process(10, :web)
   expect offer(each(naming(10), naming(10, -1h), holding(:malformed), :unreadable("")), [web])

@@ -79,6 +79,20 @@ worker, thread = map(int, children[-1].stdout.readline().split())
 track(worker)
 case("pool", leader, "live")
 
+# Once its main thread has ended, not even root can read a process's program. This one has also
+# renamed itself, and seems newer than its file.
+headless = f"""
+import ctypes, threading, time
+threading.Thread(target=time.sleep, args=({LIFETIME},)).start()
+with open("/proc/self/comm", "w") as name:
+    name.write("main-loop")
+ctypes.CDLL(None).pthread_exit(0)
+"""
+interpreter = expect_service("headless", install("headless", sys.executable))
+renamed = spawn(interpreter, "-c", headless, env=environment)
+wait_until(lambda: ") Z " in open(f"/proc/{renamed}/stat").read())
+case("headless", renamed, "ambiguous", age=3600)
+
 os.mkfifo("run/pipe.pid")
 os.symlink("live.pid", "run/link.pid")
 expected.update(pipe="unreadable", link="unreadable")
