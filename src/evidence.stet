@@ -46,6 +46,14 @@ pub spec fn resembles(service: Service, process: Process) -> Bool {
     and (process.args.size == 0 or has_words(process.args, service.listing.args))
 }
 
+// Its program can't be read, and it has no arguments that rule it out. Its name is no evidence
+// against it, since a process can choose that.
+spec fn is_unidentified(service: Service, process: Process) -> Bool {
+  process.program is :hidden
+    and not process.is_thread
+    and (process.args.size == 0 or has_words(process.args, service.listing.args))
+}
+
 // It's a thread, or a child of one of the service's processes.
 pub spec fn is_underling(snapshot: Snapshot, service: Service, process: Process) -> Bool {
   process.is_thread
@@ -69,4 +77,5 @@ pub spec fn may_be_right(snapshot: Snapshot, service: Service, pid: Pid) -> Bool
     or (snapshot.running.get(pid) is some(process)
       and resembles(service, process)
       and not is_instance(service, process))
+    or (snapshot.running.get(pid) is some(process) and is_unidentified(service, process))
 }
