@@ -16,10 +16,6 @@
   it's moved, and the repair is then killed or can't put it back, that file is left aside, and the
   next repair deletes it. That falls short of rule 5. Restoring it would be a change that no audit
   proposed, so I left it. A new audit still finds the service.
-- **Is a newer process whose program can't be read always someone else?** If it doesn't have the
-  service's name either, its file is called recycled. That's wrong for a service that renamed itself,
-  if the clock was set forward beyond the slack and the audit isn't run as root. But calling it
-  ambiguous would hide most recycled numbers from such an audit.
 
 ## Rules that must always hold
 1. A matching number alone never proves that a service is alive.
@@ -35,6 +31,9 @@
   if it names a process that's no service's.
 - A program that an upgrade deleted or replaced still counts. One that merely has the same name, such
   as an older version or a container's copy, makes the case ambiguous.
+- A file that names a process whose program can't be read is ambiguous, unless that's newer than the
+  file and `args` rule it out. So without root, list `args` to have other users' numbers called
+  recycled.
 - A zombie has exited. A thread's number is never the service's.
 - A child that fits its parent's service, but ran the program afresh or left the session, may be a
   successor, so a file that names it is ambiguous.

@@ -30,6 +30,7 @@ pub table Cause   | verdict: Verdict | phrase: Str {
   idle            | :stopped         | "no file"
   contested       | :ambiguous       | "fits, but another service's file names it too"
   too_new         | :ambiguous       | "fits, but started after the file was written, unless the clock was changed"
+  unidentified    | :ambiguous       | "is newer than the file, unless the clock was changed, but its program can't be read"
   outside         | :ambiguous       | "fits, but is outside the inspected trees"
   lookalike       | :ambiguous       | "resembles the service, but its program or arguments can't be confirmed"
   child           | :ambiguous       | "fits, but so does its parent, so it may be a worker or a successor"
@@ -92,19 +93,23 @@ fn judge_similar(
   if facts.timing(process, record) is :after_file { :too_new } else { :contested }
 }
 
-// For a process that isn't the service. `assigned` has the processes that are some service.
+// For a process that isn't like the service. `assigned` has the processes that are some service.
 fn judge_foreign(
   facts: Facts,
+  service: Service,
   record: Record,
   process: Process,
   found: read Process?,
   assigned: Set<Pid>,
 ) -> Cause {
   timing = facts.timing(process, record)
-  if timing is :after_file { return :reused }
+  if timing is :after_file {
+    return if service.may_hide_in(process) { :unidentified } else { :reused }
+  }
+
+  if process.program is :hidden { return :hidden }
   if assigned.has(process.pid) { return :other_service }
   if timing is :unknown { return :undated }
-  if process.program is :hidden { return :hidden }
   if found is some(child) and child.parent == process.pid { :launcher } else { :stranger }
 }
 
@@ -144,7 +149,7 @@ fn judge_listed(facts: Facts, service: Service, matched: Match, assigned: Set<Pi
       pid => judge_exited(pid, found),
       process => {
         if service.fit(process) is :no {
-          judge_foreign(facts, record, process, found, assigned)
+          judge_foreign(facts, service, record, process, found, assigned)
         } else {
           judge_similar(facts, service, record, process, found)
         }

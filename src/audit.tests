@@ -78,6 +78,15 @@ test "what can't be confirmed is ambiguous" {
   expect audit(facts)[0].cause == :hidden
 }
 
+test "a newer process whose program can't be read is someone else only if more than time says so" {
+  hidden = Process { pid: 10, start: 360_000, args: ["cron"] }
+  expect judged(naming(10, -1h), [hidden]) == (:ambiguous, :unidentified)
+  expect judged(naming(10, -1h), [Process { ..hidden, is_thread: true }]) == (:recycled, :reused)
+
+  with_args = [service("web", :web, ["--port"])]
+  expect audit(facts_of(with_args, [("web", naming(10, -1h))], [hidden]))[0].cause == :reused
+}
+
 test "a dead number is ambiguous if there are two candidates, or the file is still open" {
   expect judged(naming(9), [process(10, :web), process(11, :web)]) == (:ambiguous, :exited)
   expect judged(holding(:number(9, false), is_open: true), []) == (:ambiguous, :exited)

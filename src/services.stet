@@ -77,6 +77,13 @@ pub fn Service.fit(self, process: Process) -> Fit {
   if process.args.is_empty() { :maybe } else { :no }
 }
 
+// Whether only its program could show that the process isn't the service, and that can't be read.
+pub fn Service.may_hide_in(self, process: Process) -> Bool {
+  process.program is :hidden
+    and not process.is_thread
+    and (process.args.is_empty() or has_args(process.args, @listing.args))
+}
+
 fn is_script(program: Path) -> Bool {
   // A program may be executable without being readable, but a script can't.
   file = io.open(program) catch io.Error { reason: :denied, .. } { return false }
