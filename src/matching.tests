@@ -63,6 +63,9 @@ test "arguments tell services of one program apart" {
 test "a process that an unlisted file may rightly name isn't given to a service" {
   web = [service("web", :web)]
   running = [process(10, :web)]
-  expect match_services(facts_of(web, [("x.pid", naming(10))], running)) == [:unclear([10])]
-  expect match_services(facts_of(web, [("x.pid", naming(10, -1h))], running)) == [:found(10)]
+  expect match_services(facts_of(web, [("x.pid", naming(9))], running)) == [:found(10)]
+
+  // The clock may have been set either way since.
+  shift = each(0s, -1h, 9h)
+  expect match_services(facts_of(web, [("x.pid", naming(10, shift))], running)) == [:unclear([10])]
 }
