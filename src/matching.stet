@@ -99,7 +99,17 @@ pub spec fn Facts.leaves_only(self, service: Service, only: Pid?) -> Bool {
   }
 }
 
-// The process is in the trees, runs the service at this index, and couldn't be any other.
+// Every file that holds this number is a listed service's.
+pub spec fn Facts.is_named_only_by_listed(self, pid: Pid) -> Bool {
+  every name, file in @files {
+    if file is :present(record) and record.contents is :number(number, _) and number == pid {
+      any service in @services { service.listing.file == name }
+    }
+  }
+}
+
+// The process is in the trees, runs the service at this index, and couldn't be any other, whether
+// that's listed or not.
 pub spec fn Facts.singles_out(self, index: Size, pid: Pid) -> Bool {
   some(service) = @services.get(index) else return false
   process = @snapshot.running.get(pid) else return false
@@ -107,6 +117,7 @@ pub spec fn Facts.singles_out(self, index: Size, pid: Pid) -> Bool {
   evidence.is_main_process(@snapshot, service, pid)
     and @trees.place(pid) is :inside
     and every i, other in @services { i == index or not evidence.resembles(other, process) }
+    and @is_named_only_by_listed(pid)
 }
 
 // What each kind of match has to rest on.
@@ -159,6 +170,10 @@ pub fn Facts.unlisted_files(self) -> List<Text> {
 
 // Returns the processes that may belong to services which we weren't told about.
 fn Facts.unlisted_processes(self) -> List<Pid> {
+  claim every pid: Pid {
+    if @snapshot.running.has(pid) { result.has(pid) or @is_named_only_by_listed(pid) }
+  }
+
   @unlisted_files().filter_map(name => {
     :present(record) = try @files.get(name) else return none
     :number(pid, _) = record.contents else return none
@@ -192,6 +207,9 @@ fn Facts.recorded_processes(self) -> List<Pid?> {
 // Looks for a service whose file doesn't show where it is.
 fn Facts.search(self, index: Size, taken: Set<Pid>, unlisted: [Pid]) -> Match {
   proved require every pid in taken { @is_spoken_for(pid) }
+  proved require every pid: Pid {
+    if @snapshot.running.has(pid) { unlisted.has(pid) or @is_named_only_by_listed(pid) }
+  }
 
   claim result is not :recorded(_)
   claim @supports(index, result)
