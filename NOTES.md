@@ -41,8 +41,8 @@
   have started is live if a file names it, but is too uncertain to be given a record.
 - A service that runs only outside the trees, or that /proc's hidepid conceals, counts as not
   running, though a file that names its process is ambiguous.
-- A process isn't given a record if it could be another service, or if an unlisted file may rightly
-  name it.
+- A process isn't given a record if it could be another service, or if an unlisted file names it,
+  however old that is.
 - A file that isn't live is ambiguous while some process has it open for writing.
 - The number is on a file's first line. A file with more lines may be removed, but isn't rewritten.
 - A file has changed if its inode, size, modification time, mode, owner or first 4,096 bytes have.

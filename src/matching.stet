@@ -168,17 +168,12 @@ pub fn Facts.unlisted_files(self) -> List<Text> {
   @files.keys().filter(name => not listed.has(name))
 }
 
-// Returns the processes that may belong to services which we weren't told about.
-fn Facts.unlisted_processes(self) -> List<Pid> {
-  claim every pid: Pid {
-    if @snapshot.running.has(pid) { result.has(pid) or @is_named_only_by_listed(pid) }
-  }
+// Returns the numbers that may belong to services which we weren't told about. An old file counts
+// too, since the clock may have been set forward.
+fn Facts.unlisted_numbers(self) -> List<Pid> {
+  claim every pid: Pid { result.has(pid) or @is_named_only_by_listed(pid) }
 
-  @unlisted_files().filter_map(name => {
-    :present(record) = try @files.get(name) else return none
-    :number(pid, _) = record.contents else return none
-    if @timing(try @snapshot.running.get(pid), record) is :after_file { none } else { pid }
-  })
+  @unlisted_files().filter_map(name => (try @files.get(name)).number())
 }
 
 // Whether the process fits the service at this index, and couldn't be any of the others.
@@ -207,9 +202,7 @@ fn Facts.recorded_processes(self) -> List<Pid?> {
 // Looks for a service whose file doesn't show where it is.
 fn Facts.search(self, index: Size, taken: Set<Pid>, unlisted: [Pid]) -> Match {
   proved require every pid in taken { @is_spoken_for(pid) }
-  proved require every pid: Pid {
-    if @snapshot.running.has(pid) { unlisted.has(pid) or @is_named_only_by_listed(pid) }
-  }
+  proved require every pid: Pid { unlisted.has(pid) or @is_named_only_by_listed(pid) }
 
   claim result is not :recorded(_)
   claim @supports(index, result)
@@ -241,7 +234,7 @@ pub fn match_services(facts: Facts) -> List<Match> {
   }
 
   prove every pid in taken { facts.is_spoken_for(pid) }
-  unlisted = facts.unlisted_processes()
+  unlisted = facts.unlisted_numbers()
 
   var matches = List<Match>()
   for index, named in recorded {
