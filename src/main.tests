@@ -474,6 +474,28 @@ test "a repair clears what a killed one left aside" with scenarios {
   })
 }
 
+test "a repair keeps a running service's file that an earlier one left aside" with scenarios {
+  with_machine(() => {
+    // With two candidates, only that file says which is the service.
+    start_process(50, "cron")
+    start_process(51, "cron")
+    aside = each("run/.cron.pid.pidaudit-aside", "run/.cron.pid.pidaudit-undo")
+    write_file(aside, "51\n")
+
+    expect run_command("audit run services.json --plan plan").exit_code == 1
+    outcome = run_command("repair run plan")
+    expect scenarios.read_file(aside) == "51\n"
+    expect outcome.exit_code == 1 and outcome.stdout.count("done") == 4
+  })
+}
+
+test "something aside that can't be deleted doesn't stop a repair" with scenarios {
+  with_plan(() => {
+    write_file("run/.x.pidaudit-aside/notes", "")
+    expect run_command("repair run plan").stdout.count("done") == 4
+  })
+}
+
 test "a correction that fails is reported, and the rest go on" with scenarios {
   with_plan(() => {
     main_host().edit_disk(disk => disk.write_errors_one_in = 1)
