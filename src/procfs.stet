@@ -138,6 +138,9 @@ pub fn is_running(pid: Pid, start: Ticks) -> Bool {
   read_stat(pid) is some(stat) and stat.process.start == start and not stat.has_exited
 }
 
+// Whether any process or thread has this number, even one that we may not see.
+pub fn is_in_use(pid: Pid) -> Bool { read_process(pid) is not :gone }
+
 // Reads every process, and whatever else has one of the `named` numbers.
 pub fn read_snapshot(named: [Pid]) -> Snapshot {
   now = Clock.now()

@@ -163,6 +163,24 @@ fn apply(folder: io.Folder, correction: Correction, offered: [Correction]) -> Ou
   }
 }
 
+// Whether the latest look at any file was at this one, and found that no running service would miss
+// it: it's one that the plan gives up, it names no process, or it says just what the plan and the
+// audit agree that its service's file should.
+spec fn was_just_found_spent(name: Str, planned: [Correction], offered: [Correction]) -> Bool {
+  last pid_files.read_one(_, looked_at) returned found
+    and looked_at == name
+    and found is :present(record)
+    and not record.is_open
+    and (record.contents is :empty
+      or (any correction in planned { correction.was == record.fingerprint })
+      or (record.contents is :number(pid, _) and last procfs.is_in_use(pid) returned false)
+      or (record.contents is :number(pid, false) and any correction in planned {
+        offered.has(correction)
+          and correction.target?.pid == pid
+          and (name == aside_name(correction.file) or name == undone_name(correction.file))
+      }))
+}
+
 // Removes what has been moved aside, by this repair or by one that was killed.
 fn clear_aside(folder: io.Folder) {
   claim never uses files except [files.read, io.Folder.remove]
@@ -197,6 +215,12 @@ pub fn repair(folder: io.Folder, saved: Plan) -> List<Outcome> {
   // Tidying never deletes a service's file.
   claim before io.Folder.remove(_, name) {
     every listing in saved.scope.services { listing.file != name }
+  }
+
+  // Nor one that was moved aside, if a running service may still need it.
+  claim before io.Folder.remove(_, name) {
+    last proposals.propose_all(_, _) returned proposed
+      and was_just_found_spent(name, saved.corrections, proposed)
   }
 
   _lock = folder.lock(wait: lock_wait)
