@@ -13,9 +13,9 @@
   that forked. It's ambiguous if the file names the leader of its session or group, and is otherwise
   taken for the service, unless `args` rule it out.
 - **Should a repair restore what an earlier one left aside?** If a service writes its file just as
-  it's moved, and the repair is then killed or can't put it back, that file is left aside, and the
-  next repair deletes it. That falls short of rule 5. Restoring it would be a change that no audit
-  proposed, so I left it. A new audit still finds the service.
+  it's moved, and the repair is then killed or can't put it back, that file is left aside. Later
+  repairs keep it and report it, but the administrator has to move it back, since that would be a
+  change that no audit proposed.
 
 ## Rules that must always hold
 1. A matching number alone never proves that a service is alive.
@@ -53,5 +53,8 @@
 - A repair moves the old file to `.NAME.pidaudit-aside`, and puts it back if it has just changed,
   unless the service has written a newer one since. Its own draft then goes to `.NAME.pidaudit-undo`.
   One that's killed may leave those there. So does one that can't put a file back, and it says where
-  that is. The next repair deletes them, so no service's file may have such a name.
+  that is. No service's file may have such a name.
+- A repair deletes a file aside if nobody is known to be writing it, and it's empty, names no
+  process, is one that the plan gives up, or says just what the repair is to write. It keeps any
+  other, lists it, skips that file's correction, and exits with 1. An audit doesn't list them.
 - Rewriting fails on a disk that can't swap two names, such as NFS. Nothing is synced.

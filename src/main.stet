@@ -87,9 +87,10 @@ fn run_audit(folder_path: Path, services_file: Path, options: AuditOptions) -> u
 
 fn run_repair(folder: Path, plan_file: Path) -> u8 {
   saved = plan.load(plan_file)
-  outcomes = repair.repair(io.Folder.open_to_edit(folder), saved)
-  io.write_stdout(report.outcomes_table(saved.corrections, outcomes))
-  if outcomes.all(outcome => outcome is :applied) { all_well } else { needs_attention }
+  repair.Summary { outcomes, kept } = repair.repair(io.Folder.open_to_edit(folder), saved)
+  io.write_stdout(report.outcomes_table(saved.corrections, outcomes) + report.kept_table(kept))
+  is_done = kept.is_empty() and outcomes.all(outcome => outcome is :applied)
+  if is_done { all_well } else { needs_attention }
 }
 
 fn run(command: Command) -> u8 {

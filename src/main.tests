@@ -489,6 +489,30 @@ test "a repair keeps a running service's file that an earlier one left aside" wi
   })
 }
 
+test "a file that's kept aside is reported, and holds up only its own correction" with scenarios {
+  with_plan(() => {
+    write_file("run/.mail.pid.pidaudit-undo", "20\n")
+    expect run_command("repair run plan") == CommandResult {
+      exit_code: 1,
+      stdout: """
+        db.pid     remove          done
+        cache.pid  remove          done
+        mail.pid   rewrite for 30  skipped: .mail.pid.pidaudit-undo is in the way
+        queue.pid  create for 40   done
+
+        Left aside, and may be a running service's. Move each back or delete it:
+        .mail.pid.pidaudit-undo
+
+        """,
+    }
+
+    // It's spent once its process has gone.
+    end_process(20)
+    _ = run_command("repair run plan")
+    expect pid_file_texts() == ["mail.pid=30", "old.pid=98", "queue.pid=40", "web.pid=10"]
+  })
+}
+
 test "something aside that can't be deleted doesn't stop a repair" with scenarios {
   with_plan(() => {
     write_file("run/.x.pidaudit-aside/notes", "")

@@ -8,7 +8,7 @@
 import error
 import io
 import ./audit
-import ./pid_files { Fingerprint, PidFile, aside_name, undone_name }
+import ./pid_files { Fingerprint, PidFile, Record, aside_name, undone_name }
 import ./plan { Plan }
 import ./procfs
 import ./proposals { Correction }
@@ -26,6 +26,10 @@ pub type Outcome =
   | outdated  // The file is the same, but the processes no longer call for this correction.
   | failed(reason: Text)
   | stranded(place: Text, reason: Text)  // The file was moved aside, and couldn't be put back.
+  | obstructed(place: Text)              // An earlier repair left a file there, which was kept.
+
+// `outcomes` are in the plan's order. `kept` names the files aside that a service may still need.
+pub data Summary { outcomes: List<Outcome>, kept: List<Text> }
 
 // Whether the latest look at any file was at this one, and found it as the audit did, with nobody
 // known to be writing it. This doesn't call `is_unchanged`, since it's there to check that.
@@ -181,22 +185,49 @@ spec fn was_just_found_spent(name: Str, planned: [Correction], offered: [Correct
       }))
 }
 
-// Removes what has been moved aside, by this repair or by one that was killed.
-fn clear_aside(folder: io.Folder) {
+// Whether a correction moves files to this name.
+fn is_place_for(correction: Correction, name: Str) -> Bool {
+  name == aside_name(correction.file) or name == undone_name(correction.file)
+}
+
+// Whether a file that's aside can go. A service may have written it just as it was moved.
+fn is_spent(name: Str, record: Record, planned: [Correction], offered: [Correction]) -> Bool {
+  if record.is_open { return false }
+  if planned.any(correction => correction.was == record.fingerprint) { return true }
+  :number(pid, has_more) = record.contents else return record.contents is :empty
+
+  is_draft = not has_more and planned.any(correction => {
+    correction.target?.pid == pid and is_place_for(correction, name) and offered.has(correction)
+  })
+
+  is_draft or not procfs.is_in_use(pid)
+}
+
+// Removes what has been moved aside, by this repair or by an earlier one, and is spent. Returns the
+// names of the rest.
+fn clear_aside(folder: io.Folder, planned: [Correction], offered: [Correction]) -> List<Text> {
   claim never uses files except [files.read, io.Folder.remove]
   claim before io.Folder.remove(_, name) {
     name.starts_with(".")
       and (name.ends_with(".pidaudit-aside") or name.ends_with(".pidaudit-undo"))
   }
 
+  var kept = List<Text>()
   for name in folder.list_names() {
-    if pid_files.is_set_aside(name) { folder.remove(name, durable: false) }
+    if not pid_files.is_set_aside(name) { continue }
+    match pid_files.read_one(folder, name) {
+      :absent => {}
+      :present(record) if is_spent(name, record, planned, offered) =>
+        folder.remove(name, durable: false)
+      else => kept.push(name)
+    }
   }
+
+  kept
 }
 
-// Audits again, and applies each correction that both audits agree on. Returns their outcomes in
-// the plan's order.
-pub fn repair(folder: io.Folder, saved: Plan) -> List<Outcome> {
+// Audits again, and applies each correction that both audits agree on.
+pub fn repair(folder: io.Folder, saved: Plan) -> Summary {
   claim never uses change_file except [apply]
   claim never uses files except [files.read, io.Folder.lock, change_file, clear_aside]
 
@@ -232,14 +263,22 @@ pub fn repair(folder: io.Folder, saved: Plan) -> List<Outcome> {
   }
 
   offered = proposals.propose_all(audit.audit(facts), facts.snapshot)
-  clear_aside(folder)
-  outcomes = saved.corrections.map(correction => apply(folder, correction, offered) catch e {
-    :failed("{e.reason}")
+  kept = clear_aside(folder, saved.corrections, offered)
+  outcomes: List<Outcome> = saved.corrections.map(correction => {
+    if kept.first_where(name => is_place_for(correction, name)) is some(place) {
+      return :obstructed(place)
+    }
+
+    apply(folder, correction, offered) catch e { :failed("{e.reason}") }
   })
 
-  if outcomes.any(outcome => outcome is :stranded(_, _)) { return outcomes }
+  if outcomes.any(outcome => outcome is :stranded(_, _)) { return Summary { outcomes, kept } }
 
   // The outcomes matter more than the tidying, which the next repair will try again.
-  clear_aside(folder) catch e { Log.line("pidaudit: couldn't tidy up: {e}") }
-  outcomes
+  still_kept = clear_aside(folder, saved.corrections, offered) catch e {
+    Log.line("pidaudit: couldn't tidy up: {e}")
+    kept
+  }
+
+  Summary { outcomes, kept: still_kept }
 }

@@ -1,9 +1,9 @@
 // These begin where the repair's own audit ends, with a correction that it has proposed.
 import system { FakeDisk, OpenFile }
-import unix { FileControl }
+import unix { FakeProcess, FileControl }
 import ./proposals { Target }
 
-with Fs, Disk, FileInfo, FileControl = FakeDisk.new()
+with Fs, Disk, FileInfo, FileControl = FakeDisk.new(), unix.Process = FakeProcess.new()
 
 fn put(path: Str, text: Str) { Fs.files[path] = copy text.bytes }
 
@@ -31,7 +31,7 @@ fn correction_to(target: Target?) -> Correction {
 
 fn carry_out(correction: Correction) -> Outcome {
   outcome = apply(run_folder(), correction, [correction])
-  clear_aside(run_folder())
+  expect clear_aside(run_folder(), [correction], [correction]).is_empty()
   outcome
 }
 
@@ -67,6 +67,39 @@ test "a file that's open for writing is skipped, though nothing is written yet" 
   expect carry_out(correction) == :changed
   writer.write_at(0, "77")
   expect texts() == ["web.pid=77"]
+}
+
+// 10 is the correction's target, 20 is running too, and 99 isn't.
+table Leftover  | file: Str   | text: Str  | is_kept: Bool {
+  empty         | "web.pid"   | ""         | false
+  dead          | "web.pid"   | "99\nmore" | false
+  draft         | "web.pid"   | "10\n"     | false
+  longer        | "web.pid"   | "10\nmore" | true
+  running       | "web.pid"   | "20\n"     | true
+  someone_elses | "other.pid" | "10\n"     | true
+  malformed     | "web.pid"   | "pid=20"   | true
+}
+
+test "what's aside is deleted if it's spent, and is otherwise kept" {
+  for pid in [10, 20] { put_process(pid, start: 5) }
+  correction = correction_to(Target { pid: 10, start: 5 })
+  leftover = each(Leftover.all)
+  name = each(aside_name(leftover.file), undone_name(leftover.file))
+  put("run/{name}", leftover.text)
+
+  kept = clear_aside(run_folder(), [correction], [correction])
+  expect kept == io.list_names("run") and kept.has(name) == leftover.is_kept
+}
+
+test "a file aside is kept while it's open, or if its correction is no longer proposed" {
+  put_process(10, start: 5)
+  correction = correction_to(Target { pid: 10, start: 5 })
+  put("run/.web.pid.pidaudit-aside", "10\n")
+  expect clear_aside(run_folder(), [correction], []).size == 1
+
+  writer = io.open_to_write("run/.web.pid.pidaudit-aside")
+  expect clear_aside(run_folder(), [correction], [correction]).size == 1
+  writer.write_at(0, "77")
 }
 
 type Writing = in_place | as_new_file

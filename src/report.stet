@@ -67,7 +67,8 @@ fn describe_outcome(outcome: Outcome) -> Text {
     :changed => "skipped: the file has changed since the audit"
     :outdated => "skipped: an audit no longer proposes this"
     :failed(reason) => "failed: {reason}"
-    :stranded(place, reason) => "failed: {reason}; the file is at {place} until the next repair"
+    :stranded(place, reason) => "failed: {reason}; the file is at {place}"
+    :obstructed(place) => "skipped: {place} is in the way"
   }
 }
 
@@ -80,4 +81,12 @@ pub fn outcomes_table(corrections: [Correction], outcomes: [Outcome]) -> Text {
   }
 
   unicode.format_table(rows, [])
+}
+
+pub fn kept_table(names: [Text]) -> Text {
+  if names.is_empty() { return "" }
+
+  rows: List<List<Text>> = names.map(name => [name])
+  "\nLeft aside, and may be a running service's. Move each back or delete it:\n"
+    + unicode.format_table(rows, [])
 }
