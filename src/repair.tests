@@ -117,7 +117,11 @@ fn write_number(how: Writing, number: Str) {
 fn BusyService.take_turn(edit self) {
   if @writes_at.has(@moment) {
     number = "{100 + @moment}"
+
+    // Only the repair's calls may fail.
+    failing = replace(edit Fs.failing_calls, [])
     write_number(@how, number) catch e { panic("{e}") }
+    Fs.failing_calls = failing
     @last_written = number
   }
 
@@ -182,4 +186,28 @@ test "however often a service writes its file during a repair, its last write is
   outcome = with FileControl = edit service { carry_out(correction) }
   expect outcome == :changed and service.moment <= 6
   expect service.last_written is some(number) and texts() == ["web.pid={number}"]
+}
+
+// No correction makes as many file calls as this.
+const max_calls = 80
+
+test "whichever call fails, a busy service's last write is in its place or where the report says" {
+  put("run/web.pid", "99")
+  put_process(10, start: 5)
+  correction = correction_to(each(none, Target { pid: 10, start: 5 }))
+  folder = run_folder()
+
+  var service = BusyService { how: each(Writing.all), writes_at: [0, each(1..6)] }
+  good_calls = each(0..=max_calls)
+  Fs.failing_calls = [good_calls]
+  outcome = with FileControl = edit service { apply(folder, correction, [correction]) } catch e {
+    :failed("{e.reason}")
+  }
+
+  expect good_calls < max_calls or not Fs.failing_calls.is_empty()  // So each call had its turn.
+  Fs.failing_calls = []
+
+  number = service.last_written else "99"
+  expect texts().has("web.pid={number}")
+    or (outcome is :stranded(place, _) and texts().has("{place}={number}"))
 }
