@@ -25,7 +25,7 @@ pub type Outcome =
   | changed   // The file isn't the one that the audit saw.
   | outdated  // The file is the same, but the processes no longer call for this correction.
   | failed(reason: Text)
-  | stranded(place: Text, reason: Text)  // The file was moved aside, and couldn't be put back.
+  | stranded(place: Text, reason: Text)  // What may be the service's file had to be left there.
   | obstructed(place: Text)              // An earlier repair left a file there, which was kept.
 
 // `outcomes` are in the plan's order. `kept` names the files aside that a service may still need.
@@ -71,13 +71,29 @@ fn remove(folder: io.Folder, name: Str, was: Fingerprint) -> Outcome {
   skipped(moved)
 }
 
-// Takes our draft out of the old file's place, and returns where the file that belongs there is.
-// That's the draft itself, if the service has written it by now.
-fn withdraw(folder: io.Folder, name: Str, draft: Fingerprint) -> Text {
+// Takes our draft out of the old file's place, and puts back the file that belongs there. That's
+// the draft itself, if the service has written it by now. `outcome` is for when that all works.
+fn undo_rewrite(
+  folder: io.Folder,
+  name: Str,
+  draft: Fingerprint,
+  take outcome: Outcome,
+) -> Outcome {
+  aside = aside_name(name)
   undone = undone_name(name)
-  folder.rename_new(name, undone, durable: false)
-  moved = pid_files.read_one(folder, undone)
-  if moved is :present(_) and not is_unchanged(moved, draft) { undone } else { aside_name(name) }
+  folder.rename_new(name, undone, durable: false) catch e { return not_put_back(aside, e) }
+
+  withdrawn = pid_files.read_one(folder, undone)
+  newest = if withdrawn is :present(_) and not is_unchanged(withdrawn, draft) {
+    undone
+  } else {
+    aside
+  }
+
+  folder.rename_new(newest, name, durable: false) catch e { return not_put_back(newest, e) }
+
+  // What can't be read may be the service's, and newer than what went back.
+  if withdrawn is :unreadable(reason) { :stranded(undone, reason) } else { outcome }
 }
 
 fn rewrite(folder: io.Folder, name: Str, was: Fingerprint, text: Str) -> Outcome {
@@ -87,11 +103,11 @@ fn rewrite(folder: io.Folder, name: Str, was: Fingerprint, text: Str) -> Outcome
   draft = staged.fingerprint() else return skipped(staged)
   if not folder.swap(aside, name, durable: false) { fail folder.error(name, :unsupported) }
   moved = pid_files.read_one(folder, aside)
-  if is_unchanged(moved, was) { return :applied }
-
-  newest = withdraw(folder, name, draft) catch e { return not_put_back(aside, e) }
-  folder.rename_new(newest, name, durable: false) catch e { return not_put_back(newest, e) }
-  skipped(moved)
+  if is_unchanged(moved, was) {
+    :applied
+  } else {
+    undo_rewrite(folder, name, draft, skipped(moved))
+  }
 }
 
 spec fn is_move_of(name: Str, from: Str, to: Str) -> Bool {

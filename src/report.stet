@@ -67,7 +67,7 @@ fn describe_outcome(outcome: Outcome) -> Text {
     :changed => "skipped: the file has changed since the audit"
     :outdated => "skipped: an audit no longer proposes this"
     :failed(reason) => "failed: {reason}"
-    :stranded(place, reason) => "failed: {reason}; the file is at {place}"
+    :stranded(place, reason) => "failed: {reason}; the file may be at {place}"
     :obstructed(place) => "skipped: {place} is in the way"
   }
 }
