@@ -117,3 +117,14 @@ test "a program with no real path counts as deleted only if the memory map says 
     and program.path == "/bin/cat"
     and program.is_deleted == is_deleted
 }
+
+// With hidepid, that happens to a daemon as it changes to another user.
+test "a process that vanishes from /proc while it's being read has gone only if its number is free" {
+  is_alive = each(true, false)
+  if is_alive { unix.Process.live_pids = [21] }
+  is_denied = is_alive and each(false, true)
+  if is_denied { Fs.denied = ["/proc/21/stat"] }
+
+  Fs.read.answer_next(:ok(copy stat_line().bytes))
+  expect read_process(21) == if is_alive { :hidden } else { :gone }
+}
