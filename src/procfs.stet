@@ -94,6 +94,12 @@ fn read_program(pid: Pid, code_address: u64) -> Program {
 }
 
 fn read_process(pid: Pid) -> Sighting {
+  // A process has gone only if Linux said that its number is free, or that it has exited.
+  claim if succeeds and result is :gone {
+    last unix.Process.is_alive(pid) returned false
+      or (last read_stat(pid) returned seen and seen?.has_exited == true)
+  }
+
   stat = read_stat(pid) catch io.Error { reason: :denied, .. } { return :hidden }
   Stat { process: basics, has_exited, code_address } = stat else {
     // With hidepid, other users' processes are missing from /proc.
