@@ -93,6 +93,16 @@ fn read_program(pid: Pid, code_address: u64) -> Program {
   :known(Executable { path, id })
 }
 
+// Returns none if /proc doesn't show us such a process.
+fn read_visible_stat(pid: Pid) -> Stat? {
+  read_stat(pid) catch io.Error { reason: :denied, .. } { none }
+}
+
+// For a process that /proc doesn't show. With hidepid, it leaves out other users' processes.
+fn unseen(pid: Pid) -> Sighting {
+  if unix.Process.is_alive(pid) { :hidden } else { :gone }
+}
+
 fn read_process(pid: Pid) -> Sighting {
   // A process has gone only if Linux said that its number is free, or that it has exited.
   claim if succeeds and result is :gone {
@@ -100,12 +110,8 @@ fn read_process(pid: Pid) -> Sighting {
       or (last read_stat(pid) returned seen and seen?.has_exited == true)
   }
 
-  stat = read_stat(pid) catch io.Error { reason: :denied, .. } { return :hidden }
-  Stat { process: basics, has_exited, code_address } = stat else {
-    // With hidepid, other users' processes are missing from /proc.
-    return if unix.Process.is_alive(pid) { :hidden } else { :gone }
-  }
-
+  Stat { process: basics, has_exited, code_address } =
+    read_visible_stat(pid) else return unseen(pid)
   if has_exited { return :gone }
   if basics.program is :kernel { return :running(basics) }
 
@@ -114,7 +120,9 @@ fn read_process(pid: Pid) -> Sighting {
   program = read_program(pid, code_address) catch _ { :hidden }
 
   // If the number changed hands meanwhile, those could describe two processes.
-  if not is_running(pid, basics.start) { return :gone }
+  again = read_visible_stat(pid) else return unseen(pid)
+  if again.has_exited { return :gone }
+  if again.process.start != basics.start { return :hidden }
   :running(Process { ..basics, args, program })
 }
 
