@@ -71,8 +71,9 @@ fn judge_exited(pid: Pid, found: read Process?) -> Cause {
 }
 
 // A child that ran the program afresh, or left the session, may be about to take over.
-fn is_worker_of(process: Process, leader: Process) -> Bool {
-  process.parent == leader.pid
+fn is_worker_of(facts: Facts, process: Process, matched: Match) -> Bool {
+  leader = facts.snapshot.parent_of(process) else return false
+  process.parent == matched.process()
     and (process.is_thread or (process.is_fork and process.session == leader.session))
 }
 
@@ -82,11 +83,11 @@ fn judge_similar(
   service: Service,
   record: Record,
   process: Process,
-  found: read Process?,
+  matched: Match,
 ) -> Cause {
   if service.fit(process) is :maybe { return :lookalike }
   if facts.is_subordinate(service, process) {
-    return if found is some(leader) and is_worker_of(process, leader) { :worker } else { :child }
+    return if is_worker_of(facts, process, matched) { :worker } else { :child }
   }
 
   if facts.trees.place(process.pid) is :outside { return :outside }
@@ -151,7 +152,7 @@ fn judge_listed(facts: Facts, service: Service, matched: Match, assigned: Set<Pi
         if service.fit(process) is :no {
           judge_foreign(facts, service, record, process, found, assigned)
         } else {
-          judge_similar(facts, service, record, process, found)
+          judge_similar(facts, service, record, process, matched)
         }
       },
     )

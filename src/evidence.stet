@@ -69,13 +69,23 @@ pub spec fn is_main_process(snapshot: Snapshot, service: Service, pid: Pid) -> B
     and not is_underling(snapshot, service, process)
 }
 
+// It's one of the service's threads, or a fork that has stayed in its parent's session. Any other
+// child may be a successor.
+spec fn is_worker(snapshot: Snapshot, service: Service, process: Process) -> Bool {
+  is_plain_fork = process.is_fork
+    and process.parent is some(pid)
+    and snapshot.running.get(pid) is some(parent)
+    and is_instance(service, parent)
+    and parent.session == process.session
+
+  is_instance(service, process) and (process.is_thread or is_plain_fork)
+}
+
 // Whether the number may be this service's own: it's hidden, or it's a process that could be the
 // service, and isn't known to be one of its threads or workers.
 pub spec fn may_be_right(snapshot: Snapshot, service: Service, pid: Pid) -> Bool {
   snapshot.hidden.has(pid)
-    or is_main_process(snapshot, service, pid)
     or (snapshot.running.get(pid) is some(process)
-      and resembles(service, process)
-      and not is_instance(service, process))
-    or (snapshot.running.get(pid) is some(process) and is_unidentified(service, process))
+      and (resembles(service, process) or is_unidentified(service, process))
+      and not is_worker(snapshot, service, process))
 }

@@ -38,6 +38,11 @@ pub fn propose(finding: Finding, snapshot: Snapshot) -> Correction? {
       and correction.target?.pid == finding.process()
   }
 
+  // The start time is what tells that process from a later one with its number.
+  claim if result?.target is some(target) {
+    snapshot.running.get(target.pid)?.start == target.start
+  }
+
   claim if result is some(correction) { calls_for(finding, correction) }
   claim (result is not none) == needs_correction(finding)
 
