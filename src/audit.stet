@@ -228,6 +228,9 @@ pub fn audit(facts: Facts) -> List<Finding> {
   for index, service in facts.services {
     invariant findings.size == index
     invariant every i in 0..index { findings[i].service == matches[i] }
+    invariant every finding in findings {
+      if finding.verdict() is :live { finding.service is some(:recorded(_)) }
+    }
 
     findings.push(Finding {
       name: service.listing.file,
@@ -240,6 +243,9 @@ pub fn audit(facts: Facts) -> List<Finding> {
   for name in facts.unlisted_files() {
     invariant findings.size >= matches.size
     invariant every i in 0..findings.size { findings[i].service == matches.get(i) }
+    invariant every finding in findings {
+      if finding.verdict() is :live { finding.service is some(:recorded(_)) }
+    }
 
     findings.push(judge_unlisted(facts, name))
   }
