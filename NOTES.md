@@ -46,8 +46,8 @@
 - A file that isn't live is ambiguous while some process has it open for writing.
 - The number is on a file's first line. A file with more lines may be removed, but isn't rewritten.
 - A file has changed if its inode, size, modification time, mode, owner or first 4,096 bytes have.
-- A rewritten file keeps its owner and mode. A new one belongs to whoever repairs, with mode 644 less
-  the umask.
+- A rewritten file keeps its mode and group, and its owner too if root repairs it. A new one belongs
+  to whoever repairs, with mode 644 less the umask.
 - `--plan` may be a link, unless it leads into the folder, even to a missing file.
 - A plan is refused for another folder, or after a reboot. A repair waits up to 30 seconds for another.
 - A repair moves the old file to `.NAME.pidaudit-aside`, and puts it back if it has just changed,

@@ -1,4 +1,5 @@
 // These begin where the repair's own audit ends, with a correction that it has proposed.
+import file_details
 import system { FakeDisk, OpenFile }
 import unix { FakeProcess, FileControl }
 import ./proposals { Target }
@@ -67,6 +68,19 @@ test "a file that's open for writing is skipped, though nothing is written yet" 
   expect carry_out(correction) == :changed
   writer.write_at(0, "77")
   expect texts() == ["web.pid=77"]
+}
+
+test "a rewritten file keeps its mode, and keeps its owner if root repairs it" {
+  put("run/web.pid", "99")
+  put_process(10, start: 5)
+  file_details.chown("run/web.pid", 7, 8)
+  file_details.chmod("run/web.pid", 0o664)
+  Fs.user = each(0, 9)
+  Fs.group = 8
+
+  expect carry_out(correction_to(Target { pid: 10, start: 5 })) == :applied
+  expect file_details.metadata("run/web.pid", false) is some(now)
+    and (now.user, now.group, now.mode & 0o777) == (if Fs.user == 0 { 7 } else { 9 }, 8, 0o664)
 }
 
 // 10 is the correction's target, 20 is running too, and 99 isn't.

@@ -55,6 +55,7 @@ test "the arguments have to match, and may be unknown" {
 test "a pattern may have wildcards" {
   expect has_args(["nginx: master process /usr/sbin/nginx"], ["nginx: master*"])
   expect not has_args(["nginx: worker process"], ["nginx: master*"])
+  expect has_args([`a\b*`], [`a\\b\*`]) and not has_args([`a\b`], [`a\b`])
   expect has_args([], []) and has_args(["a"], []) and not has_args([], ["*"])
 }
 
