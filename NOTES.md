@@ -11,7 +11,19 @@
   monitor, give `args` that only the child matches, or decline the correction.
 - **Is a lone survivor the service?** A worker that outlived its master can look just like a daemon
   that forked. It's ambiguous if the file names the leader of its session or group, and is otherwise
-  taken for the service, unless `args` rule it out.
+  taken for the service, unless `args` rule it out. So if a daemon that forked twice crashes and
+  leaves one worker, its file is rewritten for that worker, and is then live. Calling every such fork
+  ambiguous would leave all of those daemons without corrections.
+- **Should a file that names a stranger be rewritten?** It is, if the service is found. But the
+  stranger may be a start script that has yet to exec a new copy, while the old copy is still there.
+  The new one then has a wrong file. The alternative is to rewrite only if it's the service's parent.
+- **Should a service have to run under its listed name, or as a given user?** Neither is checked. With
+  no `args`, any process that runs the same executable can be given the record, even another user's,
+  or another applet of BusyBox. Requiring the name would lose a service that's started by a link,
+  and a user would be a new field in the services file.
+- **Does a lock protect a file?** Only if its holder has the file open for writing. One that's locked
+  through a read-only descriptor, as by flock(1), can be replaced, and a second copy of the service
+  can then take the lock. The alternative is to read /proc/locks, and call such a file ambiguous.
 - **Should a repair restore what an earlier one left aside?** If a service writes its file just as
   it's moved, and the repair is then killed or can't put it back, that file is left aside. Later
   repairs keep it and report it, but the administrator has to move it back, since that would be a
@@ -43,7 +55,9 @@
   running, though a file that names its process is ambiguous.
 - A process isn't given a record if it could be another service, or if an unlisted file names it,
   however old that is.
-- A file that isn't live is ambiguous while some process has it open for writing.
+- A file that isn't live is ambiguous while some process is known to have it open for writing. Linux
+  tells only root and the file's owner, by a lease that lasts some microseconds. A non-blocking open
+  for writing fails if it comes just then.
 - The number is on a file's first line. A file with more lines may be removed, but isn't rewritten.
 - A file has changed if its inode, size, modification time, mode, owner or first 4,096 bytes have.
 - A rewritten file keeps its mode and group, and its owner too if root repairs it. A new one belongs
