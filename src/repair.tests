@@ -120,7 +120,13 @@ type Writing = in_place | as_new_file
 
 // A service that writes its file around a repair's moves. The moments just before and just after
 // each move are counted from 0, and it writes a new number at each that's in `writes_at`.
-type BusyService { how: Writing, writes_at: List<Int>, moment: Int = 0, last_written: Text? = none }
+type BusyService {
+  how: Writing,
+  writes_at: List<Int>,
+  moment: Int = 0,
+  last_written: Text? = none,
+  saw_no_file: Bool = false,
+}
 
 fn write_number(how: Writing, number: Str) {
   folder = io.Folder.open_to_edit("run")
@@ -129,6 +135,7 @@ fn write_number(how: Writing, number: Str) {
 }
 
 fn BusyService.take_turn(edit self) {
+  if not Fs.files.has("run/web.pid") { @saw_no_file = true }
   if @writes_at.has(@moment) {
     number = "{100 + @moment}"
 
@@ -224,4 +231,21 @@ test "whichever call fails, a busy service's last write is in its place or where
   number = service.last_written else "99"
   expect texts().has("web.pid={number}")
     or (outcome is :stranded(place, _) and texts().has("{place}={number}"))
+}
+
+test "whichever call fails in a rewrite, a kill at any moment would leave a file" {
+  put("run/web.pid", "99")
+  put_process(10, start: 5)
+  correction = correction_to(Target { pid: 10, start: 5 })
+  folder = run_folder()
+
+  var service = BusyService { how: :in_place, writes_at: [] }
+  Fs.failing_calls = [each(0..max_calls)]
+  outcome = with FileControl = edit service { apply(folder, correction, [correction]) } catch e {
+    :failed("{e.reason}")
+  }
+
+  Fs.failing_calls = []
+  expect not service.saw_no_file
+  expect texts().has(if outcome is :applied { "web.pid=10" } else { "web.pid=99" })
 }
