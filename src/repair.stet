@@ -71,14 +71,9 @@ fn remove(folder: io.Folder, name: Str, was: Fingerprint) -> Outcome {
   skipped(moved)
 }
 
-// Takes our draft out of the old file's place, and puts back the file that belongs there. That's
-// the draft itself, if the service has written it by now. `outcome` is for when that all works.
-fn undo_rewrite(
-  folder: io.Folder,
-  name: Str,
-  draft: Fingerprint,
-  take outcome: Outcome,
-) -> Outcome {
+// For an old file that had changed. Takes our draft out of its place, and puts back the file that
+// belongs there. That's the draft itself, if the service has written it by now.
+fn undo_rewrite(folder: io.Folder, name: Str, draft: Fingerprint) -> Outcome {
   aside = aside_name(name)
   undone = undone_name(name)
   folder.rename_new(name, undone, durable: false) catch e { return not_put_back(aside, e) }
@@ -93,7 +88,19 @@ fn undo_rewrite(
   folder.rename_new(newest, name, durable: false) catch e { return not_put_back(newest, e) }
 
   // What can't be read may be the service's, and newer than what went back.
-  if withdrawn is :unreadable(reason) { :stranded(undone, reason) } else { outcome }
+  if withdrawn is :unreadable(reason) { :stranded(undone, reason) } else { :changed }
+}
+
+// For an old file that couldn't be read, and has most likely not changed. This takes one step, so a
+// kill can't leave its place empty.
+fn swap_back(folder: io.Folder, name: Str, draft: Fingerprint, reason: Str) -> Outcome {
+  aside = aside_name(name)
+  is_back = folder.swap(aside, name, durable: false) catch e { return not_put_back(aside, e) }
+  if is_back and is_unchanged(pid_files.read_one(folder, aside), draft) {
+    :failed(reason)
+  } else {
+    :stranded(aside, reason)
+  }
 }
 
 fn rewrite(folder: io.Folder, name: Str, was: Fingerprint, text: Str) -> Outcome {
@@ -103,11 +110,9 @@ fn rewrite(folder: io.Folder, name: Str, was: Fingerprint, text: Str) -> Outcome
   draft = staged.fingerprint() else return skipped(staged)
   if not folder.swap(aside, name, durable: false) { fail folder.error(name, :unsupported) }
   moved = pid_files.read_one(folder, aside)
-  if is_unchanged(moved, was) {
-    :applied
-  } else {
-    undo_rewrite(folder, name, draft, skipped(moved))
-  }
+  if is_unchanged(moved, was) { return :applied }
+  if moved is :unreadable(reason) { return swap_back(folder, name, draft, reason) }
+  undo_rewrite(folder, name, draft)
 }
 
 spec fn is_move_of(name: Str, from: Str, to: Str) -> Bool {
