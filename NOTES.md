@@ -27,7 +27,7 @@
 - **Should a repair restore what an earlier one left aside?** If a service writes its file just as
   it's moved, and the repair is then killed or can't put it back, that file is left aside. Later
   repairs keep it and report it, but the administrator has to move it back, since that would be a
-  change that no audit proposed.
+  change that no audit proposed. Until then, the service is without its file.
 
 ## Rules that must always hold
 1. A matching number alone never proves that a service is alive.
