@@ -153,7 +153,11 @@ pub fn is_running(pid: Pid, start: Ticks) -> Bool {
 }
 
 // Whether any process or thread has this number, even one that we may not see.
-pub fn is_in_use(pid: Pid) -> Bool { read_process(pid) is not :gone }
+pub fn is_in_use(pid: Pid) -> Bool {
+  claim if succeeds and not result { last read_process(pid) returned :gone }
+
+  read_process(pid) is not :gone
+}
 
 // Reads every process, and whatever else has one of the `named` numbers.
 pub fn read_snapshot(named: [Pid]) -> Snapshot {
