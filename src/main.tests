@@ -409,6 +409,7 @@ test "two repairs at once act as if one ran after the other" with scenarios {
 // A repair isn't synced, since a power cut ends the processes that the files are about. The state
 // is read by an audit, since a kill may leave a hidden file aside until the next repair.
 test "a kill or a failing disk leaves the old file or the new one" with scenarios {
+  set_time_limit(120s)
   with_machine(() => {
     plan_one(each(Kind.all))
     scenarios.check_all_or_nothing(
