@@ -259,6 +259,55 @@ test "a repair applies the plan, and leaves the other files" with scenarios {
   })
 }
 
+// A folder whose only file is stale, for a program that isn't installed.
+fn with_stale_file(scene: fn()) {
+  with_machine(() => {
+    write_file("one.json", `[{"file": "web.pid", "program": "/opt/example/webd"}]`)
+    write_file("one/web.pid", "4194304\n")
+    expect run_command("audit one one.json --plan plan") == CommandResult {
+      exit_code: 1,
+      stdout: """
+        web.pid  stale  4194304 isn't running; the service wasn't found
+
+        Proposed corrections:
+        web.pid  remove
+
+        """,
+    }
+
+    scene()
+  })
+}
+
+test "once its stale file is removed, a service is stopped" with scenarios {
+  with_stale_file(() => {
+    expect_refusal("audit one one.json --plan one/web.pid", "outside")
+    expect run_command("repair one plan") == CommandResult { stdout: "web.pid  remove  done\n" }
+    expect run_command("audit one one.json")
+      == CommandResult { stdout: "web.pid  stopped  no file; the service wasn't found\n" }
+  })
+}
+
+test "a file aside that names a running process is listed by a repair, and not by an audit"
+    with scenarios {
+  with_stale_file(() => {
+    before = run_command("audit one one.json")
+    start_process(1, "sh")
+    write_file("one/.web.pid.pidaudit-aside", "1\n")
+    expect run_command("audit one one.json --plan plan") == before
+    expect run_command("repair one plan") == CommandResult {
+      exit_code: 1,
+      stdout: """
+        web.pid  remove  skipped: .web.pid.pidaudit-aside is in the way
+
+        Left aside, and may be a running service's. Move each back or delete it:
+        .web.pid.pidaudit-aside
+
+        """,
+    }
+  })
+}
+
 test "a file that has changed is skipped, and the rest are repaired" with scenarios {
   with_plan(() => {
     name = each("db.pid", "mail.pid", "queue.pid")
