@@ -5,11 +5,13 @@ import sim
 import system
 import server/scenarios { CommandResult, main_host, run_command, write_file }
 
-// `start` is in ticks since the boot.
-fn start_process(pid: Pid, program: Literal, start: Int = 0) {
+// `start` is in ticks since the boot. `forked_in` makes it a fork in that leader's session.
+fn start_process(pid: Pid, program: Literal, start: Int = 0, forked_in: Pid? = none) {
+  leader = forked_in else pid
+  flags = if forked_in is none { 0 } else { 0x40 }
   write_file(
     "/proc/{pid}/stat",
-    "{pid} ({program}) S 1 {pid} {pid} 0 -1 0 0 0 0 0 0 0 0 0 20 0 1 0 {start} 0 0 0 1",
+    "{pid} ({program}) S 1 {leader} {leader} 0 -1 {flags} 0 0 0 0 0 0 0 0 20 0 1 0 {start} 0 0 0 1",
   )
   write_file("/proc/{pid}/cmdline", "{program}\0")
   main_host().run_function(() => {
@@ -87,6 +89,25 @@ test "an audit that finds nothing wrong exits with 0" with scenarios {
     write_file("one.json", `[{"file": "web.pid", "program": "/bin/web"}]`)
     expect run_command("audit one one.json --tree 10")
       == CommandResult { stdout: "web.pid  live  10 is the service\n" }
+  })
+}
+
+test "a fork that outlives the recorded process only may be the service" with scenarios {
+  with_machine(() => {
+    write_file("one.json", `[{"file": "cron.pid", "program": "/bin/cron"}]`)
+    write_file("one/cron.pid", "99\n")
+    start_process(50, "cron", forked_in: each(98, 99))
+    expect run_command("audit one one.json") == CommandResult {
+      exit_code: 1,
+      stdout: "cron.pid  ambiguous  99 has exited, and the fork that it left may be just a worker; "
+        + "the service may be 50\n",
+    }
+
+    write_file("one/cron.pid", "20\n")
+    backdate("one/cron.pid")
+    expect run_command("audit one one.json").stdout
+      == "cron.pid  ambiguous  20 is another process, which started after the file was written; "
+        + "the service may be 50\n"
   })
 }
 

@@ -24,6 +24,19 @@ test "a stale or recycled record is removed if the service isn't running" {
   expect offer(each(naming(9), naming(20, -1h), holding(:empty)), [process(20, :shell)]) == "remove"
 }
 
+test "a fork in another's session isn't given a record that a process has left behind" {
+  fork = Process { ..process(10, :web), is_fork: true, group: 8, session: each(8, none) }
+  running = [fork, process(20, :shell)]
+  expect offer(each(naming(9), naming(20, -1h)), running) == "leave"
+  expect offer(each(:absent, holding(:empty), naming(20)), running) == "write 10"
+}
+
+test "a fork that leads its session is given the record, as is a program that was run afresh" {
+  web = process(10, :web)
+  lone = each(Process { ..web, is_fork: true }, Process { ..web, group: 8, session: 8 })
+  expect offer(each(naming(9), naming(20, -1h)), [lone, process(20, :shell)]) == "write 10"
+}
+
 test "what may be a launcher that's still at work keeps its file" {
   expect offer(naming(20), [process(20, :shell)]) == "leave"
 }

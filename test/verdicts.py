@@ -1,6 +1,6 @@
 #!/usr/bin/env python3
 """Checks the verdicts on what only a real kernel can show."""
-import os, subprocess, sys
+import os, signal, subprocess, sys
 
 sys.dont_write_bytecode = True
 from harness import *
@@ -78,6 +78,29 @@ leader = spawn(interpreter, "-c", pool, token, stdout=subprocess.PIPE, env=envir
 worker, thread = map(int, children[-1].stdout.readline().split())
 track(worker)
 case("pool", leader, "live")
+
+# A daemon that detaches by fork, setsid and fork, and whose master dies after forking one worker.
+crashed = f"""
+import os, time
+if os.fork():
+    os._exit(0)
+os.setsid()
+if os.fork():
+    os._exit(0)
+worker = os.fork()
+if worker:
+    print(os.getpid(), worker, flush=True)
+time.sleep({LIFETIME})
+"""
+interpreter = expect_service("crashed", install("crashed", sys.executable))
+spawn(interpreter, "-c", crashed, stdout=subprocess.PIPE, env=environment)
+master, survivor = map(int, children[-1].stdout.readline().split())
+children[-1].wait()
+track(survivor)
+track(master)
+os.kill(master, signal.SIGKILL)
+wait_until(lambda: f"PPid:\t{master}\n" not in open(f"/proc/{survivor}/status").read())
+case("crashed", master, f"ambiguous: {master} has exited, and the fork that it left may be just a worker")
 
 # Once its main thread has ended, not even root can read a process's program. This one has also
 # renamed itself, and seems newer than its file.
