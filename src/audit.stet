@@ -202,6 +202,15 @@ pub fn audit(facts: Facts) -> List<Finding> {
     if finding.file is :unreadable(_) { finding.verdict() is :unreadable }
   }
 
+  // A crash is never hidden. What it may have left isn't called the service, and the file stays.
+  claim every i, service in facts.services {
+    every pid: Pid {
+      if facts.is_contender(service, pid) and facts.may_have_outlived(service, pid) {
+        result[i].verdict() is :ambiguous and result[i].process() is none
+      }
+    }
+  }
+
   // No process is assigned to two services.
   claim every i in 0..result.size {
     every j in 0..i {

@@ -108,8 +108,25 @@ pub spec fn Facts.is_named_only_by_listed(self, pid: Pid) -> Bool {
   }
 }
 
+// The process that the service's file was written for has gone, and this one may be just what it
+// left behind: a fork that doesn't lead its own session.
+pub spec fn Facts.may_have_outlived(self, service: Service, pid: Pid) -> Bool {
+  some(:present(record)) = @files.get(service.listing.file) else return false
+  :number(number, _) = record.contents else return false
+  process = @snapshot.running.get(pid) else return false
+  allowance = @clock_slack + 2s
+  has_gone = if @snapshot.running.get(number) is some(holder) {
+    @snapshot.booted + Duration.from_ms(holder.start * 10) > record.written + allowance
+      and record.written <= @snapshot.now + allowance
+  } else {
+    true
+  }
+
+  has_gone and not @snapshot.hidden.has(number) and process.is_fork and process.session != pid
+}
+
 // The process is in the trees, runs the service at this index, and couldn't be any other, whether
-// that's listed or not.
+// that's listed or not. Nor could it be what's left of a crash.
 pub spec fn Facts.singles_out(self, index: Size, pid: Pid) -> Bool {
   some(service) = @services.get(index) else return false
   process = @snapshot.running.get(pid) else return false
@@ -118,6 +135,7 @@ pub spec fn Facts.singles_out(self, index: Size, pid: Pid) -> Bool {
     and @trees.place(pid) is :inside
     and every i, other in @services { i == index or not evidence.resembles(other, process) }
     and @is_named_only_by_listed(pid)
+    and not @may_have_outlived(service, pid)
 }
 
 // What each kind of match has to rest on.
