@@ -9,11 +9,6 @@
 - **Can a file rightly name a forked child of its service?** I assumed not: a fork in its parent's
   session is a worker, and the file is rewritten for the parent. For a daemon whose parent is just a
   monitor, give `args` that only the child matches, or decline the correction.
-- **Is a lone survivor the service?** A worker that outlived its master can look just like a daemon
-  that forked. It's ambiguous if the file names the leader of its session or group, and is otherwise
-  taken for the service, unless `args` rule it out. So if a daemon that forked twice crashes and
-  leaves one worker, its file is rewritten for that worker, and is then live. Calling every such fork
-  ambiguous would leave all of those daemons without corrections.
 - **Should a file that names a stranger be rewritten?** It is, if the service is found. But the
   stranger may be a start script that has yet to exec a new copy, while the old copy is still there.
   The new one then has a wrong file. The alternative is to rewrite only if it's the service's parent.

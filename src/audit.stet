@@ -62,12 +62,11 @@ fn found_process(facts: Facts, matched: Match) -> read Process? {
 }
 
 // For a number that no process has.
-fn judge_exited(pid: Pid, found: read Process?) -> Cause {
-  process = found else return :exited
-  if process.group != pid and process.session != pid { return :exited }
+fn judge_exited(facts: Facts, service: Service, pid: Pid, matched: Match) -> Cause {
+  if matched is :unclear([lone]) and facts.may_be_survivor(service, lone) { return :survivor }
 
-  // A fork of the recorded process looks the same whether that daemonized or crashed.
-  if process.is_fork { :survivor } else { :exited_launcher }
+  process = found_process(facts, matched) else return :exited
+  if process.group == pid or process.session == pid { :exited_launcher } else { :exited }
 }
 
 // A child that ran the program afresh, or left the session, may be about to take over.
@@ -140,17 +139,16 @@ fn judge_listed(facts: Facts, service: Service, matched: Match, assigned: Set<Pi
 
   if matched is :recorded(_) { return :confirmed }
 
-  found = found_process(facts, matched)
   match facts.file_of(service) {
     :absent => if matched is :not_running { :idle } else { :lost }
     :unreadable(_) => :unopened
     :present(record) => judge_record(
       facts,
       record,
-      pid => judge_exited(pid, found),
+      pid => judge_exited(facts, service, pid, matched),
       process => {
         if service.fit(process) is :no {
-          judge_foreign(facts, service, record, process, found, assigned)
+          judge_foreign(facts, service, record, process, found_process(facts, matched), assigned)
         } else {
           judge_similar(facts, service, record, process, matched)
         }
@@ -202,13 +200,9 @@ pub fn audit(facts: Facts) -> List<Finding> {
     if finding.file is :unreadable(_) { finding.verdict() is :unreadable }
   }
 
-  // A crash is never hidden. What it may have left isn't called the service, and the file stays.
-  claim every i, service in facts.services {
-    every pid: Pid {
-      if facts.is_contender(service, pid) and facts.may_have_outlived(service, pid) {
-        result[i].verdict() is :ambiguous and result[i].process() is none
-      }
-    }
+  // A file that holds a number isn't called unreadable.
+  claim every finding in result {
+    if finding.file.number() is not none { finding.cause.verdict is not :unreadable }
   }
 
   // No process is assigned to two services.
@@ -260,4 +254,15 @@ pub fn audit(facts: Facts) -> List<Finding> {
   }
 
   findings
+}
+
+// What a crash may have left behind is never called the service, and its file is ambiguous.
+pub proof fn no_crash_is_hidden(facts: Facts, pid: Pid) {
+  claim every index, finding in audit(facts) {
+    if facts.services.get(index) is some(service)
+        and facts.is_contender(service, pid)
+        and facts.may_have_outlived(service, pid) {
+      finding.service is some(:unclear(_)) and finding.verdict() is :ambiguous
+    }
+  }
 }

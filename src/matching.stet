@@ -200,6 +200,22 @@ fn Facts.fits_only(self, index: Size, pid: Pid) -> Bool {
     and every other in 0..@services.size { other == index or @fit(@services[other], pid) is :no }
 }
 
+// Whether the process may be a worker that outlived the one which the service's file names. A
+// daemon that has forked twice looks just the same.
+pub fn Facts.may_be_survivor(self, service: Service, pid: Pid) -> Bool {
+  claim if @may_have_outlived(service, pid) { result }
+
+  :present(record) = @file_of(service) else return false
+  :number(recorded, _) = record.contents else return false
+  process = @snapshot.running.get(pid) else return false
+
+  // A process that starts a session starts a group too.
+  if not process.is_fork or (process.session == pid and process.group == pid) { return false }
+  if @snapshot.hidden.has(recorded) { return false }
+  holder = @snapshot.running.get(recorded) else return true
+  @timing(holder, record) is :after_file
+}
+
 // Returns each service's process, if its file is confirmed and no other file is for the same one.
 fn Facts.recorded_processes(self) -> List<Pid?> {
   claim result.size == @services.size
@@ -226,9 +242,11 @@ fn Facts.search(self, index: Size, taken: Set<Pid>, unlisted: [Pid]) -> Match {
   claim @supports(index, result)
   claim if result is :found(pid) { @fits_only(index, pid) }
 
-  candidates = @candidates(@services[index], taken)
+  service = @services[index]
+  candidates = @candidates(service, taken)
   if candidates.is_empty() { return :not_running }
   [pid] = candidates else return :unclear(candidates)
+  if @may_be_survivor(service, pid) { return :unclear(candidates) }
 
   // With no file to vouch for it, an adopted orphan could have come from anywhere.
   is_certain = @fits_only(index, pid) and @trees.place(pid) is :inside and not unlisted.has(pid)
