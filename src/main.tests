@@ -624,3 +624,49 @@ test "a file that's written during a repair isn't deleted if the disk then fails
     expect operation > 20  // So the pauses did happen.
   })
 }
+
+// Has /proc/locks show a lock on the file, as its only one.
+fn lock(path: Path, kind: Str = "FLOCK  ADVISORY  WRITE") {
+  file = main_host().run_function(() => io.stat(path)) else panic("there's no such file")
+  device = "{(file.device / 256).hex(2)}:{(file.device % 256).hex(2)}"
+  write_file("/proc/locks", "1: {kind} 20 {device}:{file.inode} 0 EOF\n")
+}
+
+test "a locked file is ambiguous, and gets no correction" with scenarios {
+  with_machine(() => {
+    write_file("one/mail.pid", "99\n")
+    write_file("one.json", `[{"file": "mail.pid", "program": "/bin/mail"}]`)
+    lock("one/mail.pid")
+    expect run_command("audit one one.json") == CommandResult {
+      exit_code: 1,
+      stdout: "mail.pid  ambiguous  99 isn't running; it's locked; the service is 30\n",
+    }
+
+    write_file("one/mail.pid", "30\n")
+    lock("one/mail.pid")
+    expect run_command("audit one one.json").stdout == "mail.pid  live  30 is the service\n"
+  })
+}
+
+test "a file that's locked after the audit is skipped" with scenarios {
+  with_plan(() => {
+    name = each("db.pid", "mail.pid")
+    before = scenarios.read_file("run/{name}")
+    lock("run/{name}")
+
+    outcome = run_command("repair run plan")
+    expect outcome.exit_code == 1 and outcome.stdout.count("done") == 3
+    expect outcome.stdout.contains("skipped: it's locked")
+    expect scenarios.read_file("run/{name}") == before
+  })
+}
+
+test "a locked file aside is kept, though it names no process" with scenarios {
+  with_plan(() => {
+    write_file("run/.old.pid.pidaudit-aside", "99\n")
+    lock("run/.old.pid.pidaudit-aside")
+    outcome = run_command("repair run plan")
+    expect outcome.exit_code == 1 and outcome.stdout.ends_with("\n.old.pid.pidaudit-aside\n")
+    expect scenarios.read_file("run/.old.pid.pidaudit-aside") == "99\n"
+  })
+}
