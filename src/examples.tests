@@ -41,7 +41,12 @@ pub fn worker_of(leader: Process, pid: Pid) -> Process {
 }
 
 // `shift` is how long after the processes' start the file was written.
-pub fn holding(contents: Contents, shift: Duration = 0s, is_open: Bool = false) -> PidFile {
+pub fn holding(
+  contents: Contents,
+  shift: Duration = 0s,
+  is_open: Bool = false,
+  is_locked: Bool = false,
+) -> PidFile {
   written = booted() + 1h + shift
   time = system.FileTime.of(written)
   fingerprint = Fingerprint {
@@ -55,7 +60,7 @@ pub fn holding(contents: Contents, shift: Duration = 0s, is_open: Bool = false) 
     head: "",
   }
 
-  :present(Record { contents, written, is_open, fingerprint })
+  :present(Record { contents, written, is_open, is_locked, fingerprint })
 }
 
 pub fn naming(pid: Pid, shift: Duration = 0s) -> PidFile { holding(:number(pid, false), shift) }

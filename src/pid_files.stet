@@ -3,6 +3,7 @@ import file_details
 import io
 import json { Json }
 import system
+import ./locks { Locks, read_locks }
 
 // Linux gives out no higher number than this, whatever its pid_max is set to.
 pub const max_pid = 4_194_304
@@ -41,8 +42,13 @@ pub data Fingerprint is Json {
   head: Text,
 }
 
-// `is_open` means that some process is known to have the file open for writing.
-pub data Record { contents: Contents, written: Moment, is_open: Bool, fingerprint: Fingerprint }
+pub data Record {
+  contents: Contents,
+  written: Moment,
+  is_open: Bool,    // Some process is known to have the file open for writing.
+  is_locked: Bool,  // Some process is known to hold a lock on it.
+  fingerprint: Fingerprint,
+}
 
 pub type PidFile = absent | unreadable(reason: Text) | present(Record)
 
@@ -52,6 +58,8 @@ pub fn PidFile.number(self) -> Pid? {
 }
 
 pub fn PidFile.is_open(self) -> Bool { self is :present(record) and record.is_open }
+
+pub fn PidFile.is_locked(self) -> Bool { self is :present(record) and record.is_locked }
 
 pub fn PidFile.has_more(self) -> Bool {
   self is :present(record) and record.contents is :number(_, true)
@@ -74,7 +82,7 @@ fn parse(head: [u8], is_whole: Bool) -> Contents {
   :number(pid, not is_whole or (rest is some(more) and not more.trim().is_empty()))
 }
 
-fn read_record(folder: io.Folder, name: Str) -> Record {
+fn read_record(folder: io.Folder, name: Str, held: Locks) -> Record {
   // Writers are looked for first, so that one who has closed the file is seen in what's read.
   claim before io.Folder.open(_, opened) {
     opened == name and io.Folder.is_open_for_writing(_, name) returned _
@@ -99,6 +107,13 @@ fn read_record(folder: io.Folder, name: Str) -> Record {
       and result.fingerprint.group == seen.group
   }
 
+  claim if succeeds {
+    last Locks.has(_, device, inode) returned answer
+      and device == result.fingerprint.device
+      and inode == result.fingerprint.inode
+      and result.is_locked == answer
+  }
+
   is_open = folder.is_open_for_writing(name) == true
   file = folder.open(name)
   metadata = file_details.metadata_of(file)
@@ -109,6 +124,7 @@ fn read_record(folder: io.Folder, name: Str) -> Record {
     contents: parse(head, metadata.size <= head_bytes),
     written: metadata.modified.moment(),
     is_open,
+    is_locked: held.has(metadata.device, metadata.inode),
     fingerprint: Fingerprint {
       device: metadata.device,
       inode: metadata.inode,
@@ -122,22 +138,33 @@ fn read_record(folder: io.Folder, name: Str) -> Record {
   }
 }
 
-pub fn read_one(folder: io.Folder, name: Str) -> PidFile {
-  record = read_record(folder, name) catch e {
+fn read_file(folder: io.Folder, name: Str, held: Locks) -> PidFile {
+  record = read_record(folder, name, held) catch e {
     return if e.reason is :missing { :absent } else { :unreadable("{e.reason}") }
   }
 
   :present(record)
 }
 
+// Reads the file, and looks afresh for a lock on it.
+pub fn read_one(folder: io.Folder, name: Str) -> PidFile {
+  claim before read_record(_, _, given) { last read_locks returned seen and identical(seen, given) }
+
+  held = read_locks() catch e { return :unreadable("{e.unquoted()}") }
+  read_file(folder, name, held)
+}
+
 // Reads each file that's expected, whether or not it's there, and any other that ends in .pid.
 pub fn read_all(folder: io.Folder, expected: [Text]) -> Map<Text, PidFile> {
+  claim before read_record(_, _, given) { last read_locks returned seen and identical(seen, given) }
+
+  held = read_locks()
   var files = Map<Text, PidFile>()
-  for name in expected { files[name] = read_one(folder, name) }
+  for name in expected { files[name] = read_file(folder, name, held) }
 
   for name in folder.list_names() {
     if files.has(name) or not name.ends_with(".pid") { continue }
-    file = read_one(folder, name)
+    file = read_file(folder, name, held)
     if file is not :absent { files[name] = file }
   }
 

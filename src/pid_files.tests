@@ -63,3 +63,18 @@ test "a file's time is when it was modified, and not when it was read" {
   expect read_one(io.Folder.open_to_read("run"), "web.pid") is :present(record)
     and record.written == Moment.from_seconds(1000)
 }
+
+test "a file is locked if Linux lists it, and unreadable if that list is" {
+  for name in ["web.pid", "db.pid"] { Fs.files["run/{name}"] = copy "7".bytes }
+  folder = io.Folder.open_to_read("run")
+  file = folder.open("web.pid").stat()
+  device = "{(file.device / 256).hex(2)}:{(file.device % 256).hex(2)}"
+  Fs.files["/proc/locks"] = copy "1: FLOCK  ADVISORY  WRITE 7 {device}:{file.inode} 0 EOF\n".bytes
+
+  expect read_one(folder, "web.pid").is_locked() and not read_one(folder, "db.pid").is_locked()
+  expect read_all(folder, ["web.pid"]).values().map(one => one.is_locked()) == [true, false]
+
+  Fs.denied = ["/proc/locks"]
+  expect read_one(folder, "web.pid") is :unreadable(_)
+  expect read_all(folder, []) fails io.Error { reason: :denied, .. }
+}

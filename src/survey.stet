@@ -14,7 +14,7 @@ pub data Scope is Json { services: List<Listing>, roots: List<Pid>, clock_slack:
 pub fn survey(folder: io.Folder, scope: Scope) -> Facts {
   // The files come first. Otherwise a service that started in between would have a file and no
   // process, and would look stale.
-  claim before pid_files.read_record(_, _) { procfs.read_snapshot never called }
+  claim before pid_files.read_record(_, _, _) { procfs.read_snapshot never called }
 
   // The facts are just what was read, and each number in a file was looked up, even if /proc
   // doesn't list it.
