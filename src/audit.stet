@@ -200,6 +200,13 @@ pub fn audit(facts: Facts) -> List<Finding> {
     if finding.file is :unreadable(_) { finding.verdict() is :unreadable }
   }
 
+  // Nor is one that's locked.
+  claim every finding in result {
+    if finding.file is :present(record) and record.is_locked {
+      finding.verdict() is :live | :unreadable | :ambiguous
+    }
+  }
+
   // A file that holds a number isn't called unreadable.
   claim every finding in result {
     if finding.file.number() is not none { finding.cause.verdict is not :unreadable }

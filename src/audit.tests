@@ -94,6 +94,16 @@ test "a dead number is ambiguous if there are two candidates, or the file is sti
     == (:live, :confirmed)
 }
 
+test "a locked file is ambiguous, unless it's live or unreadable" {
+  running = [process(10, :web), process(20, :shell)]
+  wrong =
+    holding(each(:empty, :number(9, false), :number(20, false)), each(0s, -1h), is_locked: true)
+  expect audit(facts_of([service("web", :web)], [("web", wrong), ("unlisted", wrong)], running))
+    .all(finding => finding.verdict() is :ambiguous)
+  expect judged(holding(:number(10, false), is_locked: true), running) == (:live, :confirmed)
+  expect judged(holding(:malformed, is_locked: true), running) == (:unreadable, :malformed)
+}
+
 test "two files that name one process" {
   files: List<(Text, PidFile)> = [("a", naming(10)), ("b", naming(10))]
   running = [process(10, :web)]

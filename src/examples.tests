@@ -65,6 +65,12 @@ pub fn holding(
 
 pub fn naming(pid: Pid, shift: Duration = 0s) -> PidFile { holding(:number(pid, false), shift) }
 
+// What /proc/locks says of a lock on this file.
+pub fn lock_line(file: system.Stat) -> Text {
+  device = "{(file.device / 256).hex(2)}:{(file.device % 256).hex(2)}"
+  "1: FLOCK  ADVISORY  WRITE 20 {device}:{file.inode} 0 EOF\n"
+}
+
 pub fn facts_of(
   listed: [Service],
   files: [(Text, PidFile)],

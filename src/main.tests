@@ -4,6 +4,7 @@ import json
 import sim
 import system
 import server/scenarios { CommandResult, main_host, run_command, write_file }
+import ./examples
 
 // `start` is in ticks since the boot. `forked_in` makes it a fork in that leader's session.
 fn start_process(pid: Pid, program: Literal, start: Int = 0, forked_in: Pid? = none) {
@@ -626,10 +627,9 @@ test "a file that's written during a repair isn't deleted if the disk then fails
 }
 
 // Has /proc/locks show a lock on the file, as its only one.
-fn lock(path: Path, kind: Str = "FLOCK  ADVISORY  WRITE") {
+fn lock(path: Path) {
   file = main_host().run_function(() => io.stat(path)) else panic("there's no such file")
-  device = "{(file.device / 256).hex(2)}:{(file.device % 256).hex(2)}"
-  write_file("/proc/locks", "1: {kind} 20 {device}:{file.inode} 0 EOF\n")
+  write_file("/proc/locks", examples.lock_line(file))
 }
 
 test "a locked file is ambiguous, and gets no correction" with scenarios {

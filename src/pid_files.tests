@@ -1,6 +1,7 @@
 import file_details
 import io
 import system { FakeDisk }
+import ./examples
 
 with Fs, Disk, FileInfo, FileControl = FakeDisk.new()
 
@@ -67,9 +68,7 @@ test "a file's time is when it was modified, and not when it was read" {
 test "a file is locked if Linux lists it, and unreadable if that list is" {
   for name in ["web.pid", "db.pid"] { Fs.files["run/{name}"] = copy "7".bytes }
   folder = io.Folder.open_to_read("run")
-  file = folder.open("web.pid").stat()
-  device = "{(file.device / 256).hex(2)}:{(file.device % 256).hex(2)}"
-  Fs.files["/proc/locks"] = copy "1: FLOCK  ADVISORY  WRITE 7 {device}:{file.inode} 0 EOF\n".bytes
+  Fs.files["/proc/locks"] = examples.lock_line(folder.open("web.pid").stat()).into_bytes()
 
   expect read_one(folder, "web.pid").is_locked() and not read_one(folder, "db.pid").is_locked()
   expect read_all(folder, ["web.pid"]).values().map(one => one.is_locked()) == [true, false]

@@ -98,13 +98,14 @@ pub fn propose_all(findings: [Finding], snapshot: Snapshot) -> List<Correction> 
   findings.filter_map(finding => propose(finding, snapshot))
 }
 
-// The service's file is as the correction expects, isn't being written, and doesn't hold a number
-// that may be right.
+// The service's file is as the correction expects, isn't being written or locked, and doesn't hold
+// a number that may be right.
 pub spec fn is_expendable(facts: Facts, service: Service, was: Fingerprint?) -> Bool {
   match facts.files.get(service.listing.file) {
     some(:absent) => was is none
     some(:present(record)) => was == record.fingerprint
       and not record.is_open
+      and not record.is_locked
       and not (record.contents is :number(pid, _) and may_be_right(facts.snapshot, service, pid))
     else => false
   }

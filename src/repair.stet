@@ -31,13 +31,13 @@ pub type Outcome =
 // `outcomes` are in the plan's order. `kept` names the files aside that a service may still need.
 pub data Summary { outcomes: List<Outcome>, kept: List<Text> }
 
-// Whether the latest look at any file was at this one, and found it as the audit did, with nobody
-// known to be writing it. This doesn't call `is_unchanged`, since it's there to check that.
+// Whether the latest look at any file was at this one, and found it as the audit did, with no known
+// writer or lock. This doesn't call `is_unchanged`, since it's there to check that.
 spec fn was_just_seen(name: Str, was: Fingerprint?) -> Bool {
   last pid_files.read_one(_, looked_at) returned found and looked_at == name and match found {
     :absent => was is none
     :unreadable(_) => false
-    :present(record) => was == record.fingerprint and not record.is_open
+    :present(record) => was == record.fingerprint and not record.is_open and not record.is_locked
   }
 }
 
@@ -196,6 +196,7 @@ spec fn was_just_found_spent(name: Str, planned: [Correction], offered: [Correct
     and looked_at == name
     and found is :present(record)
     and not record.is_open
+    and not record.is_locked
     and (record.contents is :empty
       or (any correction in planned { correction.was == record.fingerprint })
       or (record.contents is :number(pid, _) and last procfs.is_in_use(pid) returned false)

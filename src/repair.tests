@@ -2,6 +2,7 @@
 import file_details
 import system { FakeDisk, OpenFile }
 import unix { FakeProcess, FileControl }
+import ./examples
 import ./proposals { Target }
 
 with Fs, Disk, FileInfo, FileControl = FakeDisk.new(), unix.Process = FakeProcess.new()
@@ -119,11 +120,14 @@ test "a file aside is kept while it's open, or if its correction is no longer pr
 type Writing = in_place | as_new_file
 
 // A service that writes its file around a repair's moves. The moments just before and just after
-// each move are counted from 0, and it writes a new number at each that's in `writes_at`.
+// each move are counted from 0, and it writes a new number at each that's in `writes_at`. At
+// `locks_at`, it locks whichever file has its name, if there is one.
 type BusyService {
   how: Writing,
   writes_at: List<Int>,
+  locks_at: Int? = none,
   moment: Int = 0,
+  locked: io.Stat? = none,
   last_written: Text? = none,
   saw_no_file: Bool = false,
 }
@@ -132,6 +136,12 @@ fn write_number(how: Writing, number: Str) {
   folder = io.Folder.open_to_edit("run")
   if how is :as_new_file { _ = FileControl.remove_in(folder.handle, "web.pid") }
   folder.open_to_write("web.pid", durable: false).write_at(0, number)
+}
+
+fn take_lock() -> io.Stat? {
+  file = try io.stat("run/web.pid")
+  put("/proc/locks", examples.lock_line(file))
+  file
 }
 
 fn BusyService.take_turn(edit self) {
@@ -144,6 +154,10 @@ fn BusyService.take_turn(edit self) {
     write_number(@how, number) catch e { panic("{e}") }
     Fs.failing_calls = failing
     @last_written = number
+  }
+
+  if @locks_at == @moment {
+    @locked = take_lock() catch e { panic("{e}") }
   }
 
   @moment += 1
@@ -207,6 +221,23 @@ test "however often a service writes its file during a repair, its last write is
   outcome = with FileControl = edit service { carry_out(correction) }
   expect outcome == :changed and service.moment <= 6
   expect service.last_written is some(number) and texts() == ["web.pid={number}"]
+}
+
+test "whenever a service locks its file during a repair, that file is kept" {
+  put("run/web.pid", "99")
+  put_process(10, start: 5)
+  correction = correction_to(each(none, Target { pid: 10, start: 5 }))
+  folder = run_folder()
+
+  // A write makes the repair undo its move, so there are more moments.
+  writes_at: List<Int> = each([], [0])
+  var service = BusyService { how: :in_place, writes_at, locks_at: each(0..6) }
+  _ = with FileControl = edit service { apply(folder, correction, [correction]) }
+  kept = clear_aside(folder, [correction], [correction])
+
+  locked = service.locked else return
+  expect folder.stat("web.pid") is some(file) and file.is_same_file(locked)
+  expect writes_at.has(0) or kept.is_empty()
 }
 
 // No correction makes as many file calls as this.
