@@ -16,9 +16,6 @@
   no `args`, any process that runs the same executable can be given the record, even another user's,
   or another applet of BusyBox. Requiring the name would lose a service that's started by a link,
   and a user would be a new field in the services file.
-- **Does a lock protect a file?** Only if its holder has the file open for writing. One that's locked
-  through a read-only descriptor, as by flock(1), can be replaced, and a second copy of the service
-  can then take the lock. The alternative is to read /proc/locks, and call such a file ambiguous.
 - **Should a repair restore what an earlier one left aside?** If a service writes its file just as
   it's moved, and the repair is then killed or can't put it back, that file is left aside. Later
   repairs keep it and report it, but the administrator has to move it back, since that would be a
@@ -31,6 +28,8 @@
 4. A file found changed since the audit is skipped during repair.
 5. A running service never loses a file that correctly names it.
 6. An audit changes no PID file, and no process is ever signaled.
+7. A file known to be locked is never replaced or deleted.
+8. Looking for a lock never makes a service's own attempt to take it fail.
 
 ## Other rules
 - A file's time is its modification time, with two seconds' leeway on top of `--clock-slack`.
@@ -53,17 +52,20 @@
 - A file that isn't live is ambiguous while some process is known to have it open for writing. Linux
   tells only root and the file's owner, by a lease that lasts some microseconds. A non-blocking open
   for writing fails if it comes just then.
+- A lease isn't a lock. On a disk whose files don't have their mount's device number, such as Btrfs,
+  a lock on any file with the same inode number counts.
+- If /proc/locks is there but can't be read, neither command runs.
 - The number is on a file's first line. A file with more lines may be removed, but isn't rewritten.
 - A file has changed if its inode, size, modification time, mode, owner or first 4,096 bytes have.
 - A rewritten file keeps its mode and group, and its owner too if root repairs it. A new one belongs
   to whoever repairs, with mode 644 less the umask.
 - `--plan` may be a link, unless it leads into the folder, even to a missing file.
 - A plan is refused for another folder, or after a reboot. A repair waits up to 30 seconds for another.
-- A repair moves the old file to `.NAME.pidaudit-aside`, and puts it back if it has just changed,
-  unless the service has written a newer one since. Its own draft then goes to `.NAME.pidaudit-undo`.
-  One that's killed may leave those there. So does one that can't put a file back, and it says where
-  that is. No service's file may have such a name.
-- A repair deletes a file aside if nobody is known to be writing it, and it's empty, names no
+- A repair moves the old file to `.NAME.pidaudit-aside`, and puts it back if it has just changed or
+  been locked, unless the service has written or locked a newer one since. Its own draft then goes to
+  `.NAME.pidaudit-undo`. One that's killed may leave those there. So does one that can't put a file
+  back, and it says where that is. No service's file may have such a name.
+- A repair deletes a file aside if it has no known writer or lock, and it's empty, names no
   process, is one that the plan gives up, or says just what the repair is to write. It keeps any
   other, lists it, skips that file's correction, and exits with 1. An audit doesn't list them.
 - Rewriting fails on a disk that can't swap two names, such as NFS. Nothing is synced.

@@ -47,8 +47,14 @@ pub data Finding { name: Text, file: PidFile, cause: Cause, service: Match? }
 
 // The verdict is the cause's own, unless something puts in doubt what the file ought to say.
 pub fn Finding.verdict(self) -> Verdict {
+  // A locked file is never called wrong.
+  claim if @file is :present(record) and record.is_locked {
+    result is :live | :unreadable | :ambiguous
+  }
+
   if @cause.verdict is :live | :unreadable { return @cause.verdict }
-  if @service is some(:unclear(_)) or @file.is_open() { :ambiguous } else { @cause.verdict }
+  is_in_doubt = @service is some(:unclear(_)) or @file.is_open() or @file.is_locked()
+  if is_in_doubt { :ambiguous } else { @cause.verdict }
 }
 
 pub fn Finding.process(self) -> Pid? { (try @service).process() }
@@ -198,13 +204,6 @@ pub fn audit(facts: Facts) -> List<Finding> {
   // Nor is a file that couldn't be read.
   claim every finding in result {
     if finding.file is :unreadable(_) { finding.verdict() is :unreadable }
-  }
-
-  // Nor is one that's locked.
-  claim every finding in result {
-    if finding.file is :present(record) and record.is_locked {
-      finding.verdict() is :live | :unreadable | :ambiguous
-    }
   }
 
   // A file that holds a number isn't called unreadable.

@@ -23,6 +23,7 @@ const pid_file_mode = 0o644
 pub type Outcome =
   | applied
   | changed   // The file isn't the one that the audit saw.
+  | locked    // It's the same file, but it has been locked since.
   | outdated  // The file is the same, but the processes no longer call for this correction.
   | failed(reason: Text)
   | stranded(place: Text, reason: Text)  // What may be the service's file had to be left there.
@@ -46,7 +47,7 @@ fn is_unchanged(file: PidFile, was: Fingerprint?) -> Bool {
   match file {
     :absent => was is none
     :unreadable(_) => false
-    :present(record) => was == record.fingerprint and not record.is_open
+    :present(record) => was == record.fingerprint and not record.is_open and not record.is_locked
   }
 }
 
@@ -177,6 +178,7 @@ fn apply(folder: io.Folder, correction: Correction, offered: [Correction]) -> Ou
   }
 
   current = pid_files.read_one(folder, correction.file)
+  if current.is_locked() and current.fingerprint() == correction.was { return :locked }
   if not is_unchanged(current, correction.was) { return skipped(current) }
   if not offered.has(correction) { return :outdated }
   if correction.target is some(target) and not procfs.is_running(target.pid, target.start) {
@@ -214,7 +216,7 @@ fn is_place_for(correction: Correction, name: Str) -> Bool {
 
 // Whether a file that's aside can go. A service may have written it just as it was moved.
 fn is_spent(name: Str, record: Record, planned: [Correction], offered: [Correction]) -> Bool {
-  if record.is_open { return false }
+  if record.is_open or record.is_locked { return false }
   if planned.any(correction => correction.was == record.fingerprint) { return true }
   :number(pid, has_more) = record.contents else return record.contents is :empty
 

@@ -34,8 +34,9 @@ fn explain(finding: Finding) -> Text {
   }
 
   if finding.file is :unreadable(reason) { text += ": {reason}" }
-  if finding.file.is_open() and finding.verdict() is :ambiguous {
-    text += "; it's open for writing"
+  if finding.verdict() is :ambiguous {
+    if finding.file.is_open() { text += "; it's open for writing" }
+    if finding.file.is_locked() { text += "; it's locked" }
   }
 
   if whereabouts(finding.service, number) is some(more) { text += "; {more}" }
@@ -65,6 +66,7 @@ fn describe_outcome(outcome: Outcome) -> Text {
   match outcome {
     :applied => "done"
     :changed => "skipped: the file has changed since the audit"
+    :locked => "skipped: it's locked"
     :outdated => "skipped: an audit no longer proposes this"
     :failed(reason) => "failed: {reason}"
     :stranded(place, reason) => "failed: {reason}; the file may be at {place}"
