@@ -83,6 +83,7 @@ case("pool", leader, "live")
 crashed = f"""
 import os, time
 if os.fork():
+    os.wait()
     os._exit(0)
 os.setsid()
 if os.fork():
