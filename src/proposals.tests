@@ -1,3 +1,4 @@
+import system
 import ./examples { Binary, facts_of, holding, naming, process, service }
 import ./pid_files { PidFile }
 import ./processes { Process }
@@ -35,6 +36,33 @@ test "a fork that leads its session is given the record, as is a program that wa
   web = process(10, :web)
   lone = each(Process { ..web, is_fork: true }, Process { ..web, group: 8, session: 8 })
   expect offer(each(naming(9), naming(20, -1h)), [lone, process(20, :shell)]) == "write 10"
+}
+
+test "with no args, a program that runs under another of its names isn't given a record" {
+  applet = Process { ..process(10, :web), name: "ash", args: ["ash", "web"] }
+  expect offer(each(:absent, naming(9), holding(:empty)), [applet]) == "leave"
+  expect audit.audit(facts_of([service("web", :web)], [("web", naming(10))], [applet]))[0].verdict()
+    == :live
+  expect corrections_for(facts_of([service("web", :web, ["ash"])], [], [applet])).size == 1
+
+  named =
+    each(Process { ..applet, name: "web" }, Process { ..applet, args: [each("web", "./x/web")] })
+  expect offer(naming(9), [named]) == "write 10"
+}
+
+test "a process's name is the listed one as far as Linux keeps it, even to half a character" {
+  (listed, kept, is_given) = each(
+    ("abcdefghijklmnopq", "abcdefghijklmno".bytes, true),
+    ("abcdefghijklmnopq", "abcdefghijklmn".bytes, false),
+    ("abcdefghijklmn", "abcdefghijklmno".bytes, false),
+    ("abcdefghijklmné", "abcdefghijklmné".bytes[..15], true),
+    ("abcdefghijklmné", "abcdefghijklmn".bytes, false),
+  )
+
+  var linked = service("web", :web)
+  linked.listing.program = "/bin/{listed}"
+  titled = Process { ..process(10, :web), name: system.decode_file_name(kept), args: ["serving"] }
+  expect corrections_for(facts_of([linked], [], [titled])).is_empty() != is_given
 }
 
 test "what may be a launcher that's still at work keeps its file" {

@@ -49,6 +49,14 @@ case("moved", start(program), "ambiguous")
 os.rename(program, program + ".old")
 install("moved")
 
+# One executable has two names, and runs only under the one that isn't listed.
+program = install("box")
+for name in "crond", "ash":
+    os.symlink(program, f"bin/{name}")
+expect_service("applet", os.path.abspath("bin/crond"))
+applet, dead = start("bin/ash"), dead_number()
+case("applet", dead, f"ambiguous: {dead} isn't running; the service may be {applet}")
+
 program = expect_service("wrapped")
 shell, child = launch(f"'{program}' {LIFETIME} & echo $!; wait")
 wait_for_exec(child, program)
