@@ -3,6 +3,7 @@
 // This repeats some of the code that it judges, on purpose. Nothing here may call that code, or one
 // slip would change a claim along with it.
 import glob
+import system
 import ./pid_files { Pid }
 import ./processes { Process, Snapshot }
 import ./services { Service }
@@ -30,10 +31,21 @@ spec fn last_part(path: Str) -> Str {
   if path.find_last('/') is some(slash) { path[slash + 1..] } else { path }
 }
 
-spec fn goes_by(process: Process, name: Str) -> Bool {
-  process.name == name.first_bytes(15)
+// Linux keeps 15 bytes of a process's name, even if that splits a character.
+spec fn is_called(process: Process, name: Str) -> Bool {
+  system.raw_name_bytes(process.name) == system.raw_name_bytes(name).first_items(15)
     or (process.args.size > 0 and last_part(process.args[0]) == name)
+}
+
+spec fn goes_by(process: Process, name: Str) -> Bool {
+  is_called(process, name)
     or (process.program is :known(program) and last_part(program.path) == name)
+}
+
+// Nothing tells it from whatever else its executable can be: the listing has no arguments, and the
+// process isn't called what the listing calls its program.
+pub spec fn may_be_other_applet(service: Service, process: Process) -> Bool {
+  service.listing.args.size == 0 and not is_called(process, last_part(service.listing.program))
 }
 
 // It has the program or at least its name, and no arguments that rule it out.

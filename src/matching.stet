@@ -126,7 +126,7 @@ pub spec fn Facts.may_have_outlived(self, service: Service, pid: Pid) -> Bool {
 }
 
 // The process is in the trees, runs the service at this index, and couldn't be any other, whether
-// that's listed or not. Nor could it be what's left of a crash.
+// that's listed or not. Nor could it be what's left of a crash, or another use of the executable.
 pub spec fn Facts.singles_out(self, index: Size, pid: Pid) -> Bool {
   some(service) = @services.get(index) else return false
   process = @snapshot.running.get(pid) else return false
@@ -136,6 +136,7 @@ pub spec fn Facts.singles_out(self, index: Size, pid: Pid) -> Bool {
     and every i, other in @services { i == index or not evidence.resembles(other, process) }
     and @is_named_only_by_listed(pid)
     and not @may_have_outlived(service, pid)
+    and not evidence.may_be_other_applet(service, process)
 }
 
 // What each kind of match has to rest on.
