@@ -12,10 +12,6 @@
 - **Should a file that names a stranger be rewritten?** It is, if the service is found. But the
   stranger may be a start script that has yet to exec a new copy, while the old copy is still there.
   The new one then has a wrong file. The alternative is to rewrite only if it's the service's parent.
-- **Should a service have to run under its listed name, or as a given user?** Neither is checked. With
-  no `args`, any process that runs the same executable can be given the record, even another user's,
-  or another applet of BusyBox. Requiring the name would lose a service that's started by a link,
-  and a user would be a new field in the services file.
 - **Should a repair restore what an earlier one left aside?** If a service writes its file just as
   it's moved, and the repair is then killed or can't put it back, that file is left aside. Later
   repairs keep it and report it, but the administrator has to move it back, since that would be a
@@ -40,6 +36,7 @@
 - A file that names a process whose program can't be read is ambiguous, unless that's newer than the
   file and `args` rule it out. So without root, list `args` to have other users' numbers called
   recycled.
+- A process's user isn't checked, so another user's can be given the record.
 - A zombie has exited. A thread's number is never the service's.
 - A child that fits its parent's service, but ran the program afresh or left the session, may be a
   successor, so a file that names it is ambiguous.

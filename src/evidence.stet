@@ -33,8 +33,13 @@ spec fn last_part(path: Str) -> Str {
 
 // Linux keeps 15 bytes of a process's name, even if that splits a character.
 spec fn is_called(process: Process, name: Str) -> Bool {
-  system.raw_name_bytes(process.name) == system.raw_name_bytes(name).first_items(15)
-    or (process.args.size > 0 and last_part(process.args[0]) == name)
+  is_name = if name.first_bytes(15).size == min(name.size, 15) {
+    process.name == name.first_bytes(15)
+  } else {
+    system.raw_name_bytes(process.name) == name.bytes[..15]
+  }
+
+  is_name or (process.args.size > 0 and last_part(process.args[0]) == name)
 }
 
 spec fn goes_by(process: Process, name: Str) -> Bool {

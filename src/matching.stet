@@ -247,7 +247,12 @@ fn Facts.search(self, index: Size, taken: Set<Pid>, unlisted: [Pid]) -> Match {
   candidates = @candidates(service, taken)
   if candidates.is_empty() { return :not_running }
   [pid] = candidates else return :unclear(candidates)
-  if @may_be_survivor(service, pid) { return :unclear(candidates) }
+  prove @leaves_only(service, pid)
+
+  process = @snapshot.running.get(pid) else panic("the candidates are running")
+  if @may_be_survivor(service, pid) or not service.can_tell_apart(process) {
+    return :unclear(candidates)
+  }
 
   // With no file to vouch for it, an adopted orphan could have come from anywhere.
   is_certain = @fits_only(index, pid) and @trees.place(pid) is :inside and not unlisted.has(pid)

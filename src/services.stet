@@ -39,12 +39,27 @@ fn base_name(path: Str) -> Str {
   after else before
 }
 
+// Linux may cut a name in the middle of a character. Only then are the bytes needed, which is
+// slower.
+fn is_cut_from(kept: Str, name: Str) -> Bool {
+  if name.size <= name_bytes or name.is_boundary(name_bytes) {
+    return kept == name.first_bytes(name_bytes)
+  }
+
+  system.raw_name_bytes(kept) == name.bytes[..name_bytes]
+}
+
+// Whether this is the process's name, or the one that it was run by.
+fn is_called(process: Process, name: Str) -> Bool {
+  is_cut_from(process.name, name)
+    or (process.args.first() is some(first) and base_name(first) == name)
+}
+
 // A name proves nothing, but it's all that's left to go by if the program is hidden, or if an
 // upgrade moved it aside or pointed a link at another version.
 fn is_named_after(process: Process, program: Str) -> Bool {
   name = base_name(program)
-  process.name == name.first_bytes(name_bytes)
-    or (process.args.first() is some(first) and base_name(first) == name)
+  is_called(process, name)
     or (process.program is :known(running) and base_name(running.path) == name)
 }
 
@@ -75,6 +90,13 @@ pub fn Service.fit(self, process: Process) -> Fit {
   }
 
   if process.args.is_empty() { :maybe } else { :no }
+}
+
+// One executable can be many programs, as BusyBox is. With no `args`, only the name tells which.
+pub fn Service.can_tell_apart(self, process: Process) -> Bool {
+  claim result != evidence.may_be_other_applet(self, process)
+
+  not @listing.args.is_empty() or is_called(process, base_name(@listing.program))
 }
 
 // Whether only its program could show that the process isn't the service, and that can't be read.
