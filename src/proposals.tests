@@ -65,6 +65,16 @@ test "a process's name is the listed one as far as Linux keeps it, even to half 
   expect corrections_for(facts_of([linked], [], [titled])).is_empty() != is_given
 }
 
+test "a stranger that's over two seconds newer than the service keeps its file" {
+  web = process(10, :web)
+  (lag, expected) = each((-201, "write 10"), (0, "write 10"), (200, "write 10"), (201, "leave"))
+  script = Process { ..process(20, :shell), start: web.start + lag }
+  expect offer(naming(20, 3s), [web, script]) == expected
+
+  // It can't have written a file that's older than itself.
+  expect offer(naming(20, -1h), [web, script]) == "write 10"
+}
+
 test "what may be a launcher that's still at work keeps its file" {
   expect offer(naming(20), [process(20, :shell)]) == "leave"
 }

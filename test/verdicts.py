@@ -125,6 +125,20 @@ renamed = spawn(interpreter, "-c", headless, env=environment)
 wait_until(lambda: ") Z " in open(f"/proc/{renamed}/stat").read())
 case("headless", renamed, "ambiguous", age=3600)
 
+# In a pipeline, $! is the last command's number, and that starts along with the service.
+program = expect_service("piped")
+_, piped = launch(f"""sh -c 'echo $$; exec "{program}" {LIFETIME}' | cat & echo $! > run/piped.pid; wait""")
+wait_for_exec(piped, program)
+wait_until(lambda: os.path.exists("run/piped.pid") and os.path.getsize("run/piped.pid"))
+logger = int(open("run/piped.pid").read())
+case("piped", logger, f"misdirected: {logger} isn't the service, but was running when the file was written; the service is {piped}")
+
+# A start script has written its own number, and has yet to exec a new copy.
+old_copy = start(expect_service("restarted"))
+time.sleep(2.1)
+script = spawn("sh", "-c", "read line", stdin=subprocess.PIPE)
+case("restarted", script, f"ambiguous: {script} isn't the service, but started after it")
+
 os.mkfifo("run/pipe.pid")
 os.symlink("live.pid", "run/link.pid")
 expected.update(pipe="unreadable", link="unreadable")
