@@ -143,6 +143,13 @@ fn judge_record(
 fn judge_listed(facts: Facts, service: Service, matched: Match, assigned: Set<Pid>) -> Cause {
   claim (result.verdict is :live) == (matched is :recorded(_))
 
+  // What may be about to become the service keeps its file, unless it's another service already.
+  claim every newcomer: Process {
+    if matched is :found(pid) and facts.may_be_replacing(service, pid, newcomer) {
+      result.verdict is :ambiguous or assigned.has(newcomer.pid)
+    }
+  }
+
   if matched is :recorded(_) { return :confirmed }
 
   match facts.file_of(service) {
