@@ -9,9 +9,6 @@
 - **Can a file rightly name a forked child of its service?** I assumed not: a fork in its parent's
   session is a worker, and the file is rewritten for the parent. For a daemon whose parent is just a
   monitor, give `args` that only the child matches, or decline the correction.
-- **Should a file that names a stranger be rewritten?** It is, if the service is found. But the
-  stranger may be a start script that has yet to exec a new copy, while the old copy is still there.
-  The new one then has a wrong file. The alternative is to rewrite only if it's the service's parent.
 - **Should a repair restore what an earlier one left aside?** If a service writes its file just as
   it's moved, and the repair is then killed or can't put it back, that file is left aside. Later
   repairs keep it and report it, but the administrator has to move it back, since that would be a

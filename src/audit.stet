@@ -5,6 +5,9 @@ import ./pid_files { Pid, PidFile, Record }
 import ./processes { Process }
 import ./services { Service }
 
+// Processes that start within two seconds of each other may be one command, such as a pipeline.
+const launch_ticks = 200
+
 pub type Verdict =
   | live
   | stale
@@ -37,6 +40,7 @@ pub table Cause   | verdict: Verdict | phrase: Str {
   survivor        | :ambiguous       | "has exited, and the fork that it left may be just a worker"
   hidden          | :ambiguous       | "is in use by a process that we may not inspect"
   undated         | :ambiguous       | "isn't the service, but the file is dated in the future"
+  newcomer        | :ambiguous       | "isn't the service, but started after it, so it may be starting a new copy"
   unlisted        | :ambiguous       | "is running, but the number alone proves nothing"
   malformed       | :unreadable      | "doesn't hold a process number"
   unopened        | :unreadable      | "can't be read"
@@ -116,7 +120,10 @@ fn judge_foreign(
   if process.program is :hidden { return :hidden }
   if assigned.has(process.pid) { return :other_service }
   if timing is :unknown { return :undated }
-  if found is some(child) and child.parent == process.pid { :launcher } else { :stranger }
+
+  running = found else return :stranger
+  if process.start - running.start > launch_ticks { return :newcomer }
+  if running.parent == process.pid { :launcher } else { :stranger }
 }
 
 // Judges what's the same for every file, and leaves the rest to `if_running` and `if_exited`.
@@ -140,15 +147,24 @@ fn judge_record(
   }
 }
 
+spec fn spares_newcomer(
+  facts: Facts,
+  service: Service,
+  matched: Match,
+  cause: Cause,
+  assigned: Set<Pid>,
+) -> Bool {
+  if matched is :found(pid) and facts.newcomer(service, pid) is some(other) {
+    cause.verdict is :ambiguous or assigned.has(other)
+  } else {
+    true
+  }
+}
+
 fn judge_listed(facts: Facts, service: Service, matched: Match, assigned: Set<Pid>) -> Cause {
   claim (result.verdict is :live) == (matched is :recorded(_))
 
-  // What may be about to become the service keeps its file, unless it's another service already.
-  claim every newcomer: Process {
-    if matched is :found(pid) and facts.may_be_replacing(service, pid, newcomer) {
-      result.verdict is :ambiguous or assigned.has(newcomer.pid)
-    }
-  }
+  claim spares_newcomer(facts, service, matched, result, assigned)
 
   if matched is :recorded(_) { return :confirmed }
 
@@ -218,6 +234,14 @@ pub fn audit(facts: Facts) -> List<Finding> {
     if finding.file.number() is not none { finding.cause.verdict is not :unreadable }
   }
 
+  // What may be about to become the service keeps its file, unless it's another service already.
+  claim every i, service in facts.services {
+    if result[i].service is some(:found(pid)) and facts.newcomer(service, pid) is some(other) {
+      result[i].cause.verdict is :ambiguous
+        or any j in 0..result.size { result[j].process() == other }
+    }
+  }
+
   // No process is assigned to two services.
   claim every i in 0..result.size {
     every j in 0..i {
@@ -244,6 +268,10 @@ pub fn audit(facts: Facts) -> List<Finding> {
   for index, service in facts.services {
     invariant findings.size == index
     invariant every i in 0..index { findings[i].service == matches[i] }
+    invariant every i in 0..index {
+      spares_newcomer(facts, facts.services[i], matches[i], findings[i].cause, assigned)
+    }
+
     invariant every finding in findings {
       if finding.verdict() is :live { finding.service is some(:recorded(_)) }
     }
@@ -258,12 +286,24 @@ pub fn audit(facts: Facts) -> List<Finding> {
 
   for name in facts.unlisted_files() {
     invariant findings.size >= matches.size
+    invariant every i in 0..matches.size {
+      spares_newcomer(facts, facts.services[i], matches[i], findings[i].cause, assigned)
+    }
+
     invariant every i in 0..findings.size { findings[i].service == matches.get(i) }
     invariant every finding in findings {
       if finding.verdict() is :live { finding.service is some(:recorded(_)) }
     }
 
     findings.push(judge_unlisted(facts, name))
+  }
+
+  prove every pid in assigned {
+    any j in 0..matches.size { matches[j].process() == pid }
+  }
+
+  prove every pid in assigned {
+    any j in 0..findings.size { findings[j].process() == pid }
   }
 
   findings

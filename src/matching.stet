@@ -125,18 +125,19 @@ pub spec fn Facts.may_have_outlived(self, service: Service, pid: Pid) -> Bool {
   has_gone and not @snapshot.hidden.has(number) and process.is_fork and process.session != pid
 }
 
-// The service's file names something else, which may have written it, and which started too long
-// after this process to have been started along with it. It may yet become the service.
-pub spec fn Facts.may_be_replacing(self, service: Service, pid: Pid, newcomer: Process) -> Bool {
-  some(:present(record)) = @files.get(service.listing.file) else return false
-  :number(number, _) = record.contents else return false
-  process = @snapshot.running.get(pid) else return false
-  started = @snapshot.booted + Duration.from_ms(newcomer.start * 10)
+// The process that the service's file names, if that's something else, which may have written it,
+// and which started too long after this one to have come with it. It may yet become the service.
+pub spec fn Facts.newcomer(self, service: Service, pid: Pid) -> Pid? {
+  opaque
+  some(:present(record)) = @files.get(service.listing.file) else return none
+  :number(number, _) = record.contents else return none
+  named = try @snapshot.running.get(number)
+  process = try @snapshot.running.get(pid)
+  is_newcomer = not evidence.resembles(service, named)
+    and @snapshot.booted + Duration.from_ms(named.start * 10) <= record.written + @clock_slack + 2s
+    and (named.start - process.start) * 10 > 2000
 
-  @snapshot.running.get(number) == newcomer
-    and not evidence.resembles(service, newcomer)
-    and started <= record.written + @clock_slack + 2s
-    and (newcomer.start - process.start) * 10 > 2000
+  if is_newcomer { named.pid } else { none }
 }
 
 // The process is in the trees, runs the service at this index, and couldn't be any other, whether
