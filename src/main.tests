@@ -670,3 +670,21 @@ test "a locked file aside is kept, though it names no process" with scenarios {
     expect scenarios.read_file("run/.old.pid.pidaudit-aside") == "99\n"
   })
 }
+
+// Runs the command with nobody to read what it prints.
+fn run_unread(command: Str) -> CommandResult {
+  running = scenarios.start_command(command, has_piped_output: true)
+  running.close_output()
+  exit_code = running.wait_for_exit(1m) else panic("it didn't end")
+  CommandResult { exit_code, stderr: running.stderr() }
+}
+
+test "a repair whose report is lost exits with 1 if it changed a file, and else with 2"
+    with scenarios {
+  with_machine(() => {
+    plan_one(each(Kind.all))
+    first = run_unread("repair one plan")
+    expect first.exit_code == 1 and first.stderr.contains("the report is lost")
+    expect run_unread("repair one plan").exit_code == 2
+  })
+}

@@ -59,3 +59,22 @@ pidaudit("repair", "run", "plan.json", code=0)
 audit(code=0)
 del running["died"]
 assert contents() == running
+
+
+# A repair that has changed a file did run, even if the disk is too full for its report.
+def repair_unreported(stderr=subprocess.STDOUT):
+    with open("/dev/full", "w") as full:
+        command = [os.environ["PROGRAM"], "repair", "run", "plan.json"]
+        return subprocess.run(command, stdout=full, stderr=stderr, text=True)
+
+
+record("stale", dead)
+audit("--plan", "plan.json")
+lost = repair_unreported(stderr=subprocess.PIPE)
+assert lost.returncode == 1 and "the report is lost" in lost.stderr, lost
+assert contents() == running
+assert repair_unreported().returncode == 2
+
+record("stale", dead)
+audit("--plan", "plan.json")
+assert repair_unreported().returncode == 1
