@@ -86,6 +86,11 @@ fn run_audit(folder_path: Path, services_file: Path, options: AuditOptions) -> u
 }
 
 fn run_repair(folder: Path, plan_file: Path) -> u8 {
+  // Once it has corrected or deleted a file, it doesn't end as if it couldn't run.
+  claim if repair.change_file returned :applied or io.Folder.remove returned _ {
+    succeeds and result != could_not_run
+  }
+
   saved = plan.load(plan_file)
   repair.Summary { outcomes, kept } = repair.repair(io.Folder.open_to_edit(folder), saved)
   io.write_stdout(report.outcomes_table(saved.corrections, outcomes) + report.kept_table(kept))

@@ -688,3 +688,31 @@ test "a repair whose report is lost exits with 1 if it changed a file, and else 
     expect run_unread("repair one plan").exit_code == 2
   })
 }
+
+test "whichever call fails, a repair that exits with 2 has changed nothing" with scenarios {
+  with_machine(() => {
+    is_read = each(true, false)
+    has_leftovers = each(true, false)
+    write_file("one.json", `[{"file": "db.pid", "program": "/bin/db"}]`)
+
+    var good_calls = 0, has_failed = true
+    while has_failed {
+      main_host().run_function(() => io.remove_tree("run"))
+      write_file("run/db.pid", "99\n")
+      for name in ["a", "b"] {
+        if has_leftovers { write_file("run/.{name}.pidaudit-aside", "") }
+      }
+
+      expect run_command("audit run one.json --plan plan").exit_code == 1
+      before = pid_file_texts()
+
+      main_host().edit_disk(disk => disk.failing_calls = [good_calls])
+      outcome = if is_read { run_command("repair run plan") } else { run_unread("repair run plan") }
+      has_failed = main_host().edit_disk(disk => replace(edit disk.failing_calls, []).is_empty())
+      expect outcome.exit_code != 2 or pid_file_texts() == before
+      good_calls += 1
+    }
+
+    expect good_calls > 20  // So the failures did happen.
+  })
+}
