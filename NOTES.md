@@ -62,4 +62,6 @@
 - A repair deletes a file aside if it has no known writer or lock, and it's empty, names no
   process, is one that the plan gives up, or says just what the repair is to write. It keeps any
   other, lists it, skips that file's correction, and exits with 1. An audit doesn't list them.
+- Deleting a file aside, or leaving one there, counts as changing a file. After any change, a
+  failure makes the repair exit with 1. One that has changed nothing and loses its report exits with 2.
 - Rewriting fails on a disk that can't swap two names, such as NFS. Nothing is synced.

@@ -85,6 +85,14 @@ fn run_audit(folder_path: Path, services_file: Path, options: AuditOptions) -> u
   if findings.any(finding => finding.needs_attention()) { needs_attention } else { all_well }
 }
 
+fn repair_and_report(folder: Path, saved: Plan, edit has_changed: Bool) -> u8 {
+  repair.Summary { outcomes, kept } =
+    repair.repair(io.Folder.open_to_edit(folder), saved, edit has_changed)
+  io.write_stdout(report.outcomes_table(saved.corrections, outcomes) + report.kept_table(kept))
+  is_done = kept.is_empty() and outcomes.all(outcome => outcome is :applied)
+  if is_done { all_well } else { needs_attention }
+}
+
 fn run_repair(folder: Path, plan_file: Path) -> u8 {
   // Once it has corrected or deleted a file, it doesn't end as if it couldn't run.
   claim if repair.change_file returned :applied or io.Folder.remove returned _ {
@@ -92,10 +100,11 @@ fn run_repair(folder: Path, plan_file: Path) -> u8 {
   }
 
   saved = plan.load(plan_file)
-  repair.Summary { outcomes, kept } = repair.repair(io.Folder.open_to_edit(folder), saved)
-  io.write_stdout(report.outcomes_table(saved.corrections, outcomes) + report.kept_table(kept))
-  is_done = kept.is_empty() and outcomes.all(outcome => outcome is :applied)
-  if is_done { all_well } else { needs_attention }
+  var has_changed = false
+  repair_and_report(folder, saved, edit has_changed) catch e {
+    if not has_changed { fail e }
+    io.report(needs_attention, "pidaudit: files were changed, but the report is lost: {e}")
+  }
 }
 
 fn run(command: Command) -> u8 {

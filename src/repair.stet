@@ -229,20 +229,31 @@ fn is_spent(name: Str, record: Record, planned: [Correction], offered: [Correcti
 
 // Removes what has been moved aside, by this repair or by an earlier one, and is spent. Returns the
 // names of the rest.
-fn clear_aside(folder: io.Folder, planned: [Correction], offered: [Correction]) -> List<Text> {
+fn clear_aside(
+  folder: io.Folder,
+  planned: [Correction],
+  offered: [Correction],
+  edit has_changed: Bool,
+) -> List<Text> {
   claim never uses files except [files.read, io.Folder.remove]
   claim before io.Folder.remove(_, name) {
     name.starts_with(".")
       and (name.ends_with(".pidaudit-aside") or name.ends_with(".pidaudit-undo"))
   }
 
+  claim if old has_changed or io.Folder.remove returned _ { has_changed }
+
   var kept = List<Text>()
   for name in folder.list_names() {
+    invariant if old has_changed or io.Folder.remove returned _ { has_changed }
+
     if not pid_files.is_set_aside(name) { continue }
     match pid_files.read_one(folder, name) {
       :absent => {}
-      :present(record) if is_spent(name, record, planned, offered) =>
+      :present(record) if is_spent(name, record, planned, offered) => {
         folder.remove(name, durable: false)
+        has_changed = true
+      }
       else => kept.push(name)
     }
   }
@@ -250,8 +261,9 @@ fn clear_aside(folder: io.Folder, planned: [Correction], offered: [Correction]) 
   kept
 }
 
-// Audits again, and applies each correction that both audits agree on.
-pub fn repair(folder: io.Folder, saved: Plan) -> Summary {
+// Audits again, and applies each correction that both audits agree on. `has_changed` is set once a
+// file has been corrected, deleted or left aside, so that the caller knows even if this then fails.
+pub fn repair(folder: io.Folder, saved: Plan, edit has_changed: Bool) -> Summary {
   claim never uses change_file except [apply]
   claim never uses files except [files.read, io.Folder.lock, change_file, clear_aside]
 
@@ -278,6 +290,8 @@ pub fn repair(folder: io.Folder, saved: Plan) -> Summary {
       and was_just_found_spent(name, saved.corrections, proposed)
   }
 
+  claim if change_file returned :applied or io.Folder.remove returned _ { has_changed }
+
   _lock = folder.lock(wait: lock_wait)
   if plan.identify(folder) != saved.folder { fail error.other("the plan is for another folder") }
 
@@ -287,22 +301,25 @@ pub fn repair(folder: io.Folder, saved: Plan) -> Summary {
   }
 
   offered = proposals.propose_all(audit.audit(facts), facts.snapshot)
-  kept = clear_aside(folder, saved.corrections, offered)
+  kept = clear_aside(folder, saved.corrections, offered, edit has_changed)
   outcomes: List<Outcome> = saved.corrections.map(correction => {
     if kept.first_where(name => is_place_for(correction, name)) is some(place) {
       return :obstructed(place)
     }
 
-    apply(folder, correction, offered) catch e { :failed("{e.reason}") }
+    outcome: Outcome = apply(folder, correction, offered) catch e { :failed("{e.reason}") }
+    if outcome is :applied | :stranded(_, _) { has_changed = true }
+    outcome
   })
 
   if outcomes.any(outcome => outcome is :stranded(_, _)) { return Summary { outcomes, kept } }
 
   // The outcomes matter more than the tidying, which the next repair will try again.
-  still_kept = clear_aside(folder, saved.corrections, offered) catch e {
+  still_kept = clear_aside(folder, saved.corrections, offered, edit has_changed) catch e {
     Log.line("pidaudit: couldn't tidy up: {e}")
     kept
   }
 
+  if still_kept != kept { has_changed = true }
   Summary { outcomes, kept: still_kept }
 }

@@ -31,9 +31,17 @@ fn correction_to(target: Target?) -> Correction {
   }
 }
 
+fn tidy(planned: [Correction], offered: [Correction]) -> List<Text> {
+  before = io.list_names("run")
+  var has_changed = false
+  kept = clear_aside(run_folder(), planned, offered, edit has_changed)
+  expect has_changed == (io.list_names("run") != before)
+  kept
+}
+
 fn carry_out(correction: Correction) -> Outcome {
   outcome = apply(run_folder(), correction, [correction])
-  expect clear_aside(run_folder(), [correction], [correction]).is_empty()
+  expect tidy([correction], [correction]).is_empty()
   outcome
 }
 
@@ -102,7 +110,7 @@ test "what's aside is deleted if it's spent, and is otherwise kept" {
   name = each(aside_name(leftover.file), undone_name(leftover.file))
   put("run/{name}", leftover.text)
 
-  kept = clear_aside(run_folder(), [correction], [correction])
+  kept = tidy([correction], [correction])
   expect kept == io.list_names("run") and kept.has(name) == leftover.is_kept
 }
 
@@ -110,10 +118,10 @@ test "a file aside is kept while it's open, or if its correction is no longer pr
   put_process(10, start: 5)
   correction = correction_to(Target { pid: 10, start: 5 })
   put("run/.web.pid.pidaudit-aside", "10\n")
-  expect clear_aside(run_folder(), [correction], []).size == 1
+  expect tidy([correction], []).size == 1
 
   writer = io.open_to_write("run/.web.pid.pidaudit-aside")
-  expect clear_aside(run_folder(), [correction], [correction]).size == 1
+  expect tidy([correction], [correction]).size == 1
   writer.write_at(0, "77")
 }
 
@@ -233,7 +241,7 @@ test "whenever a service locks its file during a repair, that file is kept" {
   writes_at: List<Int> = each([], [0])
   var service = BusyService { how: :in_place, writes_at, locks_at: each(0..6) }
   _ = with FileControl = edit service { apply(folder, correction, [correction]) }
-  kept = clear_aside(folder, [correction], [correction])
+  kept = tidy([correction], [correction])
 
   locked = service.locked else return
   expect folder.stat("web.pid") is some(file) and file.is_same_file(locked)
