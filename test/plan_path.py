@@ -1,0 +1,32 @@
+#!/usr/bin/env python3
+"""Checks that no way of naming a file in the folder gets a plan written over it."""
+import os, subprocess, sys
+
+sys.dont_write_bytecode = True
+from harness import *
+
+
+def contents():
+    return {name: open(f"run/{name}").read() for name in os.listdir("run")}
+
+
+def audit_to(plan):
+    """Has descriptor 3 and standard input open on the file "outside"."""
+    command = '"$PROGRAM" audit run services.json --plan "$0" 3<>outside <&3'
+    return subprocess.run(["sh", "-c", command, plan], capture_output=True, text=True)
+
+
+expect_service("web")
+record("web", dead_number())
+audit()
+before = contents()
+
+os.link("run/web.pid", "outside")
+refusal = audit_to("/dev/fd/3")
+assert (refusal.returncode, refusal.stdout, contents()) == (2, "", before), refusal
+assert "outside the folder" in refusal.stderr, refusal
+os.remove("outside")
+
+# A descriptor on any other file will do.
+assert audit_to("/dev/fd/3").returncode == 1
+assert json.load(open("outside"))["corrections"]
