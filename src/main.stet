@@ -57,6 +57,18 @@ fn run_audit(folder_path: Path, services_file: Path, options: AuditOptions) -> u
     }
   }
 
+  // Nor is it written to a file that the folder was found to have, by whatever name.
+  claim before plan.save(path, _) {
+    any io.stat(looked_at) returned found {
+      identical(looked_at, path)
+        and (found is none or any io.list(listed) returned entries {
+          identical(listed, folder_path) and every entry in entries {
+            entry.stat.device != found?.device or entry.stat.inode != found?.inode
+          }
+        })
+    }
+  }
+
   // What it saves is what its findings call for.
   claim before plan.save(_, saved) {
     last audit.audit(_) returned findings and every correction in saved.corrections {

@@ -248,9 +248,10 @@ test "a plan can't reach the folder by a link" with scenarios {
       file_details.make_symlink("run/web.pid", "to-file")
       file_details.make_symlink("run/queue.pid", "to-missing-file")
       file_details.make_symlink("run", "to-folder")
+      file_details.make_hard_link("run/old.pid", "hard")
     })
 
-    link = each("to-file", "to-missing-file", "to-folder/web.pid")
+    link = each("to-file", "to-missing-file", "to-folder/web.pid", "hard")
     expect_refusal("audit run services.json --plan {link}", "outside the folder")
     expect pid_file_texts() == before
   })

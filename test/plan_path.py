@@ -27,6 +27,25 @@ assert (refusal.returncode, refusal.stdout, contents()) == (2, "", before), refu
 assert "outside the folder" in refusal.stderr, refusal
 os.remove("outside")
 
+# Whichever file it is, and however it's reached, it keeps its bytes and both of its names.
+others = ["unlisted.pid", "notes", ".web.pid.pidaudit-aside"]
+for name in others:
+    with open(f"run/{name}", "w") as file:
+        file.write("1\n")
+before = contents()
+
+os.symlink("outside", "to-file")
+os.symlink("/dev/fd/3", "to-descriptor")
+os.symlink("/dev/fd", "descriptors")
+plans = ["/dev/fd/3", "//dev/fd/3", "/dev/stdin", "/proc/self/fd/3", "to-descriptor", "descriptors/3", "to-file", "outside"]
+for name in "web.pid", *others:
+    os.link(f"run/{name}", "outside")
+    for plan in plans:
+        refusal = audit_to(plan)
+        assert (refusal.returncode, refusal.stdout, contents()) == (2, "", before), (name, refusal)
+        assert os.path.samefile(f"run/{name}", "outside")
+    os.remove("outside")
+
 # A descriptor on any other file will do.
 assert audit_to("/dev/fd/3").returncode == 1
 assert json.load(open("outside"))["corrections"]
