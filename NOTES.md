@@ -53,7 +53,8 @@
 - A file has changed if its inode, size, modification time, mode, owner or first 4,096 bytes have.
 - A rewritten file keeps its mode and group, and its owner too if root repairs it. A new one belongs
   to whoever repairs, with mode 644 less the umask.
-- `--plan` may be a link, unless it leads into the folder, even to a missing file.
+- `--plan` may be a link, unless it leads into the folder, even to a missing file. It can't be a hard
+  link to a file there, or a descriptor that's open on one.
 - A plan is refused for another folder, or after a reboot. A repair waits up to 30 seconds for another.
 - A repair moves the old file to `.NAME.pidaudit-aside`, and puts it back if it has just changed or
   been locked, unless the service has written or locked a newer one since. Its own draft then goes to

@@ -42,6 +42,12 @@ fn check_plan_path(plan_file: Path, folder: Path, services_file: Path) {
     fail error.other("--plan has to be outside the folder")
   }
 
+  // A hard link's path doesn't show where its other names are, and nor does a descriptor's.
+  if io.stat(plan_file) is some(file)
+      and io.list(folder).any(entry => entry.stat.is_same_file(file)) {
+    fail error.other("--plan has to be outside the folder, and not a link to one of its files")
+  }
+
   if io.is_same_file(plan_file, services_file) { fail error.other("--plan is the services file") }
 }
 
