@@ -1,18 +1,13 @@
 # Notes
 
 ## Open questions
-- **How are "the process trees to inspect" supplied?** I took them to be running trees, each named
-  by its root's number. With none given, the whole machine is inspected.
-- **How large a clock change is allowed for?** Linux keeps no record of them, so a clock that was
-  set forward can't be told from an old file. The administrator gives an allowance. Beyond it, a
-  file that names the right program is ambiguous, and is neither live nor removed.
-- **Can a file rightly name a forked child of its service?** I assumed not: a fork in its parent's
-  session is a worker, and the file is rewritten for the parent. For a daemon whose parent is just a
-  monitor, give `args` that only the child matches, or decline the correction.
-- **Should a repair restore what an earlier one left aside?** If a service writes its file just as
-  it's moved, and the repair is then killed or can't put it back, that file is left aside. Later
-  repairs keep it and report it, but the administrator has to move it back, since that would be a
-  change that no audit proposed. Until then, the service is without its file.
+- **Should a fork get the record if the file's number was reused at once?** Within `--clock-slack`,
+  that can't be shown to be recycled. If it's now another service's, or a stranger's that's no more
+  than two seconds newer than the fork, the file is misdirected, and is rewritten for a fork that may
+  be just a worker.
+- **Should the look for writers stay?** Looking for a lock takes nothing, but looking for a writer
+  takes a brief lease (see below). A service that opens its file for writing without blocking, in
+  order to lock it, can be refused that open. Without the lease, unlocked writers wouldn't be seen.
 
 ## Rules that must always hold
 1. A matching number alone never proves that a service is alive.
@@ -25,7 +20,10 @@
 8. Looking for a lock never makes a service's own attempt to take it fail.
 
 ## Other rules
+- A tree is named by its root's number. With none given, the whole machine is inspected.
 - A file's time is its modification time, with two seconds' leeway on top of `--clock-slack`.
+- A clock that was set forward can't be told from an old file. Beyond the slack, a file that names
+  the right program is ambiguous, and is neither live nor removed.
 - A file dated in the future says nothing about order. It's live if all else agrees, and is ambiguous
   if it names a process that's no service's.
 - A program that an upgrade deleted or replaced still counts. One that merely has the same name, such
@@ -35,8 +33,12 @@
   recycled.
 - A process's user isn't checked, so another user's can be given the record.
 - A zombie has exited. A thread's number is never the service's.
+- A fork in its parent's session is a worker, and a file that names it is rewritten for the parent.
+  If the parent is just a monitor, give `args` that only the child matches, or decline the correction.
 - A child that fits its parent's service, but ran the program afresh or left the session, may be a
   successor, so a file that names it is ambiguous.
+- A process that only may be a service, such as a surviving fork, isn't counted as that service's.
+  So another service's file that names it is taken to name a stranger, and isn't removed.
 - A tree includes the sessions and groups that its processes lead. Any other orphan that it could
   have started is live if a file names it, but is too uncertain to be given a record.
 - A service that runs only outside the trees, or that /proc's hidepid conceals, counts as not
@@ -63,6 +65,8 @@
 - A repair deletes a file aside if it has no known writer or lock, and it's empty, names no
   process, is one that the plan gives up, or says just what the repair is to write. It keeps any
   other, lists it, skips that file's correction, and exits with 1. An audit doesn't list them.
+- A file that's left aside is listed, and never restored. The administrator has to move it back, and
+  until then the service is without its file.
 - Deleting a file aside, or leaving one there, counts as changing a file. After any change, a
   failure makes the repair exit with 1. One that has changed nothing and loses its report exits with 2.
 - Rewriting fails on a disk that can't swap two names, such as NFS. Nothing is synced.
