@@ -112,11 +112,6 @@ fn repair_and_report(folder: Path, saved: Plan, edit has_changed: Bool) -> u8 {
 }
 
 fn run_repair(folder: Path, plan_file: Path) -> u8 {
-  // Once it has corrected or deleted a file, it doesn't end as if it couldn't run.
-  claim if repair.change_file returned :applied or io.Folder.remove returned _ {
-    succeeds and result != could_not_run
-  }
-
   saved = plan.load(plan_file)
   var has_changed = false
   repair_and_report(folder, saved, edit has_changed) catch e {
@@ -136,6 +131,11 @@ fn run(command: Command) -> u8 {
 }
 
 fn main() -> u8 {
+  // Once it has corrected or deleted a file, it doesn't end as if it couldn't run.
+  claim if repair.change_file returned :applied or io.Folder.remove returned _ {
+    result != could_not_run
+  }
+
   command = cli.read<Command>("pidaudit") catch e { return cli.report(e) }
   run(command) catch e { io.report(could_not_run, "pidaudit: {e}") }
 }
