@@ -163,7 +163,6 @@ spec fn spares_newcomer(
 
 fn judge_listed(facts: Facts, service: Service, matched: Match, assigned: Set<Pid>) -> Cause {
   claim (result.verdict is :live) == (matched is :recorded(_))
-
   claim spares_newcomer(facts, service, matched, result, assigned)
 
   if matched is :recorded(_) { return :confirmed }

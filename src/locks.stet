@@ -65,7 +65,9 @@ pub fn read_locks() -> Locks {
 }
 
 fn is_mounted(device: Device) -> Bool {
-  io.read("/proc/self/mountinfo").split('\n').any(line => {
+  // There's no /proc/self if /proc is another PID namespace's.
+  mounts = io.read("/proc/self/mountinfo") catch io.Error { reason: :missing, .. } { return false }
+  mounts.split('\n').any(line => {
     line.words().get(2) is some(word) and parse_device(word, 10) == device
   })
 }

@@ -77,3 +77,12 @@ test "a file is locked if Linux lists it, and unreadable if that list is" {
   expect read_one(folder, "web.pid") is :unreadable(_)
   expect read_all(folder, []) fails io.Error { reason: :denied, .. }
 }
+
+test "a file isn't taken for absent because the list of mounts is" {
+  Fs.files["run/web.pid"] = copy "7".bytes
+  folder = io.Folder.open_to_read("run")
+  file = folder.open("web.pid").stat()
+  elsewhere = system.Stat { ..file, device: file.device + 1 }
+  Fs.files["/proc/locks"] = examples.lock_line(elsewhere).into_bytes()
+  expect read_one(folder, "web.pid").is_locked()
+}
