@@ -1,25 +1,33 @@
 # Notes
 
 ## Open questions
-- **Should a fork get the record if the file's number was reused at once?** Within `--clock-slack`,
-  that can't be shown to be recycled. If it's now another service's, or a stranger's that's no more
-  than two seconds newer than the fork, the file is misdirected, and is rewritten for a fork that may
-  be just a worker.
-- **Should the look for writers stay?** Looking for a lock takes nothing, but looking for a writer
-  takes a brief lease (see below). A service that opens its file for writing without blocking, in
-  order to lock it, can be refused that open. Without the lease, unlocked writers wouldn't be seen.
+- **Should a repair wait for a repair of one of its subfolders?** It locks only FOLDER, since a
+  service may lock its own folder, and would hold up the repair or be refused. So repairs of `/run`
+  and of `/run/redis` don't take turns, and one may tidy what the other has just moved aside.
+- **Should a file be corrected if it names another user's lookalike?** That process isn't the service
+  as listed, but would be a lookalike if the listed user is wrong. So the file stays ambiguous, as
+  does one that names another user's process whose program can't be read.
 
 ## Rules that must always hold
 1. A matching number alone never proves that a service is alive.
-2. No process is assigned to two services.
+2. No process is assigned to two services, whatever folders their files are in.
 3. An ambiguous case is left untouched.
 4. A file found changed since the audit is skipped during repair.
 5. A running service never loses a file that correctly names it.
 6. An audit changes no PID file, and no process is ever signaled.
 7. A file known to be locked is never replaced or deleted.
 8. Looking for a lock never makes a service's own attempt to take it fail.
+9. A repair changes nothing outside FOLDER, even if a subfolder is swapped for a link while it runs.
+10. A file is never called live for, or pointed at, a process that isn't its listed user's.
 
 ## Other rules
+- A service's `file` is a relative path with no empty, `.` or `..` part. It's unreadable if that goes
+  through a link, a plain file or a folder that can't be entered.
+- The searched folders are FOLDER, each folder directly inside it, and each listed file's folder.
+  Unlisted files follow the services, in byte order of their paths.
+- A subfolder that can't be listed or entered is named on standard error, by either command, which
+  doesn't change the exit code. A link, a plain file or a missing folder isn't named there.
+- A file whose folder doesn't exist is absent, and gets no correction. No folder is made or removed.
 - A tree is named by its root's number. With none given, the whole machine is inspected.
 - A file's time is its modification time, with two seconds' leeway on top of `--clock-slack`.
 - A clock that was set forward can't be told from an old file. Beyond the slack, a file that names
@@ -31,7 +39,13 @@
 - A file that names a process whose program can't be read is ambiguous, unless that's newer than the
   file and `args` rule it out. So without root, list `args` to have other users' numbers called
   recycled.
-- A process's user isn't checked, so another user's can be given the record.
+- A process is a service's `user`'s if its real and effective users both are. It only may be the
+  service if just one is, if both are root, or if they can't be read. Any other process isn't the
+  service, and holds up no correction. With no `user`, any user's process counts.
+- A file that names a process which fits in all but its user is ambiguous, whatever the clock says,
+  even if that's another service. Users play no part in who is a worker.
+- A `user` in quotes is always a name, and the first line of /etc/passwd that has it counts. A repair
+  looks it up again. A number needn't be in that file.
 - A zombie has exited. A thread's number is never the service's.
 - A fork in its parent's session is a worker, and a file that names it is rewritten for the parent.
   If the parent is just a monitor, give `args` that only the child matches, or decline the correction.
@@ -39,6 +53,9 @@
   successor, so a file that names it is ambiguous.
 - A process that only may be a service, such as a surviving fork, isn't counted as that service's.
   So another service's file that names it is taken to name a stranger, and isn't removed.
+- A number that's reused within `--clock-slack` can't be shown to be recycled. If it's now another
+  service's, or a stranger's that's no more than two seconds newer than a lone fork, the file is
+  misdirected, and is rewritten for that fork, though it may be just a worker.
 - A tree includes the sessions and groups that its processes lead. Any other orphan that it could
   have started is live if a file names it, but is too uncertain to be given a record.
 - A service that runs only outside the trees, or that /proc's hidepid conceals, counts as not
@@ -47,24 +64,27 @@
   however old that is.
 - A file that isn't live is ambiguous while some process is known to have it open for writing. Linux
   tells only root and the file's owner, by a lease that lasts some microseconds. A non-blocking open
-  for writing fails if it comes just then.
+  for writing fails if it comes just then, even one that's made in order to lock the file.
 - A lease isn't a lock. On a disk whose files don't have their mount's device number, such as Btrfs,
   a lock on any file with the same inode number counts.
 - If /proc/locks is there but can't be read, neither command runs.
 - The number is on a file's first line. A file with more lines may be removed, but isn't rewritten.
 - A file has changed if its inode, size, modification time, mode, owner or first 4,096 bytes have.
 - A rewritten file keeps its mode and group, and its owner too if root repairs it. A new one belongs
-  to whoever repairs, with mode 644 less the umask.
+  to whoever repairs, with mode 644 less the umask. But if root creates it in a folder that the
+  service's `user` owns, it gets that folder's owner and group.
 - `--plan` may be a link, unless it leads into the folder, even to a missing file. It can't be a hard
-  link to a file there, or a descriptor that's open on one.
+  link to a file in any searched folder, or a descriptor that's open on one.
 - A plan is refused for another folder, or after a reboot. A repair waits up to 30 seconds for another.
-- A repair moves the old file to `.NAME.pidaudit-aside`, and puts it back if it has just changed or
-  been locked, unless the service has written or locked a newer one since. Its own draft then goes to
-  `.NAME.pidaudit-undo`. One that's killed may leave those there. So does one that can't put a file
-  back, and it says where that is. No service's file may have such a name.
+- A repair moves the old file to `.NAME.pidaudit-aside`, in the file's own folder, and puts it back if
+  it has just changed or been locked, unless the service has written or locked a newer one since. Its
+  own draft then goes to `.NAME.pidaudit-undo`. One that's killed may leave those there. So does one
+  that can't put a file back, and it says where that is. No service's file may have such a name.
 - A repair deletes a file aside if it has no known writer or lock, and it's empty, names no
   process, is one that the plan gives up, or says just what the repair is to write. It keeps any
   other, lists it, skips that file's correction, and exits with 1. An audit doesn't list them.
+- Files aside are tidied in every searched folder. One in a subfolder that can't be deleted is listed,
+  and doesn't stop the repair.
 - A file that's left aside is listed, and never restored. The administrator has to move it back, and
   until then the service is without its file.
 - Deleting a file aside, or leaving one there, counts as changing a file. After any change, a
