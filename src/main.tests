@@ -93,6 +93,43 @@ test "an audit that finds nothing wrong exits with 0" with scenarios {
   })
 }
 
+test "an unlisted file in a subfolder gets a verdict, and keeps its process from a service"
+    with scenarios {
+  with_machine(() => {
+    write_file("one.json", `[{"file": "mail.pid", "program": "/bin/mail"}]`)
+    for path in ["b.pid", "a/x.pid", "a/notes", "a/deep/x.pid"] { write_file("one/{path}", "99\n") }
+    write_file("one/c/x.pid", "30\n")
+    expect run_command("audit one one.json") == CommandResult {
+      exit_code: 1,
+      stdout: """
+        mail.pid  ambiguous  no file; the service may be 30
+        a/x.pid   stale      99 isn't running; no service is listed for it
+        b.pid     stale      99 isn't running; no service is listed for it
+        c/x.pid   ambiguous  30 is running, but the number alone proves nothing; no service is listed for it
+
+        """,
+    }
+  })
+}
+
+fn set_mode(path: Path, mode: Int) {
+  main_host().run_function(() => file_details.chmod(path, mode))
+}
+
+test "a subfolder that can't be searched is named, and doesn't change the exit code"
+    with scenarios {
+  with_machine(() => {
+    write_file("one.json", "[]")
+    write_file("one/shut/x.pid", "99\n")
+    set_mode("one/shut", each(0, 0o400, 0o100))
+    command = "audit one one.json --plan plan"
+    for line in [command, command, "repair one plan"] {
+      expect run_command(line)
+        == CommandResult { stderr: "pidaudit: couldn't search shut: access is denied\n" }
+    }
+  })
+}
+
 test "a fork that outlives the recorded process only may be the service" with scenarios {
   with_machine(() => {
     write_file("one.json", `[{"file": "cron.pid", "program": "/bin/cron"}]`)

@@ -3,6 +3,7 @@ import file_details
 import io
 import json { Json }
 import system
+import ./folders
 import ./locks { Locks, read_locks }
 
 // Linux gives out no higher number than this, whatever its pid_max is set to.
@@ -154,7 +155,8 @@ pub fn read_one(folder: io.Folder, name: Str) -> PidFile {
   read_file(folder, name, held)
 }
 
-// Reads each file that's expected, whether or not it's there, and any other that ends in .pid.
+// Reads each file that's expected, whether or not it's there, and any other in the searched
+// folders that ends in .pid.
 pub fn read_all(folder: io.Folder, expected: [Text]) -> Map<Text, PidFile> {
   claim before read_record(_, _, given) { last read_locks returned seen and identical(seen, given) }
 
@@ -162,7 +164,9 @@ pub fn read_all(folder: io.Folder, expected: [Text]) -> Map<Text, PidFile> {
   var files = Map<Text, PidFile>()
   for name in expected { files[name] = read_file(folder, name, held) }
 
-  for name in folder.list_names() {
+  found = folders.search(folder, expected)
+  for one in found.unsearched { one.warn() }
+  for name in found.paths {
     if files.has(name) or not name.ends_with(".pid") { continue }
     file = read_file(folder, name, held)
     if file is not :absent { files[name] = file }

@@ -1,0 +1,40 @@
+// Which folders are searched, and what's in them. Paths are relative to FOLDER, which is "".
+//
+// Each call starts again from FOLDER and follows no link, since a subfolder may be someone else's.
+import io
+import system
+
+// The folder that a file is in.
+pub fn folder_of(path: Str) -> Str {
+  if path.find_last('/') is some(slash) { path[..slash] } else { "" }
+}
+
+pub data Unsearched { folder: Text, reason: system.FsError }
+
+pub fn Unsearched.warn(self) { Log.line("pidaudit: couldn't search {@folder}: {@reason}") }
+
+// `paths` has whatever is in the searched folders, in byte order.
+pub data Search { paths: List<Text>, unsearched: List<Unsearched> }
+
+// Searches FOLDER, each folder directly inside it, and each listed file's folder.
+pub fn search(top: io.Folder, listed: [Text]) -> Search {
+  var paths = top.list_names(), unsearched = List<Unsearched>()
+  var subfolders = Set.of(paths)
+  for file in listed {
+    if folder_of(file) != "" { subfolders.add(folder_of(file)) }
+  }
+
+  for folder in subfolders {
+    // Once it's open, it can be listed only if it can be entered too.
+    names = top.subfolder(folder).list_names() catch e {
+      is_folder = e.reason is not :not_folder | :link | :missing
+      if is_folder { unsearched.push(Unsearched { folder, reason: e.reason }) }
+      continue
+    }
+
+    for name in names { paths.push("{folder}/{name}") }
+  }
+
+  paths.sort_by(path => system.raw_name_bytes(path))
+  Search { paths, unsearched }
+}
