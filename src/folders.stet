@@ -9,6 +9,11 @@ pub fn folder_of(path: Str) -> Str {
   if path.find_last('/') is some(slash) { path[..slash] } else { "" }
 }
 
+// The file's name in that folder.
+pub fn name_of(path: Str) -> Str {
+  if path.find_last('/') is some(slash) { path[slash + 1..] } else { path }
+}
+
 pub data Unsearched { folder: Text, reason: system.FsError }
 
 pub fn Unsearched.warn(self) { Log.line("pidaudit: couldn't search {@folder}: {@reason}") }

@@ -623,6 +623,21 @@ test "a file that's kept aside is reported, and holds up only its own correction
   })
 }
 
+test "files aside are tidied in every searched folder, or listed by path" with scenarios {
+  with_plan(() => {
+    spent: List<Text> = ["a/.x.pidaudit-aside", "b/.x.pidaudit-undo"]
+    others: List<Text> = ["a/deep/.x.pidaudit-aside", ".a/x.pidaudit-aside", "c/.x.pidaudit-aside"]
+    for path in spent + others { write_file("run/{path}", "99\n") }
+    write_file("run/b/.mail.pid.pidaudit-aside", "30\n")
+    set_mode("run/c", 0o555)
+
+    outcome = run_command("repair run plan")
+    expect outcome.exit_code == 1 and outcome.stdout.count("done") == 4 and outcome.stderr == ""
+    expect outcome.stdout.ends_with(":\nb/.mail.pid.pidaudit-aside\nc/.x.pidaudit-aside\n")
+    expect (spent + others).filter(path => scenarios.read_file("run/{path}") is none) == spent
+  })
+}
+
 test "something aside that can't be deleted doesn't stop a repair" with scenarios {
   with_plan(() => {
     write_file("run/.x.pidaudit-aside/notes", "")

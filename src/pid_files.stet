@@ -3,7 +3,7 @@ import file_details
 import io
 import json { Json }
 import system
-import ./folders
+import ./folders { name_of }
 import ./locks { Locks, read_locks }
 
 // Linux gives out no higher number than this, whatever its pid_max is set to.
@@ -22,7 +22,8 @@ pub fn aside_name(name: Str) -> Text { ".{name}{aside_suffix}" }
 // Where it moves its own draft, if it has to take that back.
 pub fn undone_name(name: Str) -> Text { ".{name}{undone_suffix}" }
 
-pub fn is_set_aside(name: Str) -> Bool {
+pub fn is_set_aside(path: Str) -> Bool {
+  name = name_of(path)
   name.starts_with(".") and (name.ends_with(aside_suffix) or name.ends_with(undone_suffix))
 }
 

@@ -8,6 +8,7 @@
 import error
 import io
 import ./audit
+import ./folders { folder_of }
 import ./pid_files { Fingerprint, PidFile, Record, aside_name, undone_name }
 import ./plan { Plan }
 import ./procfs
@@ -227,31 +228,47 @@ fn is_spent(name: Str, record: Record, planned: [Correction], offered: [Correcti
   is_draft or not procfs.is_in_use(pid)
 }
 
-// Removes what has been moved aside, by this repair or by an earlier one, and is spent. Returns the
-// names of the rest.
+// Whether the last part of the path is a name that a repair keeps for itself.
+spec fn is_reserved(path: Str) -> Bool {
+  name = if path.find_last('/') is some(slash) { path[slash + 1..] } else { path }
+  name.starts_with(".") and (name.ends_with(".pidaudit-aside") or name.ends_with(".pidaudit-undo"))
+}
+
+// Removes what has been moved aside in the searched folders, by this repair or by an earlier one,
+// and is spent. Returns the paths of the rest. `listed` has the services' files.
 fn clear_aside(
   folder: io.Folder,
+  listed: [Text],
   planned: [Correction],
   offered: [Correction],
   edit has_changed: Bool,
 ) -> List<Text> {
   claim never uses files except [files.read, io.Folder.remove]
-  claim before io.Folder.remove(_, name) {
-    name.starts_with(".")
-      and (name.ends_with(".pidaudit-aside") or name.ends_with(".pidaudit-undo"))
-  }
+  claim before io.Folder.remove(_, path) { is_reserved(path) }
 
   claim if old has_changed or io.Folder.remove returned _ { has_changed }
 
+  // The repair's audit has already named the folders that we may not search.
+  found = folders.search(folder, listed)
+  for one in found.unsearched {
+    if one.reason is not :denied { one.warn() }
+  }
+
   var kept = List<Text>()
-  for name in folder.list_names() {
+  for name in found.paths {
     invariant if old has_changed or io.Folder.remove returned _ { has_changed }
 
     if not pid_files.is_set_aside(name) { continue }
     match pid_files.read_one(folder, name) {
       :absent => {}
       :present(record) if is_spent(name, record, planned, offered) => {
-        folder.remove(name, durable: false)
+        // One subfolder, which may be someone else's, mustn't hold up the others.
+        folder.remove(name, durable: false) catch e {
+          if folder_of(name) == "" { fail e }
+          kept.push(name)
+          continue
+        }
+
         has_changed = true
       }
       else => kept.push(name)
@@ -301,7 +318,8 @@ pub fn repair(folder: io.Folder, saved: Plan, edit has_changed: Bool) -> Summary
   }
 
   offered = proposals.propose_all(audit.audit(facts), facts.snapshot)
-  kept = clear_aside(folder, saved.corrections, offered, edit has_changed)
+  listed = saved.scope.files()
+  kept = clear_aside(folder, listed, saved.corrections, offered, edit has_changed)
   outcomes: List<Outcome> = saved.corrections.map(correction => {
     if kept.first_where(name => is_place_for(correction, name)) is some(place) {
       return :obstructed(place)
@@ -315,7 +333,7 @@ pub fn repair(folder: io.Folder, saved: Plan, edit has_changed: Bool) -> Summary
   if outcomes.any(outcome => outcome is :stranded(_, _)) { return Summary { outcomes, kept } }
 
   // The outcomes matter more than the tidying, which the next repair will try again.
-  still_kept = clear_aside(folder, saved.corrections, offered, edit has_changed) catch e {
+  still_kept = clear_aside(folder, listed, saved.corrections, offered, edit has_changed) catch e {
     Log.line("pidaudit: couldn't tidy up: {e}")
     kept
   }

@@ -11,6 +11,8 @@ import ./trees { Trees }
 // What the administrator asked to have audited.
 pub data Scope is Json { services: List<Listing>, roots: List<Pid>, clock_slack: time.Milliseconds }
 
+pub fn Scope.files(self) -> List<Text> { @services.map(listing => listing.file) }
+
 pub fn survey(folder: io.Folder, scope: Scope) -> Facts {
   // The files come first. Otherwise a service that started in between would have a file and no
   // process, and would look stale.
@@ -35,7 +37,7 @@ pub fn survey(folder: io.Folder, scope: Scope) -> Facts {
   }
 
   expected = services.resolve(scope.services)
-  files = pid_files.read_all(folder, scope.services.map(listing => listing.file))
+  files = pid_files.read_all(folder, scope.files())
   snapshot = procfs.read_snapshot(files.filter_map((_, file) => file.number()))
 
   Facts {
