@@ -43,3 +43,27 @@ pub fn search(top: io.Folder, listed: [Text]) -> Search {
   paths.sort_by(path => system.raw_name_bytes(path))
   Search { paths, unsearched }
 }
+
+// The path was looked up, and didn't lead to this file.
+spec fn was_other(path: Str, file: io.Stat) -> Bool {
+  any io.Folder.stat(_, looked_at) returned entry {
+    looked_at == path and (entry?.device != file.device or entry?.inode != file.inode)
+  }
+}
+
+// Whether this file is in a searched folder, or is a listed one, under any name.
+pub fn has_file(top: io.Folder, listed: [Text], file: io.Stat) -> Bool {
+  claim if succeeds and not result {
+    last search(_, listed) returned found and every path in found.paths { was_other(path, file) }
+  }
+
+  for path in search(top, listed).paths {
+    if top.stat(path) is some(entry) and entry.is_same_file(file) { return true }
+  }
+
+  // A listed file can be read in a folder that can't be listed.
+  listed.any(path => {
+    entry = top.stat(path) catch io.Error { reason: :denied | :link | :invalid, .. } { none }
+    entry is some(found) and found.is_same_file(file)
+  })
+}

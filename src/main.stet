@@ -5,6 +5,7 @@ import file_details
 import io
 import unix
 import ./audit
+import ./folders
 import ./pid_files { Pid }
 import ./plan { Plan }
 import ./proposals
@@ -42,13 +43,14 @@ fn check_plan_path(plan_file: Path, folder: Path, services_file: Path) {
     fail error.other("--plan has to be outside the folder")
   }
 
-  // A hard link's path doesn't show where its other names are, and nor does a descriptor's.
-  if io.stat(plan_file) is some(file)
-      and io.list(folder).any(entry => entry.stat.is_same_file(file)) {
+  if io.is_same_file(plan_file, services_file) { fail error.other("--plan is the services file") }
+}
+
+// A hard link's path doesn't show where its other names are, and nor does a descriptor's.
+fn check_plan_file(plan_file: Path, folder: io.Folder, scope: Scope) {
+  if io.stat(plan_file) is some(file) and folders.has_file(folder, scope.files(), file) {
     fail error.other("--plan has to be outside the folder, and not a link to one of its files")
   }
-
-  if io.is_same_file(plan_file, services_file) { fail error.other("--plan is the services file") }
 }
 
 fn run_audit(folder_path: Path, services_file: Path, options: AuditOptions) -> u8 {
@@ -63,14 +65,12 @@ fn run_audit(folder_path: Path, services_file: Path, options: AuditOptions) -> u
     }
   }
 
-  // Nor is it written to a file that the folder was found to have, by whatever name.
-  claim before plan.save(path, _) {
+  // Nor is it written to a file that a searched folder was found to have, by whatever name.
+  claim before plan.save(path, saved) {
     any io.stat(looked_at) returned found {
       identical(looked_at, path)
-        and (found is none or any io.list(listed) returned entries {
-          identical(listed, folder_path) and every entry in entries {
-            entry.stat.device != found?.device or entry.stat.inode != found?.inode
-          }
+        and (found is none or any folders.has_file(_, listed, file) returned false {
+          found == file and listed == saved.scope.files()
         })
     }
   }
@@ -91,6 +91,8 @@ fn run_audit(folder_path: Path, services_file: Path, options: AuditOptions) -> u
   }
 
   folder = io.Folder.open_to_read(folder_path)
+  if options.plan is some(file) { check_plan_file(file.path(), folder, scope) }
+
   facts = survey.survey(folder, scope)
   findings = audit.audit(facts)
   corrections = proposals.propose_all(findings, facts.snapshot)

@@ -294,6 +294,16 @@ test "a plan can't reach the folder by a link" with scenarios {
   })
 }
 
+test "a plan can't be another name for a file in a subfolder" with scenarios {
+  with_machine(() => {
+    path = each("run/sub/x.pid", "run/sub/notes")
+    write_file(path, "99\n")
+    main_host().run_function(() => file_details.make_hard_link(system.any_path(path), "hard"))
+    expect_refusal("audit run services.json --plan hard", "outside the folder")
+    expect scenarios.read_file(path) == "99\n"
+  })
+}
+
 // The same machine, after an audit has saved a plan.
 fn with_plan(scene: fn()) {
   with_machine(() => {

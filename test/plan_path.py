@@ -1,13 +1,13 @@
 #!/usr/bin/env python3
 """Checks that no way of naming a file in the folder gets a plan written over it."""
-import os, subprocess, sys
+import os, pathlib, subprocess, sys
 
 sys.dont_write_bytecode = True
 from harness import *
 
 
 def contents():
-    return {name: open(f"run/{name}").read() for name in os.listdir("run")}
+    return {path: path.read_text() for path in pathlib.Path("run").rglob("*") if path.is_file()}
 
 
 def audit_to(plan):
@@ -28,7 +28,8 @@ assert "outside the folder" in refusal.stderr, refusal
 os.remove("outside")
 
 # Whichever file it is, and however it's reached, it keeps its bytes and both of its names.
-others = ["unlisted.pid", "notes", ".web.pid.pidaudit-aside"]
+others = ["unlisted.pid", "notes", ".web.pid.pidaudit-aside", "sub/notes"]
+os.mkdir("run/sub")
 for name in others:
     with open(f"run/{name}", "w") as file:
         file.write("1\n")
