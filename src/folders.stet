@@ -14,6 +14,11 @@ pub fn name_of(path: Str) -> Str {
   if path.find_last('/') is some(slash) { path[slash + 1..] } else { path }
 }
 
+// The path of another name in the same folder.
+pub fn beside(path: Str, name: Str) -> Text {
+  if path.has('/') { "{folder_of(path)}/{name}" } else { name }
+}
+
 pub data Unsearched { folder: Text, reason: system.FsError }
 
 pub fn Unsearched.warn(self) { Log.line("pidaudit: couldn't search {@folder}: {@reason}") }

@@ -779,3 +779,75 @@ test "whichever call fails, a repair that exits with 2 has changed nothing" with
     expect good_calls > 20  // So the failures did happen.
   })
 }
+
+// The machine, with each kind of correction due in a folder of its own.
+fn with_subfolders(scene: fn()) {
+  with_machine(() => {
+    listings = Kind.all.map(kind => {
+      services.Listing { file: "{kind.name}/v1/{kind.file}", program: kind.program }
+    })
+
+    write_file("sub.json", json.encode(listings))
+    for kind in Kind.all {
+      write_file("sub/{kind.name}/v1/keep", "")
+      if kind.before is some(text) { write_file("sub/{kind.name}/v1/{kind.file}", text) }
+    }
+
+    expect run_command("audit sub sub.json --plan plan").exit_code == 1
+    scene()
+  })
+}
+
+// Returns every file below the folder, as in "a/web.pid=10".
+fn tree_texts(top: Path) -> List<Text> {
+  main_host().run_function(() => {
+    folder = io.Folder.open_to_read(top)
+    files = folder.walk(enter: _ => true).filter(entry => entry.stat.kind is :file)
+    files.map(entry => "{entry.name}={folder.read_text(entry.name).trim()}").sorted()
+  })
+}
+
+test "one repair corrects files in many folders, and leaves nothing aside" with scenarios {
+  with_subfolders(() => {
+    expect run_command("repair sub plan") == CommandResult {
+      stdout: """
+        removal/v1/db.pid      remove          done
+        rewrite/v1/mail.pid    rewrite for 30  done
+        creation/v1/queue.pid  create for 40   done
+
+        """,
+    }
+
+    expect tree_texts("sub").filter(text => not text.contains("keep"))
+      == ["creation/v1/queue.pid=40", "rewrite/v1/mail.pid=30"]
+    expect run_command("audit sub sub.json").exit_code == 0
+  })
+}
+
+test "nothing is changed in a folder that can't be listed, nor by a plan that's a file there"
+    with scenarios {
+  with_subfolders(() => {
+    before = tree_texts("sub")
+    main_host().run_function(() => file_details.make_hard_link("sub/removal/v1/db.pid", "hard"))
+    for kind in Kind.all { set_mode("sub/{kind.name}/v1", 0o300) }
+    expect_refusal("audit sub sub.json --plan hard", "outside the folder")
+    expect run_command("repair sub plan").stdout.count("failed: access is denied") == 3
+
+    for kind in Kind.all { set_mode("sub/{kind.name}/v1", 0o755) }
+    expect tree_texts("sub") == before
+  })
+}
+
+test "one process isn't given to two services whose files are in different folders" with scenarios {
+  with_machine(() => {
+    write_file(
+      "one.json",
+      `[{"file": "a/x.pid", "program": "/bin/web"}, {"file": "b/x.pid", "program": "/bin/web"}]`,
+    )
+
+    text = each("10\n", "99\n")
+    for name in ["a", "b"] { write_file("one/{name}/x.pid", text) }
+    report = run_command("audit one one.json").stdout
+    expect report.count("ambiguous") == 2 and report.lines().size == 2
+  })
+}

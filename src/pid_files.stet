@@ -3,7 +3,7 @@ import file_details
 import io
 import json { Json }
 import system
-import ./folders { name_of }
+import ./folders { beside, name_of }
 import ./locks { Locks, read_locks }
 
 // Linux gives out no higher number than this, whatever its pid_max is set to.
@@ -17,10 +17,10 @@ const aside_suffix = ".pidaudit-aside"
 const undone_suffix = ".pidaudit-undo"
 
 // Where a repair moves a file that it removes or replaces.
-pub fn aside_name(name: Str) -> Text { ".{name}{aside_suffix}" }
+pub fn aside_name(path: Str) -> Text { beside(path, ".{name_of(path)}{aside_suffix}") }
 
 // Where it moves its own draft, if it has to take that back.
-pub fn undone_name(name: Str) -> Text { ".{name}{undone_suffix}" }
+pub fn undone_name(path: Str) -> Text { beside(path, ".{name_of(path)}{undone_suffix}") }
 
 pub fn is_set_aside(path: Str) -> Bool {
   name = name_of(path)
@@ -84,10 +84,20 @@ fn parse(head: [u8], is_whole: Bool) -> Contents {
   :number(pid, not is_whole or (rest is some(more) and not more.trim().is_empty()))
 }
 
+// In a folder that can be entered but not listed, the file can be read, though this can't be asked.
+fn has_known_writer(folder: io.Folder, name: Str) -> Bool {
+  (folder.is_open_for_writing(name) catch io.Error { reason: :denied, .. } { none }) == true
+}
+
+spec fn was_denied_writers(name: Str) -> Bool {
+  any io.Folder.is_open_for_writing(_, asked) failed e { asked == name and e.reason is :denied }
+}
+
 fn read_record(folder: io.Folder, name: Str, held: Locks) -> Record {
   // Writers are looked for first, so that one who has closed the file is seen in what's read.
   claim before io.Folder.open(_, opened) {
-    opened == name and io.Folder.is_open_for_writing(_, name) returned _
+    opened == name
+      and (io.Folder.is_open_for_writing(_, name) returned _ or was_denied_writers(name))
   }
 
   // The metadata is read before the bytes, so that a write in between shows up later as a change.
@@ -95,7 +105,9 @@ fn read_record(folder: io.Folder, name: Str, held: Locks) -> Record {
 
   // The record has what the system said, with nothing left out.
   claim if succeeds {
-    last io.Folder.is_open_for_writing(_, _) returned answer and result.is_open == (answer == true)
+    (last io.Folder.is_open_for_writing(_, _) returned answer
+        and result.is_open == (answer == true))
+      or (was_denied_writers(name) and not result.is_open)
   }
 
   claim if succeeds {
@@ -116,7 +128,7 @@ fn read_record(folder: io.Folder, name: Str, held: Locks) -> Record {
       and result.is_locked == answer
   }
 
-  is_open = folder.is_open_for_writing(name) == true
+  is_open = has_known_writer(folder, name)
   file = folder.open(name)
   metadata = file_details.metadata_of(file)
   var head = List<u8>()

@@ -44,6 +44,28 @@ test "a link, a pipe, a folder and a forbidden file are unreadable, and not abse
   expect read_one(io.Folder.open_to_read("run"), name) is :unreadable(_)
 }
 
+test "a file is unreadable if its path goes through a link, a file or a folder that's shut" {
+  for path in ["real/x.pid", "shut/x.pid", "file"] { Fs.files["run/{path}"] = copy "7".bytes }
+  file_details.make_symlink("real", "run/link")
+  file_details.make_symlink("gone", "run/dangling")
+  file_details.chmod("run/shut", each(0, 0o600))
+
+  path = "{each("link", "dangling", "file", "shut")}/{each("x.pid", "deep/x.pid")}"
+  expect read_all(io.Folder.open_to_read("run"), [path]).get(path) is some(:unreadable(_))
+}
+
+test "a file is read in a folder that can be entered but not listed" {
+  Fs.files["run/a/x.pid"] = copy "7".bytes
+  file_details.chmod("run/a", 0o100)
+  expect read_one(io.Folder.open_to_read("run"), "a/x.pid").number() == 7
+}
+
+test "a file's places aside are in its own folder" {
+  expect aside_name("a/b/x.pid") == "a/b/.x.pid.pidaudit-aside"
+  expect undone_name("a/x.pid") == "a/.x.pid.pidaudit-undo"
+  expect aside_name("x.pid") == ".x.pid.pidaudit-aside"
+}
+
 test "only the head of a large file is read" {
   Fs.files["run/big.pid"] = concat(["7\n", "x".repeat(100_000)])
   expect read_one(io.Folder.open_to_read("run"), "big.pid") is :present(record)

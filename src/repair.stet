@@ -186,6 +186,9 @@ fn apply(folder: io.Folder, correction: Correction, offered: [Correction]) -> Ou
     return :outdated
   }
 
+  // In a folder that can't be opened, a file could be moved aside, but not tidied away.
+  if correction.file.has('/') { _ = folder.subfolder(folder_of(correction.file)) }
+
   change_file(folder, correction) catch io.Error { reason: :exists | :missing | :busy, .. } {
     :changed
   }

@@ -12,14 +12,14 @@ import ./processes { Executable, FileId, Process }
 // Linux keeps this many bytes of a process's name.
 const name_bytes = 15
 
-pub type FileName = Text
-  where it is not "" | "." | ".." and not it.has('/') and not it.has(0),
-    "must be the name of a file in the folder"
+pub type FilePath = Text
+  where it.split('/').all(name => name is not "" | "." | "..") and not it.has(0),
+    "must be the relative path of a file in the folder, with no empty, . or .. part"
 
 pub type ProgramPath = Text where it.starts_with("/"), "must be an absolute path"
 
-// An entry of the services file. A service is known by the name of its PID file.
-pub data Listing is Json { file: FileName, program: ProgramPath, args: List<Text> = [] }
+// An entry of the services file. A service is known by the path of its PID file.
+pub data Listing is Json { file: FilePath, program: ProgramPath, args: List<Text> = [] }
 
 // `installed` is the file that the program's path leads to now, if there is one.
 pub data Service { listing: Listing, installed: Executable? }

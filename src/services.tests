@@ -84,9 +84,17 @@ test "a program needn't be readable" {
   expect load(`[{"file": "a", "program": "/opt/webd"}]`)[0].installed?.path == "/opt/webd"
 }
 
+test "a file is a relative path, with no empty, . or .. part" {
+  listing = Listing { file: each("a", "a/b.pid", "a/b/c/d", "..a/.../b."), program: "/a" }
+  expect load(json.encode([listing]))[0].listing == listing
+
+  path = each("", "/a", "a/", "a//b", ".", "./a", "a/./b", "..", "../a", "a/../b", "a/..", "a\0/b")
+  expect refusal(`[{"program": "/a", "file": ` + json.quote(path) + "}]")
+    .contains("a file in the folder")
+}
+
 test "mistakes in the services file are refused" {
   Fs.files["/opt/run"] = copy "#!/bin/sh".bytes
-  expect refusal(`[{"file": "../a", "program": "/a"}]`).contains("a file in the folder")
   expect refusal(`[{"file": "a", "program": "a"}]`).contains("absolute")
   expect refusal(`[{"file": "a", "program": "/a", "arg": []}]`).contains("arg")
   expect refusal(`[{"file": "a", "program": "/opt"}]`).contains("isn't a program")
@@ -95,4 +103,5 @@ test "mistakes in the services file are refused" {
     .contains("twice")
   expect refusal(`[{"file": ".a.pidaudit-aside", "program": "/a"}]`).contains("keeps for itself")
   expect refusal(`[{"file": ".a.pidaudit-undo", "program": "/a"}]`).contains("keeps for itself")
+  expect refusal(`[{"file": "a/.b.pidaudit-undo", "program": "/a"}]`).contains("keeps for itself")
 }
