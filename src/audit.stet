@@ -168,7 +168,7 @@ fn judge_listed(facts: Facts, service: Service, matched: Match, assigned: Set<Pi
   if matched is :recorded(_) { return :confirmed }
 
   match facts.file_of(service) {
-    :absent => if matched is :not_running { :idle } else { :lost }
+    :absent | :no_folder => if matched is :not_running { :idle } else { :lost }
     :unreadable(_) => :unopened
     :present(record) => judge_record(
       facts,
@@ -188,7 +188,7 @@ fn judge_listed(facts: Facts, service: Service, matched: Match, assigned: Set<Pi
 fn judge_unlisted(facts: Facts, name: Str) -> Finding {
   file = facts.files.get(name) else panic("the name came from these files")
   cause: Cause = match file {
-    :absent => :idle
+    :absent | :no_folder => :idle
     :unreadable(_) => :unopened
     :present(record) => judge_record(
       facts,

@@ -851,3 +851,38 @@ test "one process isn't given to two services whose files are in different folde
     expect report.count("ambiguous") == 2 and report.lines().size == 2
   })
 }
+
+test "a file whose folder doesn't exist is absent, and gets no correction" with scenarios {
+  with_subfolders(() => {
+    main_host().run_function(() => {
+      for path in ["removal", "creation/v1"] { io.remove_tree(system.any_path("sub/{path}")) }
+    })
+
+    expect run_command("audit sub sub.json") == CommandResult {
+      exit_code: 1,
+      stdout: """
+        removal/v1/db.pid      stopped  no file; the service wasn't found
+        rewrite/v1/mail.pid    stale    99 isn't running; the service is 30
+        creation/v1/queue.pid  missing  no file; the service is 40; its folder doesn't exist
+
+        Proposed corrections:
+        rewrite/v1/mail.pid  rewrite for 30
+
+        """,
+    }
+
+    // This plan was made while the folders were there.
+    expect run_command("repair sub plan") == CommandResult {
+      exit_code: 1,
+      stdout: """
+        removal/v1/db.pid      remove          skipped: the file has changed since the audit
+        rewrite/v1/mail.pid    rewrite for 30  done
+        creation/v1/queue.pid  create for 40   skipped: an audit no longer proposes this
+
+        """,
+    }
+
+    expect main_host().run_function(() => io.list_names("sub") + io.list_names("sub/creation"))
+      == ["creation", "rewrite"]
+  })
+}

@@ -3,7 +3,7 @@ import file_details
 import io
 import json { Json }
 import system
-import ./folders { beside, name_of }
+import ./folders { beside, folder_of, name_of }
 import ./locks { Locks, read_locks }
 
 // Linux gives out no higher number than this, whatever its pid_max is set to.
@@ -52,7 +52,8 @@ pub data Record {
   fingerprint: Fingerprint,
 }
 
-pub type PidFile = absent | unreadable(reason: Text) | present(Record)
+// `no_folder` is for a listed file that's absent along with its folder.
+pub type PidFile = absent | no_folder | unreadable(reason: Text) | present(Record)
 
 // Returns the number that the file holds, if it holds one.
 pub fn PidFile.number(self) -> Pid? {
@@ -160,6 +161,14 @@ fn read_file(folder: io.Folder, name: Str, held: Locks) -> PidFile {
   :present(record)
 }
 
+fn read_listed(folder: io.Folder, name: Str, held: Locks) -> PidFile {
+  file = read_file(folder, name, held)
+  if file is not :absent or not name.has('/') { return file }
+
+  has_folder = folder.exists(folder_of(name)) catch e { return :unreadable("{e.reason}") }
+  if has_folder { :absent } else { :no_folder }
+}
+
 // Reads the file, and looks afresh for a lock on it.
 pub fn read_one(folder: io.Folder, name: Str) -> PidFile {
   claim before read_record(_, _, given) { last read_locks returned seen and identical(seen, given) }
@@ -175,7 +184,7 @@ pub fn read_all(folder: io.Folder, expected: [Text]) -> Map<Text, PidFile> {
 
   held = read_locks()
   var files = Map<Text, PidFile>()
-  for name in expected { files[name] = read_file(folder, name, held) }
+  for name in expected { files[name] = read_listed(folder, name, held) }
 
   found = folders.search(folder, expected)
   for one in found.unsearched { one.warn() }

@@ -31,6 +31,9 @@ pub fn propose(finding: Finding, snapshot: Snapshot) -> Correction? {
   claim if finding.verdict() is :ambiguous | :live | :unreadable { result is none }
   claim if finding.service is none | some(:unclear(_)) { result is none }
 
+  // Nor is there a correction for a file whose folder doesn't exist.
+  claim if finding.file is :no_folder { result is none }
+
   // A correction is for the file as the audit saw it, and names the process that was assigned.
   claim if result is some(correction) {
     correction.file == finding.name
@@ -45,6 +48,9 @@ pub fn propose(finding: Finding, snapshot: Snapshot) -> Correction? {
 
   claim if result is some(correction) { calls_for(finding, correction) }
   claim (result is not none) == needs_correction(finding)
+
+  // Only the service knows who should own its folder, so that's never made.
+  if finding.file is :no_folder { return none }
 
   removal = Correction { file: finding.name, was: finding.file.fingerprint(), target: none }
   match try finding.service {
@@ -67,6 +73,7 @@ pub spec fn calls_for(finding: Finding, correction: Correction) -> Bool {
 
   is_matched
     and finding.verdict() is :stale | :recycled | :misdirected | :missing
+    and finding.file is not :no_folder
     and correction.file == finding.name
     and correction.was == finding.file.fingerprint()
 }
@@ -76,7 +83,7 @@ spec fn needs_correction(finding: Finding) -> Bool {
   is_found = finding.service is some(:found(_))
   is_stopped = finding.service is some(:not_running)
   can_write = is_found and not finding.file.has_more()
-  match finding.verdict() {
+  finding.file is not :no_folder and match finding.verdict() {
     :stale | :recycled => can_write or is_stopped
     :misdirected => can_write or (is_stopped and finding.cause is :other_service)
     :missing => can_write

@@ -37,7 +37,7 @@ pub data Summary { outcomes: List<Outcome>, kept: List<Text> }
 // writer or lock. This doesn't call `is_unchanged`, since it's there to check that.
 spec fn was_just_seen(name: Str, was: Fingerprint?) -> Bool {
   last pid_files.read_one(_, looked_at) returned found and looked_at == name and match found {
-    :absent => was is none
+    :absent | :no_folder => was is none
     :unreadable(_) => false
     :present(record) => was == record.fingerprint and not record.is_open and not record.is_locked
   }
@@ -46,7 +46,7 @@ spec fn was_just_seen(name: Str, was: Fingerprint?) -> Bool {
 // `was` is none if the audit saw no file.
 fn is_unchanged(file: PidFile, was: Fingerprint?) -> Bool {
   match file {
-    :absent => was is none
+    :absent | :no_folder => was is none
     :unreadable(_) => false
     :present(record) => was == record.fingerprint and not record.is_open and not record.is_locked
   }

@@ -40,6 +40,10 @@ fn explain(finding: Finding) -> Text {
   }
 
   if whereabouts(finding.service, number) is some(more) { text += "; {more}" }
+  if finding.verdict() is :missing and finding.file is :no_folder {
+    text += "; its folder doesn't exist"
+  }
+
   text
 }
 
