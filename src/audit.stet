@@ -4,6 +4,7 @@ import ./matching { Facts, Match }
 import ./pid_files { Pid, PidFile, Record }
 import ./processes { Process }
 import ./services { Service }
+import ./users { Users }
 
 // Processes that start within two seconds of each other may be one command, such as a pipeline.
 const launch_ticks = 200
@@ -35,6 +36,8 @@ pub table Cause   | verdict: Verdict | phrase: Str {
   too_new         | :ambiguous       | "fits, but started after the file was written, unless the clock was changed"
   unidentified    | :ambiguous       | "is newer than the file, unless the clock was changed, but its program can't be read"
   outside         | :ambiguous       | "fits, but is outside the inspected trees"
+  other_user      | :ambiguous       | "fits in all but its user"
+  unknown_user    | :ambiguous       | "fits, but its user can't be read"
   lookalike       | :ambiguous       | "resembles the service, but its program or arguments can't be confirmed"
   child           | :ambiguous       | "fits, but so does its parent, so it may be a worker or a successor"
   survivor        | :ambiguous       | "has exited, and the fork that it left may be just a worker"
@@ -46,8 +49,13 @@ pub table Cause   | verdict: Verdict | phrase: Str {
   unopened        | :unreadable      | "can't be read"
 }
 
-// `service` is none if no service is listed for the file.
-pub data Finding { name: Text, file: PidFile, cause: Cause, service: Match? }
+pub data Finding {
+  name: Text,
+  file: PidFile,
+  cause: Cause,
+  service: Match?,             // This is none if no service is listed for the file.
+  other_users: Users? = none,  // The file names what's like the service, but has these users.
+}
 
 // The verdict is the cause's own, unless something puts in doubt what the file ought to say.
 pub fn Finding.verdict(self) -> Verdict {
@@ -97,6 +105,10 @@ fn judge_similar(
   if service.fit(process) is :maybe { return :lookalike }
   if facts.is_subordinate(service, process) {
     return if is_worker_of(facts, process, matched) { :worker } else { :child }
+  }
+
+  if service.user_fit(process) is not :yes {
+    return if process.users is none { :unknown_user } else { :other_user }
   }
 
   if facts.trees.place(process.pid) is :outside { return :outside }
@@ -185,6 +197,15 @@ fn judge_listed(facts: Facts, service: Service, matched: Match, assigned: Set<Pi
   }
 }
 
+fn other_users(facts: Facts, service: Service) -> Users? {
+  process = try facts.snapshot.running.get(try facts.file_of(service).number())
+  if service.user_fit(process) is :yes or service.fit(process) is :no {
+    none
+  } else {
+    process.users
+  }
+}
+
 fn judge_unlisted(facts: Facts, name: Str) -> Finding {
   file = facts.files.get(name) else panic("the name came from these files")
   cause: Cause = match file {
@@ -215,7 +236,18 @@ pub fn audit(facts: Facts) -> List<Finding> {
     }
   }
 
-  // A file that may be right is never called wrong, whatever the clock and the trees say.
+  // A file is never live for a process that isn't its listed user's, nor is one taken for its
+  // service.
+  claim every i, service in facts.services {
+    if service.user is some(user) and result[i].process() is some(pid) {
+      facts.snapshot.running.get(pid)?.users is some(seen)
+        and seen.real == user
+        and seen.effective == user
+    }
+  }
+
+  // A file that may be right is never called wrong, whatever the clock, the trees and the users
+  // say.
   claim result.size >= facts.services.size
   claim every i, service in facts.services {
     if facts.number_for(service) is some(pid) and may_be_right(facts.snapshot, service, pid) {
@@ -280,6 +312,7 @@ pub fn audit(facts: Facts) -> List<Finding> {
       file: facts.file_of(service),
       cause: judge_listed(facts, service, matches[index], assigned),
       service: matches[index],
+      other_users: other_users(facts, service),
     })
   }
 

@@ -1,4 +1,4 @@
-import ./examples { facts_of, holding, naming, process, service, worker_of }
+import ./examples { facts_of, holding, naming, process, run_by, service, service_of, worker_of }
 
 fn audit_web(file: PidFile, running: [Process], roots: [Pid] = []) -> Finding {
   audit(facts_of([service("web", :web)], [("web", file)], running, roots))[0]
@@ -117,4 +117,29 @@ test "an unlisted file gets a verdict, but is never live" {
   files: List<(Text, PidFile)> = [("a", naming(10)), ("b", naming(10, -1h)), ("c", naming(9))]
   expect audit(facts_of([], files, [process(10, :web)])).map(finding => finding.verdict())
     == [:ambiguous, :recycled, :stale]
+}
+
+test "a file that names a process which fits in all but its user is ambiguous, at any time" {
+  named = run_by(process(10, :web), each(0, 7, 8), each(0, 8))
+  files: List<(Text, PidFile)> = [("web", naming(10, each(-1h, 0s, 9h)))]
+  running: List<Process> = each([named], [named, run_by(process(11, :web), 7)])
+  finding = audit(facts_of([service_of(7)], files, running))[0]
+  expect finding.verdict() == :ambiguous and finding.cause == :other_user
+  expect finding.other_users == named.users
+
+  unknown = Process { ..named, users: none }
+  expect audit(facts_of([service_of(7)], files, [unknown]))[0].cause == :unknown_user
+}
+
+test "users play no part in who is a worker" {
+  master = run_by(process(10, :web), 0)
+  running = [master, run_by(worker_of(master, 11), 7)]
+  files: List<(Text, PidFile)> = [("web", naming(11))]
+
+  for_root = audit(facts_of([service_of(0)], files, running))[0]
+  expect (for_root.verdict(), for_root.cause, for_root.process()) == (:misdirected, :worker, 10)
+
+  // That's so even if its master can't be the service.
+  for_worker = facts_of([service_of(7)], files, [run_by(master, each(0, 8)), running[1]])
+  expect audit(for_worker)[0].verdict() == :ambiguous
 }

@@ -63,6 +63,23 @@ pub spec fn resembles(service: Service, process: Process) -> Bool {
     and (process.args.size == 0 or has_words(process.args, service.listing.args))
 }
 
+// Its real and effective users are both the service's, or the service has none listed.
+pub spec fn is_users(service: Service, process: Process) -> Bool {
+  user = service.user else return true
+  process.users is some(seen) and seen.real == user and seen.effective == user
+}
+
+// Its users don't rule it out: one of them is the service's, both are root, or they're unknown.
+pub spec fn may_be_users(service: Service, process: Process) -> Bool {
+  user = service.user else return true
+  seen = process.users else return true
+  seen.real == user or seen.effective == user or (seen.real == 0 and seen.effective == 0)
+}
+
+pub spec fn could_be(service: Service, process: Process) -> Bool {
+  resembles(service, process) and may_be_users(service, process)
+}
+
 // Its program can't be read, and it has no arguments that rule it out. Its name is no evidence
 // against it, since a process can choose that.
 spec fn is_unidentified(service: Service, process: Process) -> Bool {
@@ -71,7 +88,7 @@ spec fn is_unidentified(service: Service, process: Process) -> Bool {
     and (process.args.size == 0 or has_words(process.args, service.listing.args))
 }
 
-// It's a thread, or a child of one of the service's processes.
+// It's a thread, or a child of one of the service's processes, whatever their users are.
 pub spec fn is_underling(snapshot: Snapshot, service: Service, process: Process) -> Bool {
   process.is_thread
     or (process.parent is some(pid)
@@ -79,10 +96,12 @@ pub spec fn is_underling(snapshot: Snapshot, service: Service, process: Process)
       and is_instance(service, parent))
 }
 
-// The number is that of a process which runs the service, and isn't a thread or a worker.
+// The number is that of a process which runs the service as its user, and isn't a thread or a
+// worker.
 pub spec fn is_main_process(snapshot: Snapshot, service: Service, pid: Pid) -> Bool {
   snapshot.running.get(pid) is some(process)
     and is_instance(service, process)
+    and is_users(service, process)
     and not is_underling(snapshot, service, process)
 }
 
@@ -99,7 +118,7 @@ spec fn is_worker(snapshot: Snapshot, service: Service, process: Process) -> Boo
 }
 
 // Whether the number may be this service's own: it's hidden, or it's a process that could be the
-// service, and isn't known to be one of its threads or workers.
+// service, whatever its users are, and isn't known to be one of its threads or workers.
 pub spec fn may_be_right(snapshot: Snapshot, service: Service, pid: Pid) -> Bool {
   snapshot.hidden.has(pid)
     or (snapshot.running.get(pid) is some(process)

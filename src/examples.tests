@@ -6,6 +6,7 @@ import ./pid_files { Contents, Fingerprint, Pid, PidFile, Record }
 import ./processes { Executable, FileId, Process, Snapshot }
 import ./services { Listing, Service }
 import ./trees { Trees }
+import ./users { UserId, Users }
 
 pub table Binary | path: Str  | inode: Int {
   web            | "/bin/web" | 1
@@ -34,6 +35,16 @@ pub fn process(pid: Pid, binary: Binary, parent: Pid = 1, args: [Text] = []) -> 
     args: [Text(binary.path)] + args,
     program: :known(executable(binary)),
   }
+}
+
+// The web service, as this user's.
+pub fn service_of(user: UserId, file: Str = "web") -> Service {
+  Service { ..service(file, :web), user }
+}
+
+// It has one user, unless its effective one is given too.
+pub fn run_by(one: Process, real: UserId, effective: UserId? = none) -> Process {
+  Process { ..one, users: Users { real, effective: effective else real } }
 }
 
 pub fn worker_of(leader: Process, pid: Pid) -> Process {

@@ -886,3 +886,53 @@ test "a file whose folder doesn't exist is absent, and gets no correction" with 
       == ["creation", "rewrite"]
   })
 }
+
+fn set_users(pid: Pid, real: Int, effective: Int) {
+  write_file("/proc/{pid}/status", "Tgid:\t{pid}\nUid:\t{real}\t{effective}\t0\t0\n")
+}
+
+// The machine, with two services that differ only by user. Process 10 is Ann's, and 11 is 8's.
+fn with_users(scene: fn()) {
+  with_machine(() => {
+    write_file("/etc/passwd", "ann:x:7:70::/:\n")
+    write_file(
+      "two.json",
+      `[{"file": "a/web.pid", "program": "/bin/web", "user": "ann"},`
+        + `{"file": "b/web.pid", "program": "/bin/web", "user": 8}]`,
+    )
+
+    start_process(11, "web")
+    set_users(10, 7, 7)
+    set_users(11, 8, 8)
+    for name in ["a", "b"] { write_file("two/{name}/web.pid", "99\n") }
+    scene()
+  })
+}
+
+test "a file is rewritten only for its own user's copy of the program" with scenarios {
+  with_users(() => {
+    is_running = each(true, false)
+    if not is_running { end_process(10) }
+    expect run_command("audit two two.json --plan plan").exit_code == 1
+    expect run_command("repair two plan").exit_code == 0
+    expect tree_texts("two").join(" ")
+      == if is_running { "a/web.pid=10 b/web.pid=11" } else { "b/web.pid=11" }
+    expect run_command("audit two two.json").exit_code == 0
+  })
+}
+
+test "the report gives the users of a process that fits in all else" with scenarios {
+  with_users(() => {
+    set_users(10, 7, 9)
+    write_file("two/a/web.pid", "10\n")
+    write_file("two/b/web.pid", "11\n")
+    expect run_command("audit two two.json") == CommandResult {
+      exit_code: 1,
+      stdout: """
+        a/web.pid  ambiguous  10 fits in all but its user; its real user is 7, and its effective user is 9
+        b/web.pid  live       11 is the service
+
+        """,
+    }
+  })
+}

@@ -49,14 +49,16 @@ pub fn Facts.file_of(self, service: Service) -> read PidFile {
 }
 
 pub fn Facts.fit(self, service: Service, pid: Pid) -> Fit {
-  if @snapshot.running.get(pid) is some(process) { service.fit(process) } else { :no }
+  if @snapshot.running.get(pid) is some(process) { service.full_fit(process) } else { :no }
 }
 
-// A service's workers and threads look just like it, so only the topmost of them can be it.
+// A service's workers and threads look just like it, so only the topmost of them can be it. Users
+// play no part, since a master's often differs from its workers'.
 pub fn Facts.is_subordinate(self, service: Service, process: Process) -> Bool {
   claim result == evidence.is_underling(@snapshot, service, process)
 
-  process.is_thread or (process.parent is some(parent) and @fit(service, parent) is :yes)
+  process.is_thread
+    or (@snapshot.parent_of(process) is some(parent) and service.fit(parent) is :yes)
 }
 
 // The number in the service's file.
@@ -86,7 +88,7 @@ pub spec fn Facts.is_spoken_for(self, pid: Pid) -> Bool {
 // The process is in the trees and could be the service, and no file shows whose it is.
 pub spec fn Facts.is_contender(self, service: Service, pid: Pid) -> Bool {
   @snapshot.running.get(pid) is some(process)
-    and evidence.resembles(service, process)
+    and evidence.could_be(service, process)
     and not evidence.is_underling(@snapshot, service, process)
     and @trees.place(pid) is not :outside
     and not @is_spoken_for(pid)
@@ -148,7 +150,7 @@ pub spec fn Facts.singles_out(self, index: Size, pid: Pid) -> Bool {
 
   evidence.is_main_process(@snapshot, service, pid)
     and @trees.place(pid) is :inside
-    and every i, other in @services { i == index or not evidence.resembles(other, process) }
+    and every i, other in @services { i == index or not evidence.could_be(other, process) }
     and @is_named_only_by_listed(pid)
     and not @may_have_outlived(service, pid)
     and not evidence.may_be_other_applet(service, process)
@@ -165,14 +167,15 @@ pub spec fn Facts.supports(self, index: Size, matched: Match) -> Bool {
   }
 }
 
-// Returns the number in the service's file, if program, arguments, ancestry and times bear it out.
+// Returns the number in the service's file, if program, arguments, user, ancestry and times bear it
+// out.
 fn Facts.confirm(self, service: Service) -> Pid? {
   claim if result is some(pid) { @bears_out(service, pid) and @fit(service, pid) is :yes }
 
   :present(record) = @file_of(service) else return none
   :number(pid, _) = record.contents else return none
   process = try @snapshot.running.get(pid)
-  if service.fit(process) is not :yes or @is_subordinate(service, process) { return none }
+  if service.full_fit(process) is not :yes or @is_subordinate(service, process) { return none }
   if @trees.place(pid) is :outside or @timing(process, record) is :after_file { return none }
   pid
 }
@@ -189,7 +192,7 @@ fn Facts.candidates(self, service: Service, taken: Set<Pid>) -> List<Pid> {
   }
 
   @snapshot.running.filter_map((pid, process) => {
-    is_candidate = service.fit(process) is not :no
+    is_candidate = service.full_fit(process) is not :no
       and not @is_subordinate(service, process)
       and @trees.place(pid) is not :outside
       and not taken.has(pid)

@@ -1,4 +1,4 @@
-import ./examples { facts_of, naming, process, service, worker_of }
+import ./examples { facts_of, naming, process, run_by, service, service_of, worker_of }
 
 fn match_web(file: PidFile, running: [Process], roots: [Pid] = []) -> Match {
   match_services(facts_of([service("web", :web)], [("web", file)], running, roots))[0]
@@ -68,4 +68,34 @@ test "a process that an unlisted file may rightly name isn't given to a service"
   // The clock may have been set either way since.
   shift = each(0s, -1h, 9h)
   expect match_services(facts_of(web, [("x.pid", naming(10, shift))], running)) == [:unclear([10])]
+}
+
+test "a process is a user's if both of its users are, and may be if one is or both are root" {
+  (real, effective, expected) = each(
+    (7, 7, Match.found(10)),
+    (7, 8, :unclear([10])),
+    (8, 7, :unclear([10])),
+    (0, 7, :unclear([10])),
+    (0, 0, :unclear([10])),
+    (0, 8, :not_running),
+    (8, 0, :not_running),
+    (8, 8, :not_running),
+  )
+
+  running = [run_by(process(10, :web), real, effective)]
+  expect match_services(facts_of([service_of(7)], [], running)) == [expected]
+  expect match_web(:absent, running) == :found(10)
+}
+
+test "services that differ only by user each get their own process, unless one is root's" {
+  running = [run_by(process(10, :web), 7), run_by(process(11, :web), 8)]
+  expect match_services(facts_of([service_of(8, "a"), service_of(7, "b")], [], running))
+    == [:found(11), :found(10)]
+
+  // Root's may be the other service starting up, until its own file shows whose it is.
+  listed = [service_of(0, "a"), service_of(7, "b")]
+  with_root = [running[0], run_by(process(11, :web), 0)]
+  expect match_services(facts_of(listed, [], with_root)) == [:unclear([11]), :unclear([10, 11])]
+  expect match_services(facts_of(listed, [("a", naming(11))], with_root))
+    == [:recorded(11), :found(10)]
 }

@@ -1,5 +1,6 @@
 // What was running at one moment, as plain data. procfs fills it in.
 import ./pid_files { Pid }
+import ./users { Users }
 
 pub data FileId { device: Int, inode: Int }
 
@@ -24,6 +25,7 @@ pub data Process {
   name: Text = "",        // The process can choose this, and Linux cuts it to 15 bytes.
   args: List<Text> = [],  // These include the first word, and are empty if they can't be read.
   program: Program = :hidden,
+  users: Users? = none,   // These are none if they can't be read, or weren't asked for.
   is_fork: Bool = false,  // It still runs the program that it was forked from.
   // Threads take their numbers from the same pool. A thread's `parent` is its process.
   is_thread: Bool = false,

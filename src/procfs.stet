@@ -5,6 +5,7 @@ import system
 import unix
 import ./pid_files { Pid }
 import ./processes { Executable, FileId, Process, Program, Snapshot, Ticks }
+import ./users { UserId, Users }
 
 // These are PF_FORKNOEXEC and PF_KTHREAD, in the kernel's sched.h.
 const fork_flag: u64 = 0x40
@@ -93,6 +94,21 @@ fn read_program(pid: Pid, code_address: u64) -> Program {
   :known(Executable { path, id })
 }
 
+// Returns what follows this label in /proc/PID/status.
+fn read_status(pid: Pid, label: Str) -> Text? {
+  for line in io.read("/proc/{pid}/status").split('\n') {
+    if line.strip_prefix(label) is some(value) { return value.trim().utf8_lossy() }
+  }
+
+  none
+}
+
+fn read_users(pid: Pid) -> Users? {
+  line = try read_status(pid, "Uid:")
+  [real, effective, ..] = line.words().list() else return none
+  Users { real: try UserId.of(try real.to_int()), effective: try UserId.of(try effective.to_int()) }
+}
+
 // Returns none if /proc doesn't show us such a process.
 fn read_visible_stat(pid: Pid) -> Stat? {
   read_stat(pid) catch io.Error { reason: :denied, .. } { none }
@@ -103,7 +119,7 @@ fn unseen(pid: Pid) -> Sighting {
   if unix.Process.is_alive(pid) { :hidden } else { :gone }
 }
 
-fn read_process(pid: Pid) -> Sighting {
+fn read_process(pid: Pid, with_users: Bool = false) -> Sighting {
   // A process has gone only if Linux said that its number is free, or that it has exited.
   claim if succeeds and result is :gone {
     last unix.Process.is_alive(pid) returned false
@@ -118,26 +134,25 @@ fn read_process(pid: Pid) -> Sighting {
   // What can't be read, for whatever reason, is unknown, and the audit never counts that as proof.
   args = parse_args(io.read("/proc/{pid}/cmdline") catch _ { [] })
   program = read_program(pid, code_address) catch _ { :hidden }
+  users = if with_users {
+    read_users(pid) catch _ { none }
+  } else {
+    none
+  }
 
   // If the number changed hands meanwhile, those could describe two processes.
   again = read_visible_stat(pid) else return unseen(pid)
   if again.has_exited { return :gone }
   if again.process.start != basics.start { return :hidden }
-  :running(Process { ..basics, args, program })
+  :running(Process { ..basics, args, program, users })
 }
 
 // Returns the process that this thread belongs to, which may have the same number.
-fn read_thread_group(pid: Pid) -> Pid? {
-  for line in io.read("/proc/{pid}/status").split('\n') {
-    if line.strip_prefix("Tgid:") is some(number) { return Pid.of(try number.trim().to_int()) }
-  }
-
-  none
-}
+fn read_thread_group(pid: Pid) -> Pid? { Pid.of(try (try read_status(pid, "Tgid:")).to_int()) }
 
 // For a number that /proc doesn't list, which may be a thread's, or a newer process's.
-fn read_unlisted(pid: Pid) -> Sighting {
-  sighting = read_process(pid)
+fn read_unlisted(pid: Pid, with_users: Bool = false) -> Sighting {
+  sighting = read_process(pid, with_users)
   :running(process) = sighting else return sighting
   owner = (read_thread_group(pid) catch _ { none }) else return :hidden
   if owner == pid {
@@ -159,8 +174,9 @@ pub fn is_in_use(pid: Pid) -> Bool {
   read_process(pid) is not :gone
 }
 
-// Reads every process, and whatever else has one of the `named` numbers.
-pub fn read_snapshot(named: [Pid]) -> Snapshot {
+// Reads every process, and whatever else has one of the `named` numbers. Their users take another
+// read each, so they have to be asked for.
+pub fn read_snapshot(named: [Pid], with_users: Bool = false) -> Snapshot {
   now = Clock.now()
   var snapshot = Snapshot {
     boot_id: io.read_text("/proc/sys/kernel/random/boot_id").trim(),
@@ -171,7 +187,13 @@ pub fn read_snapshot(named: [Pid]) -> Snapshot {
 
   listed = Set.of(io.list_names("/proc").filter_map(name => Pid.of(try name.parse_digits(10))))
   for pid in listed.union(Set.of(named)) {
-    match if listed.has(pid) { read_process(pid) } else { read_unlisted(pid) } {
+    sighting = if listed.has(pid) {
+      read_process(pid, with_users)
+    } else {
+      read_unlisted(pid, with_users)
+    }
+
+    match sighting {
       :running(process) => snapshot.running[pid] = process
       :hidden => snapshot.hidden.add(pid)
       :gone => {}

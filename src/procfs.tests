@@ -71,6 +71,19 @@ test "a snapshot has what runs, and tells what's hidden from what's gone" {
   expect is_running(10, 7284) and not is_running(10, 7285) and not is_running(12, 7284)
 }
 
+test "a process's users are read if they're asked for, and may be unknown" {
+  put("/proc/21/stat", stat_line())
+  expect read_process(21, with_users: true) is :running(unknown) and unknown.users is none
+
+  put(
+    "/proc/21/status",
+    "Name:\tUid:\t5\t5\nTgid:\t20\nUid:\t7\t4294967294\t9\t9\nGid:\t1\t1\t1\t1\n",
+  )
+  expect read_unlisted(21, with_users: true) is :running(thread)
+    and thread.users == Users { real: 7, effective: 4294967294 }
+  expect read_process(21) is :running(unasked) and unasked.users is none
+}
+
 test "a thread is put under its process" {
   put("/proc/21/stat", stat_line())
   put("/proc/21/status", "Name:\tcat\nTgid:\t20\nPid:\t21\n")

@@ -1,5 +1,5 @@
 import system
-import ./examples { Binary, facts_of, holding, naming, process, service }
+import ./examples { Binary, facts_of, holding, naming, process, run_by, service }
 import ./pid_files { PidFile }
 import ./processes { Process }
 
@@ -104,6 +104,7 @@ test "an unlisted file is left, even if it's stale" {
 
 // With so few numbers, programs and arguments, they often collide.
 type Number = Int where 2 <= it <= 5
+type SomeUser = Int where 0 <= it <= 2
 type Argument = x | y
 
 table Age | shift: Duration {
@@ -112,20 +113,30 @@ table Age | shift: Duration {
   future  | 9h
 }
 
-data SomeProcess { pid: Number, binary: Binary, parent: Number?, argument: Argument, is_fork: Bool }
-data SomeService { is_db: Bool, argument: Argument?, names: Number?, age: Age }
+data SomeProcess {
+  pid: Number,
+  binary: Binary,
+  parent: Number?,
+  argument: Argument,
+  is_fork: Bool,
+  real: SomeUser,
+  effective: SomeUser?,
+}
+
+data SomeService { is_db: Bool, argument: Argument?, names: Number?, age: Age, user: SomeUser? }
 
 fn some_facts(listed: [SomeService], running: [SomeProcess]) -> Facts {
   var expected = List<Service>(), files = List<(Text, PidFile)>()
   for index, one in listed.first_items(4) {
     args: List<Text> = if one.argument is some(argument) { [argument.name] } else { [] }
-    expected.push(service("{index}", if one.is_db { :db } else { :web }, args))
+    plain = service("{index}", if one.is_db { :db } else { :web }, args)
+    expected.push(Service { ..plain, user: one.user })
     if one.names is some(pid) { files.push(("{index}", naming(pid, one.age.shift))) }
   }
 
   facts_of(expected, files, running.map(one => {
     plain = process(one.pid, one.binary, one.parent else 1, [one.argument.name])
-    Process { ..plain, is_fork: one.is_fork, session: 1 }
+    run_by(Process { ..plain, is_fork: one.is_fork, session: 1 }, one.real, one.effective)
   }))
 }
 

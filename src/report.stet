@@ -35,6 +35,10 @@ fn explain(finding: Finding) -> Text {
 
   if finding.file is :unreadable(reason) { text += ": {reason}" }
   if finding.verdict() is :ambiguous {
+    if finding.other_users is some(users) {
+      text += "; its real user is {users.real}, and its effective user is {users.effective}"
+    }
+
     if finding.file.is_open() { text += "; it's open for writing" }
     if finding.file.is_locked() { text += "; it's locked" }
   }

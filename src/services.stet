@@ -8,6 +8,7 @@ import system
 import ./evidence
 import ./pid_files
 import ./processes { Executable, FileId, Process }
+import ./users { User, UserId, root }
 
 // Linux keeps this many bytes of a process's name.
 const name_bytes = 15
@@ -19,10 +20,16 @@ pub type FilePath = Text
 pub type ProgramPath = Text where it.starts_with("/"), "must be an absolute path"
 
 // An entry of the services file. A service is known by the path of its PID file.
-pub data Listing is Json { file: FilePath, program: ProgramPath, args: List<Text> = [] }
+pub data Listing is Json {
+  file: FilePath,
+  program: ProgramPath,
+  args: List<Text> = [],
+  user: User? = none,
+}
 
-// `installed` is the file that the program's path leads to now, if there is one.
-pub data Service { listing: Listing, installed: Executable? }
+// `installed` is the file that the program's path leads to now, if there is one. `user` is the
+// listed user's number.
+pub data Service { listing: Listing, installed: Executable?, user: UserId? = none }
 
 // `maybe` is for a process that could be the service, but can't be shown to be.
 pub type Fit = yes | maybe | no
@@ -77,6 +84,7 @@ pub fn has_args(args: [Text], patterns: [Text]) -> Bool {
   }
 }
 
+// Goes by the program and the arguments, and not by the user.
 pub fn Service.fit(self, process: Process) -> Fit {
   claim (result is :yes) == evidence.is_instance(self, process)
   claim (result is not :no) == evidence.resembles(self, process)
@@ -90,6 +98,33 @@ pub fn Service.fit(self, process: Process) -> Fit {
   }
 
   if process.args.is_empty() { :maybe } else { :no }
+}
+
+// Goes by the user alone.
+pub fn Service.user_fit(self, process: Process) -> Fit {
+  claim (result is :yes) == evidence.is_users(self, process)
+  claim (result is not :no) == evidence.may_be_users(self, process)
+
+  user = @user else return :yes
+  seen = process.users else return :maybe
+  if seen.real == user and seen.effective == user { return :yes }
+  if seen.real == user or seen.effective == user { return :maybe }
+
+  // It may have yet to drop its privileges.
+  if seen.real == root and seen.effective == root { :maybe } else { :no }
+}
+
+// Goes by all three.
+pub fn Service.full_fit(self, process: Process) -> Fit {
+  claim (result is :yes)
+    == (evidence.is_instance(self, process) and evidence.is_users(self, process))
+  claim (result is not :no) == evidence.could_be(self, process)
+
+  match @user_fit(process) {
+    :yes => @fit(process)
+    :maybe => if @fit(process) is :no { :no } else { :maybe }
+    :no => :no
+  }
 }
 
 // One executable can be many programs, as BusyBox is. With no `args`, only the name tells which.
@@ -128,8 +163,18 @@ fn find_program(text: ProgramPath) -> Executable? {
   }
 }
 
+// Which number a name has is only tested.
+spec fn has_listed_user(service: Service) -> Bool {
+  match service.listing.user {
+    none => service.user is none
+    some(:number(id)) => service.user == id
+    some(:name(_)) => service.user is not none
+  }
+}
+
 pub spec fn are_listed_as(listed: [Service], listings: [Listing]) -> Bool {
-  listed.size == listings.size and every i, service in listed { service.listing == listings[i] }
+  listed.size == listings.size
+    and every i, service in listed { service.listing == listings[i] and has_listed_user(service) }
 }
 
 // Otherwise one service's correction could remove the file of another that's running.
@@ -139,7 +184,7 @@ pub spec fn have_separate_files(listed: [Service]) -> Bool {
   }
 }
 
-// Checks the listings, and looks up their programs.
+// Checks the listings, and looks up their programs and users.
 pub fn resolve(listings: [Listing]) -> List<Service> {
   claim if succeeds {
     are_listed_as(result, listings) and have_separate_files(result)
@@ -164,7 +209,11 @@ pub fn resolve(listings: [Listing]) -> List<Service> {
     files.add(listing.file)
   }
 
-  listings.map(listing => Service { listing, installed: find_program(listing.program) })
+  listings.map(listing => Service {
+    listing,
+    installed: find_program(listing.program),
+    user: listing.user.map(user => users.look_up(user)),
+  })
 }
 
 pub fn read_listings(path: Path) -> List<Listing> {

@@ -93,6 +93,22 @@ test "a file is a relative path, with no empty, . or .. part" {
     .contains("a file in the folder")
 }
 
+fn listing_for(user: Str) -> Text { `[{"file": "a", "program": "/a", "user": ` + user + "}]" }
+
+test "a user is a name in /etc/passwd, or a number" {
+  expect load(listing_for("4321"))[0].user == 4321
+  expect refusal(listing_for(`"root"`)).contains("root")
+
+  Fs.files["/etc/passwd"] =
+    copy "root:x:0:0::/root:\n\nwebd:x:6:1::/:\nweb:x:7:1::/:\nweb:x:8:1::/:\n+nis::::::".bytes
+  expect load(listing_for(`"root"`))[0].user == 0 and load(listing_for(`"web"`))[0].user == 7
+
+  name = each("we", "7", "+nis", "x", "")
+  expect refusal(listing_for(json.quote(name))).contains(name)
+  expect refusal(listing_for(json.quote(name))).contains("isn't a user")
+  expect refusal(listing_for(each("-1", "4294967295", "1.5", "true", "[7]"))).contains("user")
+}
+
 test "mistakes in the services file are refused" {
   Fs.files["/opt/run"] = copy "#!/bin/sh".bytes
   expect refusal(`[{"file": "a", "program": "a"}]`).contains("absolute")

@@ -38,7 +38,10 @@ pub fn survey(folder: io.Folder, scope: Scope) -> Facts {
 
   expected = services.resolve(scope.services)
   files = pid_files.read_all(folder, scope.files())
-  snapshot = procfs.read_snapshot(files.filter_map((_, file) => file.number()))
+  snapshot = procfs.read_snapshot(
+    files.filter_map((_, file) => file.number()),
+    with_users: expected.any(service => service.user is not none),
+  )
 
   Facts {
     services: expected,
