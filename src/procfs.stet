@@ -167,6 +167,12 @@ pub fn is_running(pid: Pid, start: Ticks) -> Bool {
   read_stat(pid) is some(stat) and stat.process.start == start and not stat.has_exited
 }
 
+// Whether the process is still this user's. One that was root's may have dropped its privileges.
+pub fn is_run_by(pid: Pid, user: UserId) -> Bool {
+  seen = read_users(pid) catch io.Error { reason: :missing, .. } { none }
+  seen == Users { real: user, effective: user }
+}
+
 // Whether any process or thread has this number, even one that we may not see.
 pub fn is_in_use(pid: Pid) -> Bool {
   claim if succeeds and not result { last read_process(pid) returned :gone }

@@ -15,6 +15,7 @@ import ./procfs
 import ./proposals { Correction }
 import ./services
 import ./survey
+import ./users { UserId }
 
 // Anyone who can read the folder can lock it, so we don't wait for ever.
 const lock_wait = 30s
@@ -164,8 +165,13 @@ fn change_file(folder: io.Folder, correction: Correction) -> Outcome {
   }
 }
 
-// `offered` has the corrections that an audit proposes now.
-fn apply(folder: io.Folder, correction: Correction, offered: [Correction]) -> Outcome {
+// `offered` has the corrections that an audit proposes now. `user` is that of the file's service.
+fn apply(
+  folder: io.Folder,
+  correction: Correction,
+  offered: [Correction],
+  user: UserId? = none,
+) -> Outcome {
   // A file found changed since the audit is skipped.
   claim before change_file(_, made) {
     made == correction and offered.has(made) and was_just_seen(made.file, made.was)
@@ -178,12 +184,20 @@ fn apply(folder: io.Folder, correction: Correction, offered: [Correction]) -> Ou
     }
   }
 
+  // Nor at one that was found to be no longer its user's.
+  claim before change_file(_, made) {
+    if made.target is some(target) and user is some(id) {
+      last procfs.is_run_by(target.pid, id) returned true
+    }
+  }
+
   current = pid_files.read_one(folder, correction.file)
   if current.is_locked() and current.fingerprint() == correction.was { return :locked }
   if not is_unchanged(current, correction.was) { return skipped(current) }
   if not offered.has(correction) { return :outdated }
-  if correction.target is some(target) and not procfs.is_running(target.pid, target.start) {
-    return :outdated
+  if correction.target is some(target) {
+    if not procfs.is_running(target.pid, target.start) { return :outdated }
+    if user is some(id) and not procfs.is_run_by(target.pid, id) { return :outdated }
   }
 
   // In a folder that can't be opened, a file could be moved aside, but not tidied away.
@@ -328,7 +342,8 @@ pub fn repair(folder: io.Folder, saved: Plan, edit has_changed: Bool) -> Summary
       return :obstructed(place)
     }
 
-    outcome: Outcome = apply(folder, correction, offered) catch e { :failed("{e.reason}") }
+    user = facts.services.first_where(service => service.listing.file == correction.file)?.user
+    outcome: Outcome = apply(folder, correction, offered, user) catch e { :failed("{e.reason}") }
     if outcome is :applied | :stranded(_, _) { has_changed = true }
     outcome
   })

@@ -68,6 +68,19 @@ test "a file is written only if its process is still running" {
   }
 }
 
+test "a file is written only if its process is still its user's" {
+  if each(true, false) { put("run/web.pid", "99") }
+  correction = correction_to(Target { pid: 10, start: 5 })
+  before = texts()
+
+  put_process(10, start: 5)
+  ids = each("0 0", "7 7", "0 7", "7 0", "")
+  if ids != "" { put("/proc/10/status", "Uid: {ids} 0 0\n") }
+
+  outcome = apply(run_folder(), correction, [correction], user: 0)
+  expect if ids == "0 0" { outcome == :applied } else { outcome == :outdated and texts() == before }
+}
+
 test "a file that's open for writing is skipped, though nothing is written yet" {
   put("run/web.pid", "99")
   put_process(10, start: 5)
