@@ -936,3 +936,59 @@ test "the report gives the users of a process that fits in all else" with scenar
     }
   })
 }
+
+// Saves a plan whose only correction is to create Ann's file, in her own folder.
+fn plan_anns_file() {
+  scenarios.remove_file("two/a/web.pid")
+  write_file("two/b/web.pid", "11\n")
+  main_host().run_function(() => file_details.chown("two/a", 7, 70))
+  expect run_command("audit two two.json --plan plan").stdout
+    .ends_with("a/web.pid  create for 10\n")
+}
+
+test "whichever call fails, a new file is its user's or isn't there" with scenarios {
+  with_users(() => {
+    var good_changes = 0, has_failed = true
+    while has_failed {
+      plan_anns_file()
+      main_host().edit_disk(disk => disk.failing_changes = [good_changes])
+      outcome = run_command("repair two plan")
+      has_failed = main_host().edit_disk(disk => replace(edit disk.failing_changes, []).is_empty())
+
+      made = main_host().run_function(() => file_details.metadata("two/a/web.pid", false))
+      expect if made is some(file) { (file.user, file.group) == (7, 70) } else { has_failed }
+      expect outcome.exit_code != 0 or tree_texts("two") == ["a/web.pid=10", "b/web.pid=11"]
+      good_changes += 1
+    }
+
+    expect good_changes > 3  // So the failures did happen.
+  })
+}
+
+test "a kill leaves a user's new file whole, or for the next repair to make" with scenarios {
+  set_time_limit(120s)
+  with_users(() => {
+    plan_anns_file()
+    scenarios.check_all_or_nothing(
+      "repair two plan",
+      reads: ["audit two two.json"],
+      except: [:power_loss],
+      second_run_lasts: false,
+    )
+  })
+}
+
+test "a user's service that writes its file as it's being created keeps it" with scenarios {
+  with_users(() => {
+    var operation = 1
+    loop {
+      plan_anns_file()
+      _ = interrupt("repair two plan", operation, () => write_file("two/a/web.pid", "77\n"))
+        else break
+      expect tree_texts("two") == ["a/web.pid=77", "b/web.pid=11"]
+      operation += 1
+    }
+
+    expect operation > 20  // So the pauses did happen.
+  })
+}

@@ -6,16 +6,18 @@
 //
 // Nothing is synced, since a PID file means nothing after a power cut.
 import error
+import file_details
 import io
+import unix
 import ./audit
-import ./folders { folder_of }
+import ./folders { folder_of, name_of }
 import ./pid_files { Fingerprint, PidFile, Record, aside_name, undone_name }
 import ./plan { Plan }
 import ./procfs
 import ./proposals { Correction }
 import ./services
 import ./survey
-import ./users { UserId }
+import ./users { UserId, root }
 
 // Anyone who can read the folder can lock it, so we don't wait for ever.
 const lock_wait = 30s
@@ -118,6 +120,48 @@ fn rewrite(folder: io.Folder, name: Str, was: Fingerprint, text: Str) -> Outcome
   undo_rewrite(folder, name, draft)
 }
 
+// If this user owns the file's folder, leaves a draft aside that has the folder's owner and group.
+// The user can put anything under any name there, so the owner is set through the open file.
+fn stage_for_owner(folder: io.Folder, path: Str, text: Str, user: UserId) -> Bool {
+  claim never uses files except [
+    files.read,
+    io.Folder.create_new,
+    io.File.write_at,
+    file_details.set_metadata,
+  ]
+
+  claim before io.Folder.create_new(_, name) { name == aside_name(name_of(path)) }
+  claim before io.File.write_at(_, at, bytes) { at == 0 and bytes == text.bytes }
+
+  // It gives away only an open file, and only to the user, if that's who owns the folder.
+  claim before file_details.set_metadata(_, below, _, _, _, owner, group) {
+    last file_details.metadata_of<io.Folder>(_) returned home
+      and below == ""
+      and home.user == user
+      and owner == user
+      and group == home.group
+  }
+
+  folder.with_parent(path, (parent, _) => {
+    home = file_details.metadata_of(parent)
+    if home.user != user { return false }
+
+    draft = parent.create_new(aside_name(name_of(path)), none, mode: pid_file_mode)
+    draft.write_at(0, text)
+    file_details.set_metadata(draft, user: home.user, group: home.group)
+    true
+  })
+}
+
+// A service that runs as its own user has to be able to write the file at its next start.
+fn create(folder: io.Folder, name: Str, text: Str, user: UserId?) {
+  if user is some(id) and unix.Process.user() == root and stage_for_owner(folder, name, text, id) {
+    folder.rename_new(aside_name(name), name, durable: false)
+  } else {
+    folder.save_new(name, text, mode: pid_file_mode, durable: false)
+  }
+}
+
 spec fn is_move_of(name: Str, from: Str, to: Str) -> Bool {
   (from == name and (to == aside_name(name) or to == undone_name(name)))
     or (to == name and (from == aside_name(name) or from == undone_name(name)))
@@ -127,7 +171,7 @@ spec fn is_text_of(correction: Correction, bytes: [u8]) -> Bool {
   correction.target is some(target) and bytes == "{target.pid}\n".bytes
 }
 
-fn change_file(folder: io.Folder, correction: Correction) -> Outcome {
+fn change_file(folder: io.Folder, correction: Correction, user: UserId?) -> Outcome {
   // It touches only this file and its places aside, and writes only the target's number. None of
   // these calls destroys a file.
   claim never uses files except [
@@ -136,6 +180,7 @@ fn change_file(folder: io.Folder, correction: Correction) -> Outcome {
     io.Folder.swap,
     io.Folder.stage,
     io.Folder.save_new,
+    stage_for_owner,
   ]
 
   claim before io.Folder.rename_new(_, from, to) { is_move_of(correction.file, from, to) }
@@ -148,6 +193,10 @@ fn change_file(folder: io.Folder, correction: Correction) -> Outcome {
     name == correction.file and is_text_of(correction, bytes)
   }
 
+  claim before stage_for_owner(_, path, text, owner) {
+    path == correction.file and is_text_of(correction, text.bytes) and user == owner
+  }
+
   // An old file is given up only if it's still unchanged once it has been moved aside.
   claim if succeeds and result is :applied and correction.was is not none {
     was_just_seen(aside_name(correction.file), correction.was)
@@ -158,7 +207,7 @@ fn change_file(folder: io.Folder, correction: Correction) -> Outcome {
     (some(seen), none) => remove(folder, file, seen)
     (some(seen), some(process)) => rewrite(folder, file, seen, "{process.pid}\n")
     (none, some(process)) => {
-      folder.save_new(file, "{process.pid}\n", mode: pid_file_mode, durable: false)
+      create(folder, file, "{process.pid}\n", user)
       :applied
     }
     (none, none) => panic("no audit proposes to remove a file that's absent")
@@ -203,7 +252,7 @@ fn apply(
   // In a folder that can't be opened, a file could be moved aside, but not tidied away.
   if correction.file.has('/') { _ = folder.subfolder(folder_of(correction.file)) }
 
-  change_file(folder, correction) catch io.Error { reason: :exists | :missing | :busy, .. } {
+  change_file(folder, correction, user) catch io.Error { reason: :exists | :missing | :busy, .. } {
     :changed
   }
 }

@@ -105,6 +105,27 @@ test "a rewritten file keeps its mode, and keeps its owner if root repairs it" {
     and (now.user, now.group, now.mode & 0o777) == (if Fs.user == 0 { 7 } else { 9 }, 8, 0o664)
 }
 
+test "root gives a new file to its folder's owner and group, if that's the service's user" {
+  put_process(10, start: 5)
+  put("/proc/10/status", "Uid: 7 7 7 7\n")
+  put("run/a/keep", "")
+  (home, file) = each(("run", "web.pid"), ("run/a", "a/web.pid"))
+  owner = each(7, 6)
+  file_details.chown(system.any_path(home), owner, 70)
+  Fs.user = each(0, 9)
+  unix.Process.own_user = Fs.user
+
+  user: UserId? = each(7, none)
+  correction = Correction { file, was: none, target: Target { pid: 10, start: 5 } }
+  expect apply(run_folder(), correction, [correction], user) == :applied
+  expect run_folder().read_text(file) == "10\n" and not run_folder().exists(aside_name(file))
+
+  is_given = Fs.user == 0 and user == owner
+  expect file_details.metadata_in(run_folder(), file) is some(made)
+    and made.mode == 0o644
+    and (made.user, made.group) == if is_given { (7, 70) } else { (Fs.user, 0) }
+}
+
 // 10 is the correction's target, 20 is running too, and 99 isn't.
 table Leftover  | file: Str   | text: Str  | is_kept: Bool {
   empty         | "web.pid"   | ""         | false
