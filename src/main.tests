@@ -5,6 +5,7 @@ import sim
 import system
 import server/scenarios { CommandResult, main_host, run_command, write_file }
 import ./examples
+import ./users
 
 // `start` is in ticks since the boot. `forked_in` makes it a fork in that leader's session.
 fn start_process(pid: Pid, program: Literal, start: Int = 0, forked_in: Pid? = none) {
@@ -990,5 +991,157 @@ test "a user's service that writes its file as it's being created keeps it" with
     }
 
     expect operation > 20  // So the pauses did happen.
+  })
+}
+
+// Returns all that could show a change to the folder's files.
+fn fingerprints(path: Path) -> List<(Text, pid_files.PidFile)> {
+  main_host().run_function(() => {
+    folder = io.Folder.open_to_read(path)
+    folder.list_names().map(name => (name, pid_files.read_one(folder, name)))
+  })
+}
+
+test "a subfolder that's swapped for a link during a repair leads it nowhere" with scenarios {
+  set_time_limit(120s)
+  with_machine(() => {
+    kind = each(Kind.all)
+    user: users.User? = each(none, :number(7))
+    for pid in [30, 40] { set_users(pid, 7, 7) }
+    listing = services.Listing { file: "a/{kind.file}", program: kind.program, user }
+    write_file("one.json", json.encode([listing]))
+
+    // The link leads out of the folder, or to another part of it.
+    decoy: Path = if each(true, false) { "decoy" } else { "one/deep/decoy" }
+    var operation = 1
+    loop {
+      main_host().run_function(() => {
+        for path in [decoy, "one"] { io.remove_tree(path) }
+        for path in [decoy, "one/a"] {
+          io.make_folders(path)
+          file_details.chown(path, 7, 7)
+          io.save("{path}/.x.pidaudit-aside", "")
+        }
+
+        // It's the very file that the plan gives up.
+        if kind.before is some(text) {
+          io.save("one/a/{kind.file}", text)
+          file_details.make_hard_link("one/a/{kind.file}", "{decoy}/{kind.file}")
+        }
+      })
+
+      expect run_command("audit one one.json --plan plan").stdout.contains("Proposed")
+      before = fingerprints(decoy)
+      _ = interrupt("repair one plan", operation, () => main_host().run_function(() => {
+        io.rename("one/a", "one/moved")
+        file_details.make_symlink(system.any_path(io.real_path(decoy)), "one/a")
+      })) else break
+
+      expect fingerprints(decoy) == before
+      operation += 1
+    }
+
+    expect operation > 20  // So the pauses did happen.
+  })
+}
+
+// These are the cases that came with the ticket for subfolders and users.
+test "one audit and one repair cover the services' own folders" with scenarios {
+  with_machine(() => {
+    write_file("/etc/passwd", "root:x:0:0:root:/root:/bin/sh\n")
+    write_file(
+      "all.json",
+      `[{"file": "web/web.pid", "program": "/opt/example/webd", "user": "root"},`
+        + `{"file": "db/db.pid", "program": "/opt/example/dbd"},`
+        + `{"file": "app/v1/app.pid", "program": "/opt/example/appd", "user": 4321}]`,
+    )
+
+    write_file("all/web/notes.txt", "x\n")
+    for path in ["web/web", "app/v1/app", "app/v1/old", "app/v2/unseen", "cache/web", "top"] {
+      write_file("all/{path}.pid", "4194304\n")
+    }
+
+    expect run_command("audit all all.json --plan plan") == CommandResult {
+      exit_code: 1,
+      stdout: """
+        web/web.pid     stale    4194304 isn't running; the service wasn't found
+        db/db.pid       stopped  no file; the service wasn't found
+        app/v1/app.pid  stale    4194304 isn't running; the service wasn't found
+        app/v1/old.pid  stale    4194304 isn't running; no service is listed for it
+        cache/web.pid   stale    4194304 isn't running; no service is listed for it
+        top.pid         stale    4194304 isn't running; no service is listed for it
+
+        Proposed corrections:
+        web/web.pid     remove
+        app/v1/app.pid  remove
+
+        """,
+    }
+
+    expect run_command("repair all plan")
+      == CommandResult { stdout: "web/web.pid     remove  done\napp/v1/app.pid  remove  done\n" }
+    expect run_command("audit all all.json") == CommandResult {
+      exit_code: 1,
+      stdout: """
+        web/web.pid     stopped  no file; the service wasn't found
+        db/db.pid       stopped  no file; the service wasn't found
+        app/v1/app.pid  stopped  no file; the service wasn't found
+        app/v1/old.pid  stale    4194304 isn't running; no service is listed for it
+        cache/web.pid   stale    4194304 isn't running; no service is listed for it
+        top.pid         stale    4194304 isn't running; no service is listed for it
+
+        """,
+    }
+  })
+}
+
+test "a path that leaves the folder is refused, as is an unknown user" with scenarios {
+  with_machine(() => {
+    write_file("/etc/passwd", "root:x:0:0:root:/root:/bin/sh\n")
+    write_file("one.json", `[{"file": "web/../../web.pid", "program": "/opt/example/webd"}]`)
+    expect_refusal("audit run one.json", "file")
+    write_file(
+      "one.json",
+      `[{"file": "web.pid", "program": "/opt/example/webd", "user": "nosuchuser"}]`,
+    )
+    expect_refusal("audit run one.json", "nosuchuser")
+  })
+}
+
+test "a file aside holds up only the correction in its own folder" with scenarios {
+  with_machine(() => {
+    start_process(1, "sh")
+    write_file(
+      "two.json",
+      `[{"file": "a/web.pid", "program": "/opt/example/webd", "user": 4321},`
+        + `{"file": "b/web.pid", "program": "/opt/example/webd", "user": 4322}]`,
+    )
+
+    for name in ["a", "b"] { write_file("two/{name}/web.pid", "4194304\n") }
+    write_file("two/a/.web.pid.pidaudit-aside", "1\n")
+    expect run_command("audit two two.json --plan plan") == CommandResult {
+      exit_code: 1,
+      stdout: """
+        a/web.pid  stale  4194304 isn't running; the service wasn't found
+        b/web.pid  stale  4194304 isn't running; the service wasn't found
+
+        Proposed corrections:
+        a/web.pid  remove
+        b/web.pid  remove
+
+        """,
+    }
+
+    expect run_command("repair two plan") == CommandResult {
+      exit_code: 1,
+      stdout: """
+        a/web.pid  remove  skipped: a/.web.pid.pidaudit-aside is in the way
+        b/web.pid  remove  done
+
+        Left aside, and may be a running service's. Move each back or delete it:
+        a/.web.pid.pidaudit-aside
+
+        """,
+    }
   })
 }
