@@ -69,6 +69,7 @@ pub spec fn Facts.number_for(self, service: Service) -> Pid? {
 
 // What it takes, besides the number, to show that this process is the service.
 pub spec fn Facts.bears_out(self, service: Service, pid: Pid) -> Bool {
+  opaque
   some(:present(record)) = @files.get(service.listing.file) else return false
   process = @snapshot.running.get(pid) else return false
   started = @snapshot.booted + Duration.from_ms(process.start * 10)
@@ -145,6 +146,7 @@ pub spec fn Facts.newcomer(self, service: Service, pid: Pid) -> Pid? {
 // The process is in the trees, runs the service at this index, and couldn't be any other, whether
 // that's listed or not. Nor could it be what's left of a crash, or another use of the executable.
 pub spec fn Facts.singles_out(self, index: Size, pid: Pid) -> Bool {
+  opaque
   some(service) = @services.get(index) else return false
   process = @snapshot.running.get(pid) else return false
 
@@ -274,6 +276,12 @@ fn Facts.search(self, index: Size, taken: Set<Pid>, unlisted: [Pid]) -> Match {
 
   // With no file to vouch for it, an adopted orphan could have come from anywhere.
   is_certain = @fits_only(index, pid) and @trees.place(pid) is :inside and not unlisted.has(pid)
+  prove if is_certain { evidence.is_main_process(@snapshot, service, pid) }
+  prove if is_certain {
+    every i, other in @services { i == index or not evidence.could_be(other, process) }
+  }
+
+  prove if is_certain { @singles_out(index, pid) }
   if is_certain { :found(pid) } else { :unclear(candidates) }
 }
 

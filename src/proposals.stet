@@ -135,6 +135,20 @@ pub spec fn is_harmless(facts: Facts, correction: Correction) -> Bool {
   }
 }
 
+// Whatever else is true of it, a file is pointed at no process that isn't its listed user's.
+pub proof fn targets_are_their_users(facts: Facts, correction: Correction) {
+  require is_harmless(facts, correction)
+  claim every service in facts.services {
+    if service.listing.file == correction.file
+        and service.user is some(user)
+        and correction.target is some(target) {
+      facts.snapshot.running.get(target.pid)?.users is some(seen)
+        and seen.real == user
+        and seen.effective == user
+    }
+  }
+}
+
 pub proof fn corrections_are_harmless(facts: Facts) {
   require services.have_separate_files(facts.services)
   claim every finding in audit.audit(facts) {

@@ -134,6 +134,7 @@ fn stage_for_owner(folder: io.Folder, path: Str, text: Str, user: UserId) -> Boo
   claim before io.File.write_at(_, at, bytes) { at == 0 and bytes == text.bytes }
 
   // It gives away only an open file, and only to the user, if that's who owns the folder.
+  claim file_details.set_metadata<io.Folder> never called
   claim before file_details.set_metadata(_, below, _, _, _, owner, group) {
     last file_details.metadata_of<io.Folder>(_) returned home
       and below == ""
@@ -360,6 +361,13 @@ pub fn repair(folder: io.Folder, saved: Plan, edit has_changed: Bool) -> Summary
       and facts.snapshot.boot_id == saved.boot_id
       and services.have_separate_files(facts.services)
       and any finding in audit.audit(facts) { proposals.calls_for(finding, made) }
+  }
+
+  // It goes by the user of that file's own service.
+  claim before change_file(_, made, user) {
+    last survey.survey(_, _) returned facts and every service in facts.services {
+      if service.listing.file == made.file { service.user == user }
+    }
   }
 
   // Tidying never deletes a service's file.
