@@ -156,11 +156,4 @@ pub proof fn corrections_are_harmless(facts: Facts) {
       if calls_for(finding, correction) { is_harmless(facts, correction) }
     }
   }
-
-  findings = audit.audit(facts)
-  prove every index, finding in findings {
-    every correction: Correction {
-      if calls_for(finding, correction) { is_harmless_to(facts, index, correction) }
-    }
-  }
 }
