@@ -27,6 +27,9 @@
   Unlisted files follow the services, in byte order of their paths.
 - A subfolder that can't be listed or entered is named on standard error, by either command, which
   doesn't change the exit code. A link, a plain file or a missing folder isn't named there.
+- A listed file is read in a folder that can be entered but not listed. Its writers can't be seen
+  there, and a repair of it fails.
+- Files are told apart by their paths, so a folder that's mounted in two places counts as two.
 - A file whose folder doesn't exist is absent, and gets no correction. No folder is made or removed.
 - A tree is named by its root's number. With none given, the whole machine is inspected.
 - A file's time is its modification time, with two seconds' leeway on top of `--clock-slack`.
@@ -43,9 +46,9 @@
   service if just one is, if both are root, or if they can't be read. Any other process isn't the
   service, and holds up no correction. With no `user`, any user's process counts.
 - A file that names a process which fits in all but its user is ambiguous, whatever the clock says,
-  even if that's another service. Users play no part in who is a worker.
+  even if that's another service. Users play no part in who is a worker, or a child of the service.
 - A `user` in quotes is always a name, and the first line of /etc/passwd that has it counts. A repair
-  looks it up again. A number needn't be in that file.
+  looks it up again. A number needn't be in that file, and is at most 4,294,967,294.
 - A zombie has exited. A thread's number is never the service's.
 - A fork in its parent's session is a worker, and a file that names it is rewritten for the parent.
   If the parent is just a monitor, give `args` that only the child matches, or decline the correction.
