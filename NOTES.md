@@ -1,12 +1,11 @@
 # Notes
 
 ## Open questions
-- **Should a repair wait for a repair of one of its subfolders?** It locks only FOLDER, since a
-  service may lock its own folder, and would hold up the repair or be refused. So repairs of `/run`
-  and of `/run/redis` don't take turns, and one may tidy what the other has just moved aside.
-- **Should a file be corrected if it names another user's lookalike?** That process isn't the service
-  as listed, but would be a lookalike if the listed user is wrong. So the file stays ambiguous, as
-  does one that names another user's process whose program can't be read.
+- **Should `--remove-unlisted` offer recycled files at all?** If the clock is set forward by more than
+  `--clock-slack`, a running service's own file looks recycled, and rule 5 says that it has to stay.
+  So a recycled file stays if anything ties it to its process (see below). But an unlisted service
+  whose names are nothing like its file's can't be told from a stranger, and its file is offered.
+  Only offering no recycled file would rule that out, and the ticket asks for them.
 
 ## Rules that must always hold
 1. A matching number alone never proves that a service is alive.
@@ -19,6 +18,9 @@
 8. Looking for a lock never makes a service's own attempt to take it fail.
 9. A repair changes nothing outside FOLDER, even if a subfolder is swapped for a link while it runs.
 10. A file is never called live for, or pointed at, a process that isn't its listed user's.
+11. An unlisted PID file is changed only if its audit was given `--remove-unlisted`, and its removal is
+    still in the plan.
+12. An unlisted PID file is never rewritten or created.
 
 ## Other rules
 - A service's `file` is a relative path with no empty, `.` or `..` part. It's unreadable if that goes
@@ -46,7 +48,9 @@
   service if just one is, if both are root, or if they can't be read. Any other process isn't the
   service, and holds up no correction. With no `user`, any user's process counts.
 - A file that names a process which fits in all but its user is ambiguous, whatever the clock says,
-  even if that's another service. Users play no part in who is a worker, or a child of the service.
+  even if that's another service. So is one that names another user's lookalike, or another user's
+  process whose program can't be read, since the listed user may be wrong. Users play no part in who
+  is a worker, or a child of the service.
 - A `user` in quotes is always a name, and the first line of /etc/passwd that has it counts. A repair
   looks it up again. A number needn't be in that file, and is at most 4,294,967,294.
 - A zombie has exited. A thread's number is never the service's.
@@ -64,14 +68,22 @@
 - A service that runs only outside the trees, or that /proc's hidepid conceals, counts as not
   running, though a file that names its process is ambiguous.
 - A process isn't given a record if it could be another service, or if an unlisted file names it,
-  however old that is.
+  however old that is, and with or without `--remove-unlisted`.
+- A leftover is an unlisted file that's stale or recycled, with no more lines after its number. Blank
+  lines don't count. One whose process has exited is a leftover even if its children live on.
+- A recycled file isn't a leftover if it may be its process's own, with the clock set forward. That's
+  so if the process resembles a listed service, whatever its user or tree, or if its program can't be
+  read and some service's `args` don't rule it out. It's also so if a part of the file's path, less
+  `.pid`, has the same first three bytes, in either case, as the process's name, or as the last part
+  of its program or of a word of its command line. A thread, or one of the kernel's, keeps no file.
 - A file that isn't live is ambiguous while some process is known to have it open for writing. Linux
   tells only root and the file's owner, by a lease that lasts some microseconds. A non-blocking open
   for writing fails if it comes just then, even one that's made in order to lock the file.
 - A lease isn't a lock. On a disk whose files don't have their mount's device number, such as Btrfs,
   a lock on any file with the same inode number counts.
 - If /proc/locks is there but can't be read, neither command runs.
-- The number is on a file's first line. A file with more lines may be removed, but isn't rewritten.
+- The number is on a file's first line. A service's file with more lines may be removed, but isn't
+  rewritten.
 - A file has changed if its inode, size, modification time, mode, owner or first 4,096 bytes have.
 - A rewritten file keeps its mode and group, and its owner too if root repairs it. A new one belongs
   to whoever repairs, with mode 644 less the umask. But if root creates it in a folder that the
@@ -79,6 +91,9 @@
 - `--plan` may be a link, unless it leads into the folder, even to a missing file. It can't be a hard
   link to a file in any searched folder, or a descriptor that's open on one.
 - A plan is refused for another folder, or after a reboot. A repair waits up to 30 seconds for another.
+- A repair locks only FOLDER, since a service may lock its own folder. So repairs of `/run` and of
+  `/run/redis` don't take turns, and mustn't be run at the same time.
+- A plan records whether its audit was given `--remove-unlisted`. One that doesn't say wasn't.
 - A repair moves the old file to `.NAME.pidaudit-aside`, in the file's own folder, and puts it back if
   it has just changed or been locked, unless the service has written or locked a newer one since. Its
   own draft then goes to `.NAME.pidaudit-undo`. One that's killed may leave those there. So does one
