@@ -27,6 +27,7 @@ data AuditOptions {
   trees: List<Pid>,            // inspect only this process and what it started
   clock_slack: Duration = 1m,  // how far the clock may have been set since a file was written
   plan: cli.File?,             // save the corrections here, for a later repair
+  remove_unlisted: Bool,       // also propose to remove unlisted files that are left over
 } where clock_slack >= 0s, "--clock-slack can't be negative"
 
 Command is cli.Cli
@@ -78,7 +79,10 @@ fn run_audit(folder_path: Path, services_file: Path, options: AuditOptions) -> u
   // What it saves is what its findings call for.
   claim before plan.save(_, saved) {
     last audit.audit(_) returned findings and every correction in saved.corrections {
-      any finding in findings { proposals.calls_for(finding, correction) }
+      any finding in findings {
+        proposals.calls_for(finding, correction)
+          or (options.remove_unlisted and proposals.clears(finding, correction))
+      }
     }
   }
 
@@ -88,6 +92,7 @@ fn run_audit(folder_path: Path, services_file: Path, options: AuditOptions) -> u
     services: services.read_listings(services_file),
     roots: options.trees,
     clock_slack: options.clock_slack,
+    remove_unlisted: options.remove_unlisted,
   }
 
   folder = io.Folder.open_to_read(folder_path)
@@ -95,7 +100,7 @@ fn run_audit(folder_path: Path, services_file: Path, options: AuditOptions) -> u
 
   facts = survey.survey(folder, scope)
   findings = audit.audit(facts)
-  corrections = proposals.propose_all(findings, facts.snapshot)
+  corrections = proposals.propose_all(findings, facts, scope.remove_unlisted)
   if options.plan is some(file) {
     boot_id = facts.snapshot.boot_id
     plan.save(file.path(), Plan { boot_id, folder: plan.identify(folder), scope, corrections })

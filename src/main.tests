@@ -1145,3 +1145,132 @@ test "a file aside holds up only the correction in its own folder" with scenario
     }
   })
 }
+
+// These three are the cases that came with the ticket for leftovers.
+fn with_leftovers(scene: fn()) {
+  with_machine(() => {
+    start_process(1, "sh")
+    write_file("all.json", `[{"file": "web.pid", "program": "/opt/example/webd"}]`)
+    for name in ["web", "old"] { write_file("all/{name}.pid", "4194304\n") }
+    scene()
+  })
+}
+
+test "leftovers are removed from every searched folder, after the services' files" with scenarios {
+  with_leftovers(() => {
+    for path in ["cache/c.pid", "db/v1/deep.pid", "notes.txt"] {
+      write_file("all/{path}", "4194304\n")
+    }
+
+    write_file("all/blank.pid", "")
+    write_file("all/init.pid", "1\n")
+    write_file("all/junk.pid", "none\n")
+    write_file("all/db/postmaster.pid", "4194304\n/data\n")
+    expect run_command("audit all all.json --remove-unlisted --plan plan") == CommandResult {
+      exit_code: 1,
+      stdout: """
+        web.pid            stale       4194304 isn't running; the service wasn't found
+        blank.pid          stale       is empty; no service is listed for it
+        cache/c.pid        stale       4194304 isn't running; no service is listed for it
+        db/postmaster.pid  stale       4194304 isn't running; no service is listed for it
+        init.pid           ambiguous   1 is running, but the number alone proves nothing; no service is listed for it
+        junk.pid           unreadable  doesn't hold a process number; no service is listed for it
+        old.pid            stale       4194304 isn't running; no service is listed for it
+
+        Proposed corrections:
+        web.pid      remove
+        blank.pid    remove
+        cache/c.pid  remove
+        old.pid      remove
+
+        """,
+    }
+
+    expect run_command("repair all plan") == CommandResult {
+      stdout: """
+        web.pid      remove  done
+        blank.pid    remove  done
+        cache/c.pid  remove  done
+        old.pid      remove  done
+
+        """,
+    }
+
+    expect run_command("audit all all.json --remove-unlisted") == CommandResult {
+      exit_code: 1,
+      stdout: """
+        web.pid            stopped     no file; the service wasn't found
+        db/postmaster.pid  stale       4194304 isn't running; no service is listed for it
+        init.pid           ambiguous   1 is running, but the number alone proves nothing; no service is listed for it
+        junk.pid           unreadable  doesn't hold a process number; no service is listed for it
+
+        """,
+    }
+
+    // The folder that was emptied stays.
+    expect main_host().run_function(() => io.list_names("all"))
+      == ["cache", "db", "init.pid", "junk.pid", "notes.txt"]
+  })
+}
+
+test "a leftover stays unless the audit was asked to remove it" with scenarios {
+  with_leftovers(() => {
+    expect run_command("audit all all.json --plan plan") == CommandResult {
+      exit_code: 1,
+      stdout: """
+        web.pid  stale  4194304 isn't running; the service wasn't found
+        old.pid  stale  4194304 isn't running; no service is listed for it
+
+        Proposed corrections:
+        web.pid  remove
+
+        """,
+    }
+
+    expect run_command("repair all plan") == CommandResult { stdout: "web.pid  remove  done\n" }
+    expect run_command("audit all all.json --remove-unlisted") == CommandResult {
+      exit_code: 1,
+      stdout: """
+        web.pid  stopped  no file; the service wasn't found
+        old.pid  stale    4194304 isn't running; no service is listed for it
+
+        Proposed corrections:
+        old.pid  remove
+
+        """,
+    }
+  })
+}
+
+test "with no services, leftovers are removed unless a file aside is in the way" with scenarios {
+  with_machine(() => {
+    start_process(1, "sh")
+    write_file("none.json", "[]")
+    for name in ["a", "b"] { write_file("two/{name}.pid", "4194304\n") }
+    write_file("two/.a.pid.pidaudit-aside", "1\n")
+    expect run_command("audit two none.json --remove-unlisted --plan plan") == CommandResult {
+      exit_code: 1,
+      stdout: """
+        a.pid  stale  4194304 isn't running; no service is listed for it
+        b.pid  stale  4194304 isn't running; no service is listed for it
+
+        Proposed corrections:
+        a.pid  remove
+        b.pid  remove
+
+        """,
+    }
+
+    expect run_command("repair two plan") == CommandResult {
+      exit_code: 1,
+      stdout: """
+        a.pid  remove  skipped: .a.pid.pidaudit-aside is in the way
+        b.pid  remove  done
+
+        Left aside, and may be a running service's. Move each back or delete it:
+        .a.pid.pidaudit-aside
+
+        """,
+    }
+  })
+}

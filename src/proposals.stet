@@ -26,6 +26,11 @@ fn may_remove(finding: Finding) -> Bool {
     or (finding.verdict() is :misdirected and finding.cause is :other_service)
 }
 
+fn removal_of(finding: Finding) -> Correction {
+  Correction { file: finding.name, was: finding.file.fingerprint(), target: none }
+}
+
+// Returns the correction of a service's file.
 pub fn propose(finding: Finding, snapshot: Snapshot) -> Correction? {
   // An ambiguous case is left untouched, as is any file that's right, unreadable or unlisted.
   claim if finding.verdict() is :ambiguous | :live | :unreadable { result is none }
@@ -52,13 +57,12 @@ pub fn propose(finding: Finding, snapshot: Snapshot) -> Correction? {
   // Only the service knows who should own its folder, so that's never made.
   if finding.file is :no_folder { return none }
 
-  removal = Correction { file: finding.name, was: finding.file.fingerprint(), target: none }
   match try finding.service {
     :found(pid) if may_write(finding) => {
       process = snapshot.running.get(pid) else panic("the service was found in this snapshot")
-      Correction { ..removal, target: Target { pid, start: process.start } }
+      Correction { ..removal_of(finding), target: Target { pid, start: process.start } }
     }
-    :not_running if may_remove(finding) => removal
+    :not_running if may_remove(finding) => removal_of(finding)
     else => none
   }
 }
@@ -91,9 +95,27 @@ spec fn needs_correction(finding: Finding) -> Bool {
   }
 }
 
-pub fn propose_all(findings: [Finding], snapshot: Snapshot) -> List<Correction> {
+// Whether no service is listed for the file, and nothing is known to need it.
+fn is_leftover(finding: Finding) -> Bool {
+  finding.service is none and finding.verdict() is :stale and not finding.file.has_more()
+}
+
+// The finding is of a leftover, and this is its removal.
+pub spec fn clears(finding: Finding, correction: Correction) -> Bool {
+  finding.service is none
+    and finding.verdict() is :stale
+    and not finding.file.has_more()
+    and correction.file == finding.name
+    and correction.was == finding.file.fingerprint()
+    and correction.target is none
+}
+
+// The corrections are in the findings' order.
+pub fn propose_all(findings: [Finding], facts: Facts, remove_unlisted: Bool) -> List<Correction> {
   claim every correction in result {
-    any finding in findings { calls_for(finding, correction) }
+    any finding in findings {
+      calls_for(finding, correction) or (remove_unlisted and clears(finding, correction))
+    }
   }
 
   claim every finding in findings {
@@ -102,7 +124,13 @@ pub fn propose_all(findings: [Finding], snapshot: Snapshot) -> List<Correction> 
     }
   }
 
-  findings.filter_map(finding => propose(finding, snapshot))
+  findings.filter_map(finding => {
+    if remove_unlisted and is_leftover(finding) {
+      removal_of(finding)
+    } else {
+      propose(finding, facts.snapshot)
+    }
+  })
 }
 
 // The service's file is as the correction expects, isn't being written or locked, and doesn't hold

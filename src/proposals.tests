@@ -3,8 +3,8 @@ import ./examples { Binary, facts_of, holding, naming, process, run_by, service 
 import ./pid_files { PidFile }
 import ./processes { Process }
 
-fn corrections_for(facts: Facts) -> List<Correction> {
-  propose_all(audit.audit(facts), facts.snapshot)
+fn corrections_for(facts: Facts, remove_unlisted: Bool = false) -> List<Correction> {
+  propose_all(audit.audit(facts), facts, remove_unlisted)
 }
 
 // Returns the correction of one service's file, in words.
@@ -100,6 +100,34 @@ test "a file with more lines may be removed, but isn't rewritten" {
 
 test "an unlisted file is left, even if it's stale" {
   expect corrections_for(facts_of([], [("x.pid", naming(9))], [])).is_empty()
+}
+
+// Whether an audit that's asked to would remove this unlisted file.
+fn is_offered(file: PidFile, running: [Process]) -> Bool {
+  facts = facts_of([], [("x.pid", file)], running)
+  expect corrections_for(facts).is_empty()
+
+  corrections = corrections_for(facts, remove_unlisted: true)
+  if corrections.is_empty() { return false }
+  expect corrections == [Correction { file: "x.pid", was: file.fingerprint(), target: none }]
+  true
+}
+
+test "an unlisted file is a leftover if it's empty or its process has exited, whatever its date" {
+  expect is_offered(holding(each(:empty, :number(9, false)), each(-100h, 0s, 100h)), [])
+}
+
+test "an unlisted file stays if it has more lines, is in use, can't be read or may be right" {
+  file = each(
+    holding(:number(9, true)),
+    holding(each(:empty, :number(9, false)), is_open: true),
+    holding(each(:empty, :number(9, false)), is_locked: true),
+    holding(:malformed),
+    :unreadable(""),
+    naming(10, each(0s, -62s, 100h)),
+  )
+
+  expect not is_offered(file, [process(10, :web)])
 }
 
 // With so few numbers, programs and arguments, they often collide.

@@ -360,7 +360,10 @@ pub fn repair(folder: io.Folder, saved: Plan, edit has_changed: Bool) -> Summary
       and last survey.survey(_, _) returned facts
       and facts.snapshot.boot_id == saved.boot_id
       and services.have_separate_files(facts.services)
-      and any finding in audit.audit(facts) { proposals.calls_for(finding, made) }
+      and any finding in audit.audit(facts) {
+        proposals.calls_for(finding, made)
+          or (saved.scope.remove_unlisted and proposals.clears(finding, made))
+      }
   }
 
   // It goes by the user of that file's own service.
@@ -377,7 +380,7 @@ pub fn repair(folder: io.Folder, saved: Plan, edit has_changed: Bool) -> Summary
 
   // Nor one that was moved aside, if a running service may still need it.
   claim before io.Folder.remove(_, name) {
-    last proposals.propose_all(_, _) returned proposed
+    last proposals.propose_all(_, _, _) returned proposed
       and was_just_found_spent(name, saved.corrections, proposed)
   }
 
@@ -391,7 +394,7 @@ pub fn repair(folder: io.Folder, saved: Plan, edit has_changed: Bool) -> Summary
     fail error.other("the plan is from another boot or machine, so audit again")
   }
 
-  offered = proposals.propose_all(audit.audit(facts), facts.snapshot)
+  offered = proposals.propose_all(audit.audit(facts), facts, saved.scope.remove_unlisted)
   listed = saved.scope.files()
   kept = clear_aside(folder, listed, saved.corrections, offered, edit has_changed)
   outcomes: List<Outcome> = saved.corrections.map(correction => {

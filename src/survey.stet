@@ -9,7 +9,12 @@ import ./services { Listing }
 import ./trees { Trees }
 
 // What the administrator asked to have audited.
-pub data Scope is Json { services: List<Listing>, roots: List<Pid>, clock_slack: time.Milliseconds }
+pub data Scope is Json {
+  services: List<Listing>,
+  roots: List<Pid>,
+  clock_slack: time.Milliseconds,
+  remove_unlisted: Bool = false,
+}
 
 pub fn Scope.files(self) -> List<Text> { @services.map(listing => listing.file) }
 
