@@ -1274,3 +1274,114 @@ test "with no services, leftovers are removed unless a file aside is in the way"
     }
   })
 }
+
+const unlisted_audit = "audit all all.json --remove-unlisted --plan plan"
+
+fn edit_plan(change: concurrent fn(edit Plan)) {
+  main_host().run_function(() => {
+    var saved = plan.load("plan")
+    change(edit saved)
+    plan.save("plan", saved)
+  })
+}
+
+test "a leftover stays if its removal is deleted from the plan, or it came later" with scenarios {
+  with_leftovers(() => {
+    expect run_command(unlisted_audit).stdout.ends_with("old.pid  remove\n")
+    edit_plan(saved => saved.corrections.retain(one => one.file != "old.pid"))
+    write_file("all/new.pid", "99\n")
+    expect run_command("repair all plan") == CommandResult { stdout: "web.pid  remove  done\n" }
+    expect tree_texts("all") == ["new.pid=99", "old.pid=4194304"]
+  })
+}
+
+test "a plan from before the option applies, and can't be made to remove a leftover"
+    with scenarios {
+  with_leftovers(() => {
+    _ = run_command(unlisted_audit)
+    saved = main_host().run_function(() => plan.load("plan"))
+    write_file(
+      "plan",
+      """
+        \{"boot_id": "first", "folder": \{"device": {saved.folder.device}, "inode": {saved.folder.inode}},
+         "scope": \{"services": [\{"file": "web.pid", "program": "/opt/example/webd", "args": []}],
+                   "roots": [], "clock_slack": 60000},
+         "corrections": {json.encode(saved.corrections)}}
+        """,
+    )
+
+    expect run_command("repair all plan").stdout == """
+      web.pid  remove  done
+      old.pid  remove  skipped: an audit no longer proposes this
+
+      """
+    expect tree_texts("all") == ["old.pid=4194304"]
+  })
+}
+
+test "a plan can't be made to rewrite or create an unlisted file" with scenarios {
+  with_leftovers(() => {
+    _ = run_command(unlisted_audit)
+    edit_plan(saved => {
+      target = proposals.Target { pid: 10, start: 0 }
+      saved.corrections = [
+        proposals.Correction { ..saved.corrections[1], target },
+        proposals.Correction { file: "new.pid", was: none, target },
+      ]
+    })
+
+    expect run_command("repair all plan").stdout.count("no longer proposes") == 2
+    expect tree_texts("all") == ["old.pid=4194304", "web.pid=4194304"]
+  })
+}
+
+test "a leftover is skipped if it has been written or locked, or its number is in use again"
+    with scenarios {
+  with_leftovers(() => {
+    _ = run_command(unlisted_audit)
+    why = each(
+      "the file has changed since the audit",
+      "it's locked",
+      "an audit no longer proposes this",
+    )
+    match why {
+      "the file has changed since the audit" => write_file("all/old.pid", "77\n")
+      "it's locked" => lock("all/old.pid")
+      else => start_process(4194304, "sh")
+    }
+
+    before = scenarios.read_file("all/old.pid")
+    outcome = run_command("repair all plan")
+    expect outcome.exit_code == 1 and outcome.stdout.ends_with("old.pid  remove  skipped: {why}\n")
+    expect scenarios.read_file("all/old.pid") == before
+  })
+}
+
+// Saves a plan whose only correction is to remove a/job.pid.
+fn plan_leftover() {
+  write_file("all.json", "[]")
+  write_file("all/a/job.pid", "99\n")
+  expect run_command(unlisted_audit).stdout.ends_with("  remove\n")
+}
+
+test "an unlisted service that writes its file during a repair keeps it" with scenarios {
+  with_machine(() => {
+    var operation = 1
+    loop {
+      plan_leftover()
+      _ = interrupt("repair all plan", operation, () => write_file("all/a/job.pid", "20\n"))
+        else break
+      expect tree_texts("all") == ["a/job.pid=20"]
+      operation += 1
+    }
+
+    expect operation > 20  // So the pauses did happen.
+  })
+}
+
+test "two repairs of a leftover act as if one ran after the other" with scenarios {
+  with_machine(() => {
+    plan_leftover()
+    scenarios.check_concurrent("repair all plan", "repair all plan", busy: ["busy"])
+  })
+}
