@@ -1385,3 +1385,24 @@ test "two repairs of a leftover act as if one ran after the other" with scenario
     scenarios.check_concurrent("repair all plan", "repair all plan", busy: ["busy"])
   })
 }
+
+test "a recycled leftover is removed, but not a file that names a service after a clock change"
+    with scenarios {
+  with_machine(() => {
+    write_file("all.json", `[{"file": "mail.pid", "program": "/bin/mail"}]`)
+    for (name, pid) in [("job", 20), ("smtp", 30), ("queued", 40)] {
+      write_file("all/{name}.pid", "{pid}\n")
+      backdate(system.any_path("all/{name}.pid"))
+    }
+
+    usual = run_command("audit all all.json")
+    expect usual.stdout.count("recycled") == 3
+    expect run_command(unlisted_audit) == CommandResult {
+      ..usual,
+      stdout: usual.stdout + "\nProposed corrections:\njob.pid  remove\n",
+    }
+
+    expect run_command("repair all plan") == CommandResult { stdout: "job.pid  remove  done\n" }
+    expect tree_texts("all") == ["queued.pid=40", "smtp.pid=30"]
+  })
+}

@@ -2,6 +2,7 @@
 import json { Json }
 import ./audit { Finding }
 import ./evidence { may_be_right }
+import ./leftovers { is_leftover }
 import ./matching { Facts }
 import ./pid_files { Fingerprint, Pid }
 import ./processes { Snapshot, Ticks }
@@ -95,15 +96,10 @@ spec fn needs_correction(finding: Finding) -> Bool {
   }
 }
 
-// Whether no service is listed for the file, and nothing is known to need it.
-fn is_leftover(finding: Finding) -> Bool {
-  finding.service is none and finding.verdict() is :stale and not finding.file.has_more()
-}
-
 // The finding is of a leftover, and this is its removal.
 pub spec fn clears(finding: Finding, correction: Correction) -> Bool {
   finding.service is none
-    and finding.verdict() is :stale
+    and finding.verdict() is :stale | :recycled
     and not finding.file.has_more()
     and correction.file == finding.name
     and correction.was == finding.file.fingerprint()
@@ -125,7 +121,7 @@ pub fn propose_all(findings: [Finding], facts: Facts, remove_unlisted: Bool) -> 
   }
 
   findings.filter_map(finding => {
-    if remove_unlisted and is_leftover(finding) {
+    if remove_unlisted and is_leftover(facts, finding) {
       removal_of(finding)
     } else {
       propose(finding, facts.snapshot)

@@ -1,5 +1,7 @@
 import system
-import ./examples { Binary, facts_of, holding, naming, process, run_by, service }
+import ./examples {
+  Binary, facts_of, holding, naming, process, run_by, service, service_of, worker_of,
+}
 import ./pid_files { PidFile }
 import ./processes { Process }
 
@@ -103,13 +105,19 @@ test "an unlisted file is left, even if it's stale" {
 }
 
 // Whether an audit that's asked to would remove this unlisted file.
-fn is_offered(file: PidFile, running: [Process]) -> Bool {
-  facts = facts_of([], [("x.pid", file)], running)
-  expect corrections_for(facts).is_empty()
+fn is_offered(
+  file: PidFile,
+  running: [Process],
+  listed: [Service] = [],
+  path: Str = "x.pid",
+) -> Bool {
+  facts = facts_of(listed, [(path, file)], running)
+  usual = corrections_for(facts)
+  expect usual.all(correction => correction.file != path)
 
   corrections = corrections_for(facts, remove_unlisted: true)
-  if corrections.is_empty() { return false }
-  expect corrections == [Correction { file: "x.pid", was: file.fingerprint(), target: none }]
+  if corrections == usual { return false }
+  expect corrections == usual + [Correction { file: path, was: file.fingerprint(), target: none }]
   true
 }
 
@@ -119,7 +127,8 @@ test "an unlisted file is a leftover if it's empty or its process has exited, wh
 
 test "an unlisted file stays if it has more lines, is in use, can't be read or may be right" {
   file = each(
-    holding(:number(9, true)),
+    holding(:number(each(9, 10), true), -1h),
+    holding(:number(10, false), -1h, is_locked: true),
     holding(each(:empty, :number(9, false)), is_open: true),
     holding(each(:empty, :number(9, false)), is_locked: true),
     holding(:malformed),
@@ -128,6 +137,48 @@ test "an unlisted file stays if it has more lines, is in use, can't be read or m
   )
 
   expect not is_offered(file, [process(10, :web)])
+}
+
+test "a recycled unlisted file is a leftover if nothing ties it to its process" {
+  listed: List<Service> = each([], [service("web", :web, ["--port"])])
+  stranger =
+    each(process(10, :shell), process(10, :web), Process { ..process(10, :db), program: :hidden })
+  expect is_offered(naming(10, each(-63s, -100h)), [stranger], listed)
+}
+
+test "after the clock is set forward, what may be a listed service keeps an unlisted file" {
+  web = run_by(process(10, :web), 7)
+  named = each(
+    web,
+    run_by(web, 8),
+    process(10, :old_web),
+    worker_of(process(5, :web), 10),
+    Process { ..web, program: :hidden, args: ["serving"] },
+  )
+
+  running: List<Process> = each([named], [named, run_by(process(5, :web), 7)])
+  expect not is_offered(naming(10, -1h), running, [service("db", :db, ["-x"]), service_of(7)])
+}
+
+test "after the clock is set forward, an unlisted service keeps a file that's named like it" {
+  shell = process(10, :shell)
+  (path, named) = each(
+    ("dhclient-eth0.pid", Process { ..shell, name: "dhclient" }),
+    ("crond.pid", Process { ..shell, name: "cron", program: :hidden }),
+    ("redis/6379.pid", Process { ..shell, name: "Redis-server" }),
+    ("db.pid", Process { ..process(10, :db), args: ["serving"] }),
+    ("jobs/backup.pid", process(10, :shell, args: ["/opt/backup.sh"])),
+    ("x.pid", process(10, :shell, args: ["--pidfile=/run/x.pid"])),
+  )
+
+  expect not is_offered(naming(10, -1h), [named], path: path)
+  expect is_offered(naming(10, -1h), [named], path: "other/one.pid")
+}
+
+test "a thread, or one of the kernel's, keeps no recycled file" {
+  web = Process { ..process(10, :web), name: "web" }
+  named = each(Process { ..web, is_thread: true }, Process { ..web, program: :kernel })
+  expect is_offered(naming(10, -1h), [named], [service("web", :web)], "web-old.pid")
 }
 
 // With so few numbers, programs and arguments, they often collide.
@@ -204,4 +255,32 @@ test "the order of the services and the processes changes no verdict" (
   expect audit.audit(reversed).reversed().map(finding => (finding.verdict(), finding.cause))
     == audit.audit(facts).map(finding => (finding.verdict(), finding.cause))
   expect corrections_for(reversed).reversed() == corrections_for(facts)
+}
+
+data SomeFile { names: Number?, has_more: Bool, age: Age }
+
+test "removing the leftovers adds only removals, and takes no file from a service's process" (
+  listed: List<SomeService>,
+  running: List<SomeProcess>,
+  unlisted: List<SomeFile>,
+) {
+  var facts = some_facts(listed, running)
+  for index, one in unlisted {
+    facts.files["{index}.pid"] = holding(
+      if one.names is some(pid) { :number(pid, one.has_more) } else { :empty },
+      one.age.shift,
+    )
+  }
+
+  usual = corrections_for(facts)
+  corrections = corrections_for(facts, remove_unlisted: true)
+  expect corrections.first_items(usual.size) == usual
+
+  for correction in corrections[usual.size..] {
+    expect correction.file.ends_with(".pid") and correction.target is none
+    _ = facts.files.swap_remove(correction.file)
+  }
+
+  // So no ambiguous case has been cleared up by removing what made it so.
+  expect corrections_for(facts, remove_unlisted: true) == usual
 }
