@@ -219,7 +219,7 @@ fn change_file(folder: io.Folder, correction: Correction, user: UserId?) -> Outc
 fn apply(
   folder: io.Folder,
   correction: Correction,
-  offered: [Correction],
+  offered: Set<Correction>,
   user: UserId? = none,
 ) -> Outcome {
   // A file found changed since the audit is skipped.
@@ -283,9 +283,16 @@ fn is_place_for(correction: Correction, name: Str) -> Bool {
 }
 
 // Whether a file that's aside can go. A service may have written it just as it was moved.
-fn is_spent(name: Str, record: Record, planned: [Correction], offered: [Correction]) -> Bool {
+// `given_up` has the files that the planned corrections remove or replace.
+fn is_spent(
+  name: Str,
+  record: Record,
+  given_up: Set<Fingerprint>,
+  planned: [Correction],
+  offered: [Correction],
+) -> Bool {
   if record.is_open or record.is_locked { return false }
-  if planned.any(correction => correction.was == record.fingerprint) { return true }
+  if given_up.has(record.fingerprint) { return true }
   :number(pid, has_more) = record.contents else return record.contents is :empty
 
   is_draft = not has_more and planned.any(correction => {
@@ -321,6 +328,7 @@ fn clear_aside(
     if one.reason is not :denied { one.warn() }
   }
 
+  given_up = Set.of(planned.filter_map(correction => correction.was))
   var kept = List<Text>()
   for name in found.paths {
     invariant if old has_changed or io.Folder.remove returned _ { has_changed }
@@ -328,7 +336,7 @@ fn clear_aside(
     if not pid_files.is_set_aside(name) { continue }
     match pid_files.read_one(folder, name) {
       :absent => {}
-      :present(record) if is_spent(name, record, planned, offered) => {
+      :present(record) if is_spent(name, record, given_up, planned, offered) => {
         // One subfolder, which may be someone else's, mustn't hold up the others.
         folder.remove(name, durable: false) catch e {
           if folder_of(name) == "" { fail e }
@@ -397,13 +405,17 @@ pub fn repair(folder: io.Folder, saved: Plan, edit has_changed: Bool) -> Summary
   offered = proposals.propose_all(audit.audit(facts), facts, saved.scope.remove_unlisted)
   listed = saved.scope.files()
   kept = clear_aside(folder, listed, saved.corrections, offered, edit has_changed)
+  offered_set = Set.of(offered)
   outcomes: List<Outcome> = saved.corrections.map(correction => {
     if kept.first_where(name => is_place_for(correction, name)) is some(place) {
       return :obstructed(place)
     }
 
     user = facts.services.first_where(service => service.listing.file == correction.file)?.user
-    outcome: Outcome = apply(folder, correction, offered, user) catch e { :failed("{e.reason}") }
+    outcome: Outcome = apply(folder, correction, offered_set, user) catch e {
+      :failed("{e.reason}")
+    }
+
     if outcome is :applied | :stranded(_, _) { has_changed = true }
     outcome
   })

@@ -40,7 +40,7 @@ fn tidy(planned: [Correction], offered: [Correction]) -> List<Text> {
 }
 
 fn carry_out(correction: Correction) -> Outcome {
-  outcome = apply(run_folder(), correction, [correction])
+  outcome = apply(run_folder(), correction, Set.of([correction]))
   expect tidy([correction], [correction]).is_empty()
   outcome
 }
@@ -77,7 +77,7 @@ test "a file is written only if its process is still its user's" {
   ids = each("0 0", "7 7", "0 7", "7 0", "")
   if ids != "" { put("/proc/10/status", "Uid: {ids} 0 0\n") }
 
-  outcome = apply(run_folder(), correction, [correction], user: 0)
+  outcome = apply(run_folder(), correction, Set.of([correction]), user: 0)
   expect if ids == "0 0" { outcome == :applied } else { outcome == :outdated and texts() == before }
 }
 
@@ -117,7 +117,7 @@ test "root gives a new file to its folder's owner and group, if that's the servi
 
   user: UserId? = each(7, none)
   correction = Correction { file, was: none, target: Target { pid: 10, start: 5 } }
-  expect apply(run_folder(), correction, [correction], user) == :applied
+  expect apply(run_folder(), correction, Set.of([correction]), user) == :applied
   expect run_folder().read_text(file) == "10\n" and not run_folder().exists(aside_name(file))
 
   is_given = Fs.user == 0 and user == owner
@@ -274,7 +274,7 @@ test "whenever a service locks its file during a repair, that file is kept" {
   // A write makes the repair undo its move, so there are more moments.
   writes_at: List<Int> = each([], [0])
   var service = BusyService { how: :in_place, writes_at, locks_at: each(0..6) }
-  _ = with FileControl = edit service { apply(folder, correction, [correction]) }
+  _ = with FileControl = edit service { apply(folder, correction, Set.of([correction])) }
   kept = tidy([correction], [correction])
 
   locked = service.locked else return
@@ -294,7 +294,9 @@ test "whichever call fails, a busy service's last write is in its place or where
   var service = BusyService { how: each(Writing.all), writes_at: [0, each(1..6)] }
   good_calls = each(0..=max_calls)
   Fs.failing_calls = [good_calls]
-  outcome = with FileControl = edit service { apply(folder, correction, [correction]) } catch e {
+  outcome = with FileControl = edit service {
+    apply(folder, correction, Set.of([correction]))
+  } catch e {
     :failed("{e.reason}")
   }
 
@@ -314,7 +316,9 @@ test "whichever call fails in a rewrite, a kill at any moment would leave a file
 
   var service = BusyService { how: :in_place, writes_at: [] }
   Fs.failing_calls = [each(0..max_calls)]
-  outcome = with FileControl = edit service { apply(folder, correction, [correction]) } catch e {
+  outcome = with FileControl = edit service {
+    apply(folder, correction, Set.of([correction]))
+  } catch e {
     :failed("{e.reason}")
   }
 
