@@ -206,7 +206,25 @@ fn other_users(facts: Facts, service: Service) -> Users? {
   }
 }
 
+// An unlisted file is called stale or recycled only if it's empty, or its process seems to have
+// gone.
+spec fn is_fair_to_unlisted(facts: Facts, finding: Finding) -> Bool {
+  match finding.cause.verdict {
+    :stale => finding.file is :present(record)
+      and (record.contents is :empty
+        or (record.contents is :number(pid, _)
+          and facts.seems_gone(record, pid)
+          and not facts.snapshot.running.has(pid)))
+    :recycled => finding.file is :present(record)
+      and record.contents is :number(pid, _)
+      and facts.seems_gone(record, pid)
+    else => true
+  }
+}
+
 fn judge_unlisted(facts: Facts, name: Str) -> Finding {
+  claim is_fair_to_unlisted(facts, result)
+
   file = facts.files.get(name) else panic("the name came from these files")
   cause: Cause = match file {
     :absent | :no_folder => :idle
@@ -289,6 +307,15 @@ pub fn audit(facts: Facts) -> List<Finding> {
         and facts.supports(i, matched)
     } else {
       finding.service is none
+    }
+  }
+
+  // Each of the others is about a file that no service has.
+  claim every finding in result {
+    if finding.service is none {
+      facts.is_unlisted(finding.name)
+        and facts.files.get(finding.name) == finding.file
+        and is_fair_to_unlisted(facts, finding)
     }
   }
 

@@ -88,6 +88,11 @@ spec fn is_unidentified(service: Service, process: Process) -> Bool {
     and (process.args.size == 0 or has_words(process.args, service.listing.args))
 }
 
+// It's a process that may be any of the service's, even a worker, whatever its users are.
+pub spec fn may_belong_to(service: Service, process: Process) -> Bool {
+  not process.is_thread and (resembles(service, process) or is_unidentified(service, process))
+}
+
 // It's a thread, or a child of one of the service's processes, whatever their users are.
 pub spec fn is_underling(snapshot: Snapshot, service: Service, process: Process) -> Bool {
   process.is_thread

@@ -1,7 +1,9 @@
 // Decides which unlisted files are left over.
 import ./audit { Finding }
+import ./evidence
 import ./folders { name_of }
 import ./matching { Facts }
+import ./pid_files { PidFile }
 import ./processes { Process }
 
 // Only the start of a name is compared, since crond.pid is cron's, and postmaster.pid postgres's.
@@ -32,8 +34,26 @@ fn may_be_own_file(facts: Facts, finding: Finding) -> Bool {
     )
 }
 
+// The file names a process that may be some listed service's.
+pub spec fn may_name_a_service(facts: Facts, file: PidFile) -> Bool {
+  file.number() is some(pid)
+    and facts.snapshot.running.get(pid) is some(process)
+    and any service in facts.services { evidence.may_belong_to(service, process) }
+}
+
+// What the verdict has to be for a file to be removed, though it's unlisted.
+pub spec fn may_be_cleared(facts: Facts, finding: Finding) -> Bool {
+  opaque
+  finding.service is none
+    and not finding.file.has_more()
+    and (finding.verdict() is :stale
+      or (finding.verdict() is :recycled and not may_name_a_service(facts, finding.file)))
+}
+
 // Whether no service is listed for the file, and nothing is known to need it.
 pub fn is_leftover(facts: Facts, finding: Finding) -> Bool {
+  claim if result { may_be_cleared(facts, finding) }
+
   if finding.service is not none or finding.file.has_more() { return false }
 
   match finding.verdict() {

@@ -78,13 +78,16 @@ fn run_audit(folder_path: Path, services_file: Path, options: AuditOptions) -> u
 
   // What it saves is what its findings call for.
   claim before plan.save(_, saved) {
-    last audit.audit(_) returned findings and every correction in saved.corrections {
+    last audit.audit(facts) returned findings and every correction in saved.corrections {
       any finding in findings {
         proposals.calls_for(finding, correction)
-          or (options.remove_unlisted and proposals.clears(finding, correction))
+          or (options.remove_unlisted and proposals.clears(facts, finding, correction))
       }
     }
   }
+
+  // The plan allows a repair to remove leftovers only if the audit was asked to.
+  claim before plan.save(_, saved) { saved.scope.remove_unlisted == options.remove_unlisted }
 
   if options.plan is some(file) { check_plan_path(file.path(), folder_path, services_file) }
 

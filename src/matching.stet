@@ -111,6 +111,21 @@ pub spec fn Facts.is_named_only_by_listed(self, pid: Pid) -> Bool {
   }
 }
 
+pub spec fn Facts.is_unlisted(self, path: Str) -> Bool {
+  every service in @services { service.listing.file != path }
+}
+
+// The file's number is free, or its process started after the file by more than the allowance.
+pub spec fn Facts.seems_gone(self, record: Record, pid: Pid) -> Bool {
+  allowance = @clock_slack + 2s
+  not @snapshot.hidden.has(pid)
+    and if @snapshot.running.get(pid) is some(holder) {
+      @snapshot.booted + Duration.from_ms(holder.start * 10) > record.written + allowance
+    } else {
+      true
+    }
+}
+
 // The process that the service's file was written for has gone, and this one may be just what it
 // left behind: a fork that doesn't lead its own session.
 pub spec fn Facts.may_have_outlived(self, service: Service, pid: Pid) -> Bool {

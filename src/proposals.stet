@@ -97,10 +97,8 @@ spec fn needs_correction(finding: Finding) -> Bool {
 }
 
 // The finding is of a leftover, and this is its removal.
-pub spec fn clears(finding: Finding, correction: Correction) -> Bool {
-  finding.service is none
-    and finding.verdict() is :stale | :recycled
-    and not finding.file.has_more()
+pub spec fn clears(facts: Facts, finding: Finding, correction: Correction) -> Bool {
+  leftovers.may_be_cleared(facts, finding)
     and correction.file == finding.name
     and correction.was == finding.file.fingerprint()
     and correction.target is none
@@ -110,13 +108,22 @@ pub spec fn clears(finding: Finding, correction: Correction) -> Bool {
 pub fn propose_all(findings: [Finding], facts: Facts, remove_unlisted: Bool) -> List<Correction> {
   claim every correction in result {
     any finding in findings {
-      calls_for(finding, correction) or (remove_unlisted and clears(finding, correction))
+      calls_for(finding, correction) or (remove_unlisted and clears(facts, finding, correction))
     }
   }
 
   claim every finding in findings {
     if needs_correction(finding) {
       any correction in result { calls_for(finding, correction) }
+    }
+  }
+
+  claim every finding in findings {
+    if remove_unlisted
+        and finding.service is none
+        and finding.verdict() is :stale
+        and not finding.file.has_more() {
+      any correction in result { clears(facts, finding, correction) }
     }
   }
 
@@ -178,6 +185,26 @@ pub proof fn corrections_are_harmless(facts: Facts) {
   claim every finding in audit.audit(facts) {
     every correction: Correction {
       if calls_for(finding, correction) { is_harmless(facts, correction) }
+    }
+  }
+}
+
+// What a leftover's removal has to be, in terms of the facts and not of any verdict.
+pub proof fn leftovers_are_unneeded(facts: Facts, correction: Correction) {
+  claim every finding in audit.audit(facts) {
+    if clears(facts, finding, correction) {
+      facts.is_unlisted(correction.file)
+        and facts.files.get(correction.file) is some(:present(record))
+        and correction.was == record.fingerprint
+        and not record.is_open
+        and not record.is_locked
+        and match record.contents {
+          :empty => true
+          :malformed => false
+          :number(pid, has_more) => not has_more
+            and facts.seems_gone(record, pid)
+            and not leftovers.may_name_a_service(facts, :present(record))
+        }
     }
   }
 }

@@ -198,6 +198,14 @@ fn change_file(folder: io.Folder, correction: Correction, user: UserId?) -> Outc
     path == correction.file and is_text_of(correction, text.bytes) and user == owner
   }
 
+  // A removal writes nothing.
+  claim if correction.target is none {
+    io.Folder.stage never called
+      and io.Folder.swap never called
+      and io.Folder.save_new never called
+      and stage_for_owner never called
+  }
+
   // An old file is given up only if it's still unchanged once it has been moved aside.
   claim if succeeds and result is :applied and correction.was is not none {
     was_just_seen(aside_name(correction.file), correction.was)
@@ -361,7 +369,7 @@ pub fn repair(folder: io.Folder, saved: Plan, edit has_changed: Bool) -> Summary
 
   // A repair changes only what's in the plan, and what its own audit, of the plan's scope and in
   // the same boot, proposes for a file that isn't ambiguous. That's all that
-  // `proposals.corrections_are_harmless` asks for.
+  // `proposals.corrections_are_harmless` and `proposals.leftovers_are_unneeded` ask for.
   claim before survey.survey(_, scope) { scope == saved.scope }
   claim before change_file(_, made) {
     saved.corrections.has(made)
@@ -370,8 +378,15 @@ pub fn repair(folder: io.Folder, saved: Plan, edit has_changed: Bool) -> Summary
       and services.have_separate_files(facts.services)
       and any finding in audit.audit(facts) {
         proposals.calls_for(finding, made)
-          or (saved.scope.remove_unlisted and proposals.clears(finding, made))
+          or (saved.scope.remove_unlisted and proposals.clears(facts, finding, made))
       }
+  }
+
+  // An unlisted file is only ever removed, and only if the plan has that and its audit was asked
+  // to.
+  claim before change_file(_, made) {
+    (any listing in saved.scope.services { listing.file == made.file })
+      or (saved.scope.remove_unlisted and saved.corrections.has(made) and made.target is none)
   }
 
   // It goes by the user of that file's own service.
