@@ -1406,3 +1406,82 @@ test "a recycled leftover is removed, but not a file that names a service after 
     expect tree_texts("all") == ["queued.pid=40", "smtp.pid=30"]
   })
 }
+
+test "a running unlisted service keeps its file, whatever that's called or dated" with scenarios {
+  with_machine(() => {
+    start_process(1, "sh")
+    write_file("none.json", "[]")
+    write_file("all/dovecot/dovecot.pid", "4194304\n")
+    has_clock_jumped = each(false, true)
+    for path in ["all/dovecot/master.pid", "all/httpd.pid"] {
+      write_file(path, "1\n")
+      if has_clock_jumped { backdate(system.any_path(path)) }
+    }
+
+    verdict = if has_clock_jumped { "recycled" } else { "ambiguous" }
+    reason = if has_clock_jumped {
+      "is another process, which started after the file was written"
+    } else {
+      "is running, but the number alone proves nothing"
+    }
+
+    expect run_command("audit all/dovecot none.json --remove-unlisted --plan plan")
+      == CommandResult {
+        exit_code: 1,
+        stdout: """
+          dovecot.pid  {"stale".pad_end(verdict.size)}  4194304 isn't running; no service is listed for it
+          master.pid   {verdict}  1 {reason}; no service is listed for it
+
+          Proposed corrections:
+          dovecot.pid  remove
+
+          """,
+      }
+
+    expect run_command("repair all/dovecot plan")
+      == CommandResult { stdout: "dovecot.pid  remove  done\n" }
+    expect run_command("audit all none.json --remove-unlisted --clock-slack 0s") == CommandResult {
+      exit_code: 1,
+      stdout: """
+        dovecot/master.pid  {verdict}  1 {reason}; no service is listed for it
+        httpd.pid           {verdict}  1 {reason}; no service is listed for it
+
+        """,
+    }
+  })
+}
+
+// Saves a plan to remove a recycled httpd.pid that has this number, whatever an audit would offer.
+fn plan_recycled_leftover(pid: Pid) {
+  write_file("all.json", "[]")
+  write_file("all/httpd.pid", "{pid}\n")
+  backdate("all/httpd.pid")
+  _ = run_command(unlisted_audit)
+  edit_plan(saved => {
+    was = pid_files.read_one(io.Folder.open_to_read("all"), "httpd.pid").fingerprint()
+    saved.corrections = [proposals.Correction { file: "httpd.pid", was, target: none }]
+  })
+}
+
+test "an older plan's removal of a running unlisted service's file is skipped" with scenarios {
+  with_machine(() => {
+    plan_recycled_leftover(10)
+    expect run_command("repair all plan") == CommandResult {
+      exit_code: 1,
+      stdout: "httpd.pid  remove  skipped: an audit no longer proposes this\n",
+    }
+
+    expect tree_texts("all") == ["httpd.pid=10"]
+  })
+}
+
+test "an older plan's killed repair leaves such a file aside, and the next one keeps it"
+    with scenarios {
+  with_machine(() => {
+    plan_recycled_leftover(10)
+    main_host().run_function(() => io.rename("all/httpd.pid", "all/.httpd.pid.pidaudit-aside"))
+    outcome = run_command("repair all plan")
+    expect tree_texts("all") == [".httpd.pid.pidaudit-aside=10"]
+    expect outcome.exit_code == 1 and outcome.stdout.ends_with(":\n.httpd.pid.pidaudit-aside\n")
+  })
+}
