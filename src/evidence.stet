@@ -88,9 +88,12 @@ spec fn is_unidentified(service: Service, process: Process) -> Bool {
     and (process.args.size == 0 or has_words(process.args, service.listing.args))
 }
 
-// It's a process that may be any of the service's, even a worker, whatever its users are.
-pub spec fn may_belong_to(service: Service, process: Process) -> Bool {
-  not process.is_thread and (resembles(service, process) or is_unidentified(service, process))
+// The number is that of a running process, which may be some service, whether that's listed or not.
+// A thread can't be, and nor can one of the kernel's.
+pub spec fn may_be_any_service(snapshot: Snapshot, pid: Pid) -> Bool {
+  snapshot.running.get(pid) is some(process)
+    and not process.is_thread
+    and process.program is not :kernel
 }
 
 // It's a thread, or a child of one of the service's processes, whatever their users are.

@@ -34,11 +34,9 @@ fn may_be_own_file(facts: Facts, finding: Finding) -> Bool {
     )
 }
 
-// The file names a process that may be some listed service's.
-pub spec fn may_name_a_service(facts: Facts, file: PidFile) -> Bool {
-  file.number() is some(pid)
-    and facts.snapshot.running.get(pid) is some(process)
-    and any service in facts.services { evidence.may_belong_to(service, process) }
+// The file names a process that may be some service, listed or not.
+spec fn may_name_a_service(facts: Facts, file: PidFile) -> Bool {
+  file.number() is some(pid) and evidence.may_be_any_service(facts.snapshot, pid)
 }
 
 // What the verdict has to be for a file to be removed, though it's unlisted.

@@ -203,7 +203,7 @@ pub proof fn leftovers_are_unneeded(facts: Facts, correction: Correction) {
           :malformed => false
           :number(pid, has_more) => not has_more
             and facts.seems_gone(record, pid)
-            and not leftovers.may_name_a_service(facts, :present(record))
+            and not evidence.may_be_any_service(facts.snapshot, pid)
         }
     }
   }

@@ -259,7 +259,7 @@ test "the order of the services and the processes changes no verdict" (
 
 data SomeFile { names: Number?, has_more: Bool, age: Age }
 
-test "removing the leftovers adds only removals, and takes no file from a service's process" (
+test "removing the leftovers adds only removals, and takes no file from a running process" (
   listed: List<SomeService>,
   running: List<SomeProcess>,
   unlisted: List<SomeFile>,
@@ -278,7 +278,8 @@ test "removing the leftovers adds only removals, and takes no file from a servic
 
   for correction in corrections[usual.size..] {
     expect correction.file.ends_with(".pid") and correction.target is none
-    _ = facts.files.swap_remove(correction.file)
+    removed = facts.files.swap_remove(correction.file) else panic("there's no such file")
+    expect not running.any(one => removed.number() == one.pid)
   }
 
   // So no ambiguous case has been cleared up by removing what made it so.
