@@ -1,11 +1,7 @@
 # Notes
 
 ## Open questions
-- **Should `--remove-unlisted` offer recycled files at all?** If the clock is set forward by more than
-  `--clock-slack`, a running service's own file looks recycled, and rule 5 says that it has to stay.
-  So a recycled file stays if anything ties it to its process (see below). But an unlisted service
-  whose names are nothing like its file's can't be told from a stranger, and its file is offered.
-  Only offering no recycled file would rule that out, and the ticket asks for them.
+None.
 
 ## Rules that must always hold
 1. A matching number alone never proves that a service is alive.
@@ -21,6 +17,7 @@
 11. An unlisted PID file is changed only if its audit was given `--remove-unlisted`, and its removal is
     still in the plan.
 12. An unlisted PID file is never rewritten or created.
+13. A running unlisted service never loses a file that names it, whatever the clock says.
 
 ## Other rules
 - A service's `file` is a relative path with no empty, `.` or `..` part. It's unreadable if that goes
@@ -69,13 +66,8 @@
   running, though a file that names its process is ambiguous.
 - A process isn't given a record if it could be another service, or if an unlisted file names it,
   however old that is, and with or without `--remove-unlisted`.
-- A leftover is an unlisted file that's stale or recycled, with no more lines after its number. Blank
-  lines don't count. One whose process has exited is a leftover even if its children live on.
-- A recycled file isn't a leftover if it may be its process's own, with the clock set forward. That's
-  so if the process resembles a listed service, whatever its user or tree, or if its program can't be
-  read and some service's `args` don't rule it out. It's also so if a part of the file's path, less
-  `.pid`, has the same first three bytes, in either case, as the process's name, or as the last part
-  of its program or of a word of its command line. A thread, or one of the kernel's, keeps no file.
+- Blank lines after its number don't keep a file from being a leftover. One whose process has exited
+  is a leftover even if its children live on.
 - A file that isn't live is ambiguous while some process is known to have it open for writing. Linux
   tells only root and the file's owner, by a lease that lasts some microseconds. A non-blocking open
   for writing fails if it comes just then, even one that's made in order to lock the file.
@@ -99,8 +91,9 @@
   own draft then goes to `.NAME.pidaudit-undo`. One that's killed may leave those there. So does one
   that can't put a file back, and it says where that is. No service's file may have such a name.
 - A repair deletes a file aside if it has no known writer or lock, and it's empty, names no
-  process, is one that the plan gives up, or says just what the repair is to write. It keeps any
-  other, lists it, skips that file's correction, and exits with 1. An audit doesn't list them.
+  process, says just what the repair is to write, or is one that the plan gives up, unless that's
+  unlisted and names a running process other than a thread or the kernel's. It keeps any other, lists
+  it, skips that file's correction, and exits with 1. An audit doesn't list them.
 - Files aside are tidied in every searched folder. One in a subfolder that can't be deleted is listed,
   and doesn't stop the repair.
 - A file that's left aside is listed, and never restored. The administrator has to move it back, and

@@ -1,37 +1,14 @@
 // Decides which unlisted files are left over.
 import ./audit { Finding }
 import ./evidence
-import ./folders { name_of }
 import ./matching { Facts }
 import ./pid_files { PidFile }
-import ./processes { Process }
 
-// Only the start of a name is compared, since crond.pid is cron's, and postmaster.pid postgres's.
-fn initials(path: Str) -> Text {
-  name_of(path).trim_suffix(".pid").first_bytes(3).lower_ascii()
-}
-
-// Whether the file or a folder of its path is named like the process, its program or an argument.
-fn is_named_for(path: Str, process: Process) -> Bool {
-  path.split('/').any(part => {
-    wanted = initials(part)
-    initials(process.name) == wanted
-      or (process.program is :known(program) and initials(program.path) == wanted)
-      or process.args.any(arg => initials(arg) == wanted)
-  })
-}
-
-// Once the clock has been set forward, a running service's own file looks recycled. So the times
-// aren't enough if anything else ties the file to the process that it names.
-fn may_be_own_file(facts: Facts, finding: Finding) -> Bool {
-  pid = finding.file.number() else return false
-  process = facts.snapshot.running.get(pid) else return false
-  if process.is_thread or process.program is :kernel { return false }
-
-  is_named_for(finding.name, process)
-    or facts.services.any(
-      service => service.fit(process) is not :no or service.may_hide_in(process)
-    )
+// Once the clock has been set forward, a running service's own file looks recycled. Names don't
+// show whose it is either, since httpd.pid may be apache2's.
+fn may_be_own_file(facts: Facts, file: PidFile) -> Bool {
+  pid = file.number() else return false
+  facts.snapshot.running.get(pid) is some(process) and process.can_be_service()
 }
 
 // The file names a process that may be some service, listed or not.
@@ -56,7 +33,7 @@ pub fn is_leftover(facts: Facts, finding: Finding) -> Bool {
 
   match finding.verdict() {
     :stale => true
-    :recycled => not may_be_own_file(facts, finding)
+    :recycled => not may_be_own_file(facts, finding.file)
     else => false
   }
 }

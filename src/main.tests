@@ -23,6 +23,14 @@ fn start_process(pid: Pid, program: Literal, start: Int = 0, forked_in: Pid? = n
   })
 }
 
+fn start_kernel_thread(pid: Pid) {
+  set_users(pid, 0, 0)
+  write_file(
+    "/proc/{pid}/stat",
+    "{pid} (kworker) S 2 0 0 0 -1 2129984 0 0 0 0 0 0 0 0 20 0 1 0 0 0 0 0 0",
+  )
+}
+
 fn end_process(pid: Pid) {
   main_host().run_function(() => io.remove_tree("/proc/{pid}"))
 }
@@ -1390,20 +1398,21 @@ test "a recycled leftover is removed, but not a file that names a service after 
     with scenarios {
   with_machine(() => {
     write_file("all.json", `[{"file": "mail.pid", "program": "/bin/mail"}]`)
-    for (name, pid) in [("job", 20), ("smtp", 30), ("queued", 40)] {
+    start_kernel_thread(5)
+    for (name, pid) in [("job", 5), ("backup", 20), ("smtp", 30), ("queued", 40)] {
       write_file("all/{name}.pid", "{pid}\n")
       backdate(system.any_path("all/{name}.pid"))
     }
 
     usual = run_command("audit all all.json")
-    expect usual.stdout.count("recycled") == 3
+    expect usual.stdout.count("recycled") == 4
     expect run_command(unlisted_audit) == CommandResult {
       ..usual,
       stdout: usual.stdout + "\nProposed corrections:\njob.pid  remove\n",
     }
 
     expect run_command("repair all plan") == CommandResult { stdout: "job.pid  remove  done\n" }
-    expect tree_texts("all") == ["queued.pid=40", "smtp.pid=30"]
+    expect tree_texts("all") == ["backup.pid=20", "queued.pid=40", "smtp.pid=30"]
   })
 }
 
@@ -1483,5 +1492,16 @@ test "an older plan's killed repair leaves such a file aside, and the next one k
     outcome = run_command("repair all plan")
     expect tree_texts("all") == [".httpd.pid.pidaudit-aside=10"]
     expect outcome.exit_code == 1 and outcome.stdout.ends_with(":\n.httpd.pid.pidaudit-aside\n")
+  })
+}
+
+test "a leftover that a killed repair left aside is deleted if its number is the kernel's"
+    with scenarios {
+  with_machine(() => {
+    start_kernel_thread(5)
+    plan_recycled_leftover(5)
+    main_host().run_function(() => io.rename("all/httpd.pid", "all/.httpd.pid.pidaudit-aside"))
+    _ = run_command("repair all plan")
+    expect tree_texts("all").is_empty()
   })
 }

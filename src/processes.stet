@@ -31,6 +31,8 @@ pub data Process {
   is_thread: Bool = false,
 }
 
+pub fn Process.can_be_service(self) -> Bool { not @is_thread and @program is not :kernel }
+
 pub data Snapshot {
   boot_id: Text,
   booted: Moment,  // This goes by the clock as it's set now.

@@ -180,6 +180,15 @@ pub fn is_in_use(pid: Pid) -> Bool {
   read_process(pid) is not :gone
 }
 
+// Whether what has this number could be a service, as anything that we may not see could.
+pub fn may_be_service(pid: Pid) -> Bool {
+  match read_unlisted(pid) {
+    :running(process) => process.can_be_service()
+    :hidden => true
+    :gone => false
+  }
+}
+
 // Reads every process, and whatever else has one of the `named` numbers. Their users take another
 // read each, so they have to be asked for.
 pub fn read_snapshot(named: [Pid], with_users: Bool = false) -> Snapshot {

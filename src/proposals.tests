@@ -139,11 +139,11 @@ test "an unlisted file stays if it has more lines, is in use, can't be read or m
   expect not is_offered(file, [process(10, :web)])
 }
 
-test "a recycled unlisted file is a leftover if nothing ties it to its process" {
+test "a recycled unlisted file stays, though nothing else ties it to its process" {
   listed: List<Service> = each([], [service("web", :web, ["--port"])])
   stranger =
     each(process(10, :shell), process(10, :web), Process { ..process(10, :db), program: :hidden })
-  expect is_offered(naming(10, each(-63s, -100h)), [stranger], listed)
+  expect not is_offered(naming(10, each(-63s, -100h)), [stranger], listed)
 }
 
 test "after the clock is set forward, what may be a listed service keeps an unlisted file" {
@@ -160,7 +160,7 @@ test "after the clock is set forward, what may be a listed service keeps an unli
   expect not is_offered(naming(10, -1h), running, [service("db", :db, ["-x"]), service_of(7)])
 }
 
-test "after the clock is set forward, an unlisted service keeps a file that's named like it" {
+test "after the clock is set forward, an unlisted service keeps its file under any name" {
   shell = process(10, :shell)
   (path, named) = each(
     ("dhclient-eth0.pid", Process { ..shell, name: "dhclient" }),
@@ -171,8 +171,7 @@ test "after the clock is set forward, an unlisted service keeps a file that's na
     ("x.pid", process(10, :shell, args: ["--pidfile=/run/x.pid"])),
   )
 
-  expect not is_offered(naming(10, -1h), [named], path: path)
-  expect is_offered(naming(10, -1h), [named], path: "other/one.pid")
+  expect not is_offered(naming(10, -1h), [named], path: each(path, "other/one.pid"))
 }
 
 test "a thread, or one of the kernel's, keeps no recycled file" {

@@ -267,16 +267,26 @@ fn apply(
 }
 
 // Whether the latest look at any file was at this one, and found that no running service would miss
-// it: it's one that the plan gives up, it names no process, or it says just what the plan and the
-// audit agree that its service's file should.
-spec fn was_just_found_spent(name: Str, planned: [Correction], offered: [Correction]) -> Bool {
+// it: it names no process, it says just what the plan and the audit agree that its service's file
+// should, or the plan gives it up. If that one's unlisted, it also has to name no possible service.
+spec fn was_just_found_spent(
+  name: Str,
+  listed: [Text],
+  planned: [Correction],
+  offered: [Correction],
+) -> Bool {
   last pid_files.read_one(_, looked_at) returned found
     and looked_at == name
     and found is :present(record)
     and not record.is_open
     and not record.is_locked
     and (record.contents is :empty
-      or (any correction in planned { correction.was == record.fingerprint })
+      or (any correction in planned {
+        correction.was == record.fingerprint and listed.has(correction.file)
+      })
+      or ((any correction in planned { correction.was == record.fingerprint })
+        and record.contents is :number(pid, _)
+        and last procfs.may_be_service(pid) returned false)
       or (record.contents is :number(pid, _) and last procfs.is_in_use(pid) returned false)
       or (record.contents is :number(pid, false) and any correction in planned {
         offered.has(correction)
@@ -290,18 +300,23 @@ fn is_place_for(correction: Correction, name: Str) -> Bool {
   name == aside_name(correction.file) or name == undone_name(correction.file)
 }
 
+// The files that the planned corrections remove or replace.
+data GivenUp { all: Set<Fingerprint>, listed: Set<Fingerprint> }
+
 // Whether a file that's aside can go. A service may have written it just as it was moved.
-// `given_up` has the files that the planned corrections remove or replace.
 fn is_spent(
   name: Str,
   record: Record,
-  given_up: Set<Fingerprint>,
+  given_up: GivenUp,
   planned: [Correction],
   offered: [Correction],
 ) -> Bool {
   if record.is_open or record.is_locked { return false }
-  if given_up.has(record.fingerprint) { return true }
+  if given_up.listed.has(record.fingerprint) { return true }
   :number(pid, has_more) = record.contents else return record.contents is :empty
+
+  // An older version's plan may give up the file of an unlisted service that's running.
+  if given_up.all.has(record.fingerprint) { return not procfs.may_be_service(pid) }
 
   is_draft = not has_more and planned.any(correction => {
     correction.target?.pid == pid and is_place_for(correction, name) and offered.has(correction)
@@ -336,7 +351,14 @@ fn clear_aside(
     if one.reason is not :denied { one.warn() }
   }
 
-  given_up = Set.of(planned.filter_map(correction => correction.was))
+  services_files = Set.of(listed)
+  given_up = GivenUp {
+    all: Set.of(planned.filter_map(correction => correction.was)),
+    listed: Set.of(planned.filter_map(correction => {
+      if services_files.has(correction.file) { correction.was } else { none }
+    })),
+  }
+
   var kept = List<Text>()
   for name in found.paths {
     invariant if old has_changed or io.Folder.remove returned _ { has_changed }
@@ -404,7 +426,7 @@ pub fn repair(folder: io.Folder, saved: Plan, edit has_changed: Bool) -> Summary
   // Nor one that was moved aside, if a running service may still need it.
   claim before io.Folder.remove(_, name) {
     last proposals.propose_all(_, _, _) returned proposed
-      and was_just_found_spent(name, saved.corrections, proposed)
+      and was_just_found_spent(name, saved.scope.files(), saved.corrections, proposed)
   }
 
   claim if change_file returned :applied or io.Folder.remove returned _ { has_changed }

@@ -34,7 +34,7 @@ fn correction_to(target: Target?) -> Correction {
 fn tidy(planned: [Correction], offered: [Correction]) -> List<Text> {
   before = io.list_names("run")
   var has_changed = false
-  kept = clear_aside(run_folder(), [], planned, offered, edit has_changed)
+  kept = clear_aside(run_folder(), ["web.pid"], planned, offered, edit has_changed)
   expect has_changed == (io.list_names("run") != before)
   kept
 }

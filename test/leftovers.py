@@ -1,6 +1,6 @@
 #!/usr/bin/env python3
 """Clears out unlisted files, among real processes and locks. Pass a count to try more."""
-import fcntl, os, sys, time
+import fcntl, os, sys, threading, time
 
 sys.dont_write_bytecode = True
 from harness import *
@@ -10,9 +10,10 @@ dead = dead_number()
 listed = start(expect_service("web"))
 record("web", listed)
 
-# These two look recycled, as they would once the clock was set forward.
+# These look recycled, as they would once the clock was set forward.
 record("second", listed, age=3600)
 record("sleepy", start("sleep"), age=3600)
+record("httpd", start("sleep"), age=3600)
 
 for name in "locked", "open":
     record(name, dead)
@@ -24,14 +25,16 @@ os.mkdir("run/jobs")
 staying = sorted(os.listdir("run"))
 
 record("gone", dead)
-record("reused", start("sleep"), age=3600)
+thread = threading.Thread(target=time.sleep, args=(int(LIFETIME),), daemon=True)
+thread.start()
+record("reused", thread.native_id, age=3600)
 for name in "line\nbreak", os.fsdecode(b"\xff"), "back\\slash", "":
     record(name, dead)
 for index in range(count):
     record(f"jobs/{index}", dead)
 
 usual = audit()
-for name in "second", "sleepy", "reused":
+for name in "second", "sleepy", "httpd", "reused":
     check(usual, name, "recycled")
 
 began = time.monotonic()
