@@ -1505,3 +1505,46 @@ test "a leftover that a killed repair left aside is deleted if its number is the
     expect tree_texts("all").is_empty()
   })
 }
+
+// Starts an interpreter that has set its name and its command line to "spamd".
+fn start_spamd(pid: Pid, interpreter: Literal) {
+  start_process(pid, "spamd")
+  link_to("/bin/{interpreter}", "/proc/{pid}/exe")
+}
+
+fn link_to(target: Text, link: Text) {
+  main_host().run_function(() => {
+    io.remove(system.any_path(link))
+    file_details.make_symlink(system.any_path(target), system.any_path(link))
+  })
+}
+
+// Process 50 is spamd, which is listed by a link to its interpreter, and has a live file.
+fn with_spamd(scene: fn()) {
+  with_machine(() => {
+    for name in ["perl1", "perl2"] { write_file("/bin/{name}", "ELF") }
+    link_to("perl1", "/bin/perl")
+    write_file("one.json", `[{"file": "spamd.pid", "program": "/bin/perl", "args": ["spamd"]}]`)
+    start_spamd(50, "perl1")
+    write_file("one/spamd.pid", "50\n")
+    expect run_command("audit one one.json")
+      == CommandResult { stdout: "spamd.pid  live  50 is the service\n" }
+    scene()
+  })
+}
+
+test "a service that has set its title keeps its file after an upgrade" with scenarios {
+  with_spamd(() => {
+    link_to("perl2", "/bin/perl")
+    if each(false, true) { backdate("one/spamd.pid") }
+    has_second_copy = each(false, true)
+    if has_second_copy { start_spamd(51, "perl2") }
+
+    expect run_command("audit one one.json") == CommandResult {
+      exit_code: 1,
+      stdout: "spamd.pid  ambiguous  50 has the service's arguments, but runs another program, "
+        + "which may be an older version; the service "
+        + if has_second_copy { "is 51\n" } else { "wasn't found\n" },
+    }
+  })
+}
