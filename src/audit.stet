@@ -173,9 +173,21 @@ spec fn spares_newcomer(
   }
 }
 
+spec fn spares_old_version(
+  facts: Facts,
+  service: Service,
+  matched: Match,
+  cause: Cause,
+  assigned: Set<Pid>,
+) -> Bool {
+  other = facts.old_version(service, matched) else return true
+  cause.verdict is :live | :ambiguous or assigned.has(other)
+}
+
 fn judge_listed(facts: Facts, service: Service, matched: Match, assigned: Set<Pid>) -> Cause {
   claim (result.verdict is :live) == (matched is :recorded(_))
   claim spares_newcomer(facts, service, matched, result, assigned)
+  claim spares_old_version(facts, service, matched, result, assigned)
 
   if matched is :recorded(_) { return :confirmed }
 
@@ -291,6 +303,14 @@ pub fn audit(facts: Facts) -> List<Finding> {
     }
   }
 
+  // So does what may be the service from before an upgrade, whatever the clock says.
+  claim every i, service in facts.services {
+    if result[i].service is some(matched) and facts.old_version(service, matched) is some(other) {
+      result[i].cause.verdict is :live | :ambiguous
+        or any j in 0..result.size { result[j].process() == other }
+    }
+  }
+
   // No process is assigned to two services.
   claim every i in 0..result.size {
     every j in 0..i {
@@ -328,6 +348,7 @@ pub fn audit(facts: Facts) -> List<Finding> {
     invariant every i in 0..index { findings[i].service == matches[i] }
     invariant every i in 0..index {
       spares_newcomer(facts, facts.services[i], matches[i], findings[i].cause, assigned)
+        and spares_old_version(facts, facts.services[i], matches[i], findings[i].cause, assigned)
     }
 
     invariant every finding in findings {
@@ -347,6 +368,7 @@ pub fn audit(facts: Facts) -> List<Finding> {
     invariant findings.size >= matches.size
     invariant every i in 0..matches.size {
       spares_newcomer(facts, facts.services[i], matches[i], findings[i].cause, assigned)
+        and spares_old_version(facts, facts.services[i], matches[i], findings[i].cause, assigned)
     }
 
     invariant every i in 0..findings.size { findings[i].service == matches.get(i) }

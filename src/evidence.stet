@@ -27,6 +27,20 @@ pub spec fn is_instance(service: Service, process: Process) -> Bool {
   runs_program(service, process) and has_words(process.args, service.listing.args)
 }
 
+// The service lists arguments, and this is a process that has them, whatever it runs or is called.
+spec fn has_listed_words(service: Service, process: Process) -> Bool {
+  service.listing.args.size > 0
+    and not process.is_thread
+    and has_words(process.args, service.listing.args)
+}
+
+// It has the listed arguments and another program, as the service itself may after an upgrade.
+pub spec fn may_be_old_version(service: Service, process: Process) -> Bool {
+  has_listed_words(service, process)
+    and process.program is :known(_)
+    and not runs_program(service, process)
+}
+
 spec fn last_part(path: Str) -> Str {
   if path.find_last('/') is some(slash) { path[slash + 1..] } else { path }
 }

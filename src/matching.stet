@@ -158,6 +158,15 @@ pub spec fn Facts.newcomer(self, service: Service, pid: Pid) -> Pid? {
   if is_newcomer { named.pid } else { none }
 }
 
+// The process that the service's file names, if that may be the service from before an upgrade, and
+// isn't the launcher of the one that was found.
+pub spec fn Facts.old_version(self, service: Service, matched: Match) -> Pid? {
+  opaque
+  named = try @snapshot.running.get(try @number_for(service))
+  is_launcher = matched is :found(pid) and @snapshot.running.get(pid)?.parent == named.pid
+  if evidence.may_be_old_version(service, named) and not is_launcher { named.pid } else { none }
+}
+
 // The process is in the trees, runs the service at this index, and couldn't be any other, whether
 // that's listed or not. Nor could it be what's left of a crash, or another use of the executable.
 pub spec fn Facts.singles_out(self, index: Size, pid: Pid) -> Bool {
