@@ -1,7 +1,9 @@
 # Notes
 
 ## Open questions
-None.
+- **Is an old version that starts its own successor a launcher?** If it has set its title, nothing
+  tells it from one. The ticket keeps a launcher's answer, so its file is rewritten for the successor,
+  though rule 5 could be read as keeping it.
 
 ## Rules that must always hold
 1. A matching number alone never proves that a service is alive.
@@ -38,6 +40,8 @@ None.
   if it names a process that's no service's.
 - A program that an upgrade deleted or replaced still counts. One that merely has the same name, such
   as an older version or a container's copy, makes the case ambiguous.
+- A running launcher is the parent of the one process that can be the service. Any other wrapper that
+  matches `args`, such as its grandparent, may be an older version, whatever its user or tree.
 - A file that names a process whose program can't be read is ambiguous, unless that's newer than the
   file and `args` rule it out. So without root, list `args` to have other users' numbers called
   recycled.

@@ -39,6 +39,7 @@ pub table Cause   | verdict: Verdict | phrase: Str {
   other_user      | :ambiguous       | "fits in all but its user"
   unknown_user    | :ambiguous       | "fits, but its user can't be read"
   lookalike       | :ambiguous       | "resembles the service, but its program or arguments can't be confirmed"
+  other_program   | :ambiguous       | "has the service's arguments, but runs another program, which may be an older version"
   child           | :ambiguous       | "fits, but so does its parent, so it may be a worker or a successor"
   survivor        | :ambiguous       | "has exited, and the fork that it left may be just a worker"
   hidden          | :ambiguous       | "is in use by a process that we may not inspect"
@@ -124,6 +125,12 @@ fn judge_foreign(
   found: read Process?,
   assigned: Set<Pid>,
 ) -> Cause {
+  is_launcher = found?.parent == process.pid
+  is_explained = is_launcher or assigned.has(process.pid)
+  if process.program is :known(_) and service.lists_args_of(process) and not is_explained {
+    return :other_program
+  }
+
   timing = facts.timing(process, record)
   if timing is :after_file {
     return if service.may_hide_in(process) { :unidentified } else { :reused }
@@ -135,7 +142,7 @@ fn judge_foreign(
 
   running = found else return :stranger
   if process.start - running.start > launch_ticks { return :newcomer }
-  if running.parent == process.pid { :launcher } else { :stranger }
+  if is_launcher { :launcher } else { :stranger }
 }
 
 // Judges what's the same for every file, and leaves the rest to `if_running` and `if_exited`.

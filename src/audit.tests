@@ -143,3 +143,28 @@ test "users play no part in who is a worker" {
   for_worker = facts_of([service_of(7)], files, [run_by(master, each(0, 8)), running[1]])
   expect audit(for_worker)[0].verdict() == :ambiguous
 }
+
+// The cause for a file that names process 10, of a service that lists an argument.
+fn cause_with_args(shift: Duration, running: [Process], roots: [Pid] = []) -> Cause {
+  listed = [Service { ..service("web", :web, ["-x"]), user: 7 }, service("db", :db)]
+  audit(facts_of(listed, [("web", naming(10, shift))], running, roots))[0].cause
+}
+
+test "another program with the listed arguments is ambiguous, whatever its time, user or tree" {
+  running = [run_by(process(10, :shell, 4, ["-x"]), each(7, 8)), process(5, :shell)]
+  roots: List<Pid> = each([], [5])
+  expect cause_with_args(each(-1h, 0s, 9h), running, roots) == :other_program
+}
+
+test "the listed arguments don't make a thread, a launcher or another service an older version" {
+  shell = process(10, :shell, args: ["-x"])
+  (running, expected): (List<Process>, Cause) = each(
+    ([Process { ..shell, is_thread: true }], :stranger),
+    ([process(10, :shell, args: ["-y"])], :stranger),
+    ([shell, run_by(process(11, :web, 10, ["-x"]), 7)], :launcher),
+    ([process(10, :db, args: ["-x"])], :other_service),
+  )
+
+  expect cause_with_args(0s, running) == expected
+  expect cause_with_args(-1h, running) == :reused
+}

@@ -84,6 +84,12 @@ pub fn has_args(args: [Text], patterns: [Text]) -> Bool {
   }
 }
 
+// Whether the service has `args`, and they match. They're all that's left to go by if the process
+// has set its own title, and its program can't be confirmed.
+pub fn Service.lists_args_of(self, process: Process) -> Bool {
+  not @listing.args.is_empty() and not process.is_thread and has_args(process.args, @listing.args)
+}
+
 // Goes by the program and the arguments, and not by the user.
 pub fn Service.fit(self, process: Process) -> Fit {
   claim (result is :yes) == evidence.is_instance(self, process)

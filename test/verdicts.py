@@ -49,6 +49,17 @@ case("moved", start(program), "ambiguous")
 os.rename(program, program + ".old")
 install("moved")
 
+# This has its own title, so only its arguments are left to go by after an upgrade.
+title = f"repointed-{os.getpid()}"
+program, link = install("v1"), os.path.abspath("bin/current")
+os.symlink(program, link)
+expect_service("repointed", link, [title])
+repointed = spawn(title, LIFETIME, executable=program)
+os.remove(link)
+os.symlink(install("v2"), link)
+os.remove(program)
+case("repointed", repointed, f"ambiguous: {repointed} has the service's arguments", age=3600)
+
 # One executable has two names, and runs only under the one that isn't listed.
 program = install("box")
 for name in "crond", "ash":
