@@ -44,6 +44,18 @@ case("upgraded", start(program), "live")
 os.remove(program)
 install("upgraded")
 
+# These programs are deleted too, and are listed as a link, and through a linked folder.
+program, link = install("webd-1.2"), os.path.abspath("bin/webd")
+os.symlink(os.path.basename(program), link)
+case("linked", start(expect_service("linked", link)), "live")
+os.remove(program)
+
+program = install("food")
+os.symlink("bin", "sbin")
+link = os.path.abspath(f"sbin/{os.path.basename(program)}")
+case("merged", start(expect_service("merged", link)), "live")
+os.remove(program)
+
 program = expect_service("moved")
 case("moved", start(program), "ambiguous")
 os.rename(program, program + ".old")
