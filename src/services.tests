@@ -78,6 +78,31 @@ test "a program's links are followed, and it needn't be installed" {
   expect services[1].installed is none
 }
 
+test "deleting a program doesn't stop it from fitting, however its listed path leads there" {
+  Fs.files["/opt/app/v1/webd-1.2"] = copy "ELF".bytes
+  io.make_folders("/usr/bin")
+  file_details.make_symlink(each("usr/bin", "/usr/bin/"), "/bin")
+  file_details.make_symlink(each("app/v1", "/opt/app/v1"), "/opt/current")
+  file_details.make_symlink("webd-1.2", "/opt/app/v1/webd")
+  file_details.make_symlink(each("../../opt/current/webd", "/opt/current/webd"), "/usr/bin/web")
+  file_details.make_symlink("/opt/current/webd-1.2", "/usr/bin/webd")
+
+  // The last link of the first three is in the program's own folder, so that has to stay.
+  (program, deleted): (Text, Path) = each(
+    (each("/opt/app/v1/webd", "/opt/current/../v1/webd", "/bin/web"), "/opt/app/v1/webd-1.2"),
+    (
+      each("/opt/app/v1/webd-1.2", "/opt//current/./webd-1.2", "/bin/webd"),
+      each("/opt/app/v1/webd-1.2", "/opt/app/v1", "/opt/app"),
+    ),
+  )
+
+  listings = [Listing { file: "a", program }]
+  was = resolve(listings)[0].installed else panic("it's installed")
+  io.remove_tree(deleted)
+  expect resolve(listings)[0].fit(running(Executable { ..was, is_deleted: true })) == :yes
+  expect resolve(listings)[0].fit(running(executable("/opt/app/v1/db", 9, is_deleted: true))) == :no
+}
+
 test "a program needn't be readable" {
   Fs.files["/opt/webd"] = copy "ELF".bytes
   file_details.chmod("/opt/webd", 0o111)
