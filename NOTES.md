@@ -38,8 +38,9 @@
   the right program is ambiguous, and is neither live nor removed.
 - A file dated in the future says nothing about order. It's live if all else agrees, and is ambiguous
   if it names a process that's no service's.
-- A program that an upgrade deleted or replaced still counts. One that merely has the same name, such
-  as an older version or a container's copy, makes the case ambiguous.
+- A program that an upgrade deleted or replaced still counts, so long as the listed path's links still
+  lead to where it was. One that merely has the same name, such as an older version or a container's
+  copy, makes the case ambiguous.
 - A running launcher is the parent of the one process that can be the service. Any other wrapper that
   matches `args`, such as its grandparent, may be an older version, whatever its user or tree.
 - A file that names a process whose program can't be read is ambiguous, unless that's newer than the

@@ -11,8 +11,8 @@ import ./services { Service }
 // It runs the installed file, or a deleted one from the same path.
 pub spec fn runs_program(service: Service, process: Process) -> Bool {
   :known(program) = process.program else return false
-  is_installed_file = service.installed is some(installed) and installed.id == program.id
-  had_its_path = program.path == service.listing.program or program.path == service.installed?.path
+  is_installed_file = service.installed == program.id
+  had_its_path = program.path == service.listing.program or program.path == service.real_path
   is_installed_file or (program.is_deleted and had_its_path)
 }
 
@@ -70,7 +70,7 @@ pub spec fn may_be_other_applet(service: Service, process: Process) -> Bool {
 // It has the program or at least its name, and no arguments that rule it out.
 pub spec fn resembles(service: Service, process: Process) -> Bool {
   has_name = goes_by(process, last_part(service.listing.program))
-    or (service.installed is some(installed) and goes_by(process, last_part(installed.path)))
+    or goes_by(process, last_part(service.real_path))
 
   process.program is not :kernel
     and (runs_program(service, process) or has_name)

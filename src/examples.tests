@@ -22,7 +22,11 @@ fn executable(binary: Binary) -> Executable {
 fn booted() -> Moment { Moment.from_seconds(1_800_000_000) }
 
 pub fn service(file: Str, binary: Binary, args: [Text] = []) -> Service {
-  Service { listing: Listing { file, program: binary.path, args }, installed: executable(binary) }
+  Service {
+    listing: Listing { file, program: binary.path, args },
+    real_path: binary.path,
+    installed: executable(binary).id,
+  }
 }
 
 pub fn process(pid: Pid, binary: Binary, parent: Pid = 1, args: [Text] = []) -> Process {

@@ -13,6 +13,9 @@ import ./users { User, UserId, root }
 // Linux keeps this many bytes of a process's name.
 const name_bytes = 15
 
+// Linux follows this many links in one path.
+const max_links = 40
+
 pub type FilePath = Text
   where it.split('/').all(name => name is not "" | "." | "..") and not it.has(0),
     "must be the relative path of a file in the folder, with no empty, . or .. part"
@@ -27,9 +30,9 @@ pub data Listing is Json {
   user: User? = none,
 }
 
-// `installed` is the file that the program's path leads to now, if there is one. `user` is the
-// listed user's number.
-pub data Service { listing: Listing, installed: Executable?, user: UserId? = none }
+// `real_path` is where the program's path leads now, and `installed` is the file that's there, if
+// any. `user` is the listed user's number.
+pub data Service { listing: Listing, real_path: Text, installed: FileId?, user: UserId? = none }
 
 // `maybe` is for a process that could be the service, but can't be shown to be.
 pub type Fit = yes | maybe | no
@@ -37,8 +40,8 @@ pub type Fit = yes | maybe | no
 // Whether the process runs the service's own program, or ran it until an upgrade replaced the file.
 pub fn Service.is_program_of(self, process: Process) -> Bool {
   :known(running) = process.program else return false
-  if @installed is some(installed) and installed.id == running.id { return true }
-  running.is_deleted and (running.path == @listing.program or running.path == @installed?.path)
+  if @installed == running.id { return true }
+  running.is_deleted and (running.path == @listing.program or running.path == @real_path)
 }
 
 fn base_name(path: Str) -> Str {
@@ -71,8 +74,7 @@ fn is_named_after(process: Process, program: Str) -> Bool {
 }
 
 fn Service.is_namesake_of(self, process: Process) -> Bool {
-  is_named_after(process, @listing.program)
-    or (@installed is some(installed) and is_named_after(process, installed.path))
+  is_named_after(process, @listing.program) or is_named_after(process, @real_path)
 }
 
 // The patterns have to match consecutive arguments, so that an option stays with its value.
@@ -153,6 +155,33 @@ fn is_script(program: Path) -> Bool {
   file.read_exact(0, 2) is some(start) and start == "#!".bytes
 }
 
+// Returns where a path to a missing file leads, by the links that are left. That's the path which
+// Linux gives for a deleted program.
+fn follow_links(path: Str) -> Text {
+  var reached = "", waiting = path.split('/').map(name => Text(name)).reversed(), links = 0
+  while waiting.pop() is some(name) {
+    if name is "" | "." { continue }
+    if name == ".." {
+      reached.truncate(reached.find_last('/') else 0)
+      continue
+    }
+
+    next = "{reached}/{name}"
+    match file_details.metadata(system.any_path(next), false)?.kind {
+      none | some(:folder) => reached = next
+      some(:link) if links < max_links => {
+        target = system.decode_file_name(file_details.link_target(system.any_path(next)))
+        if target.starts_with("/") { reached = "" }
+        waiting.append(target.split('/').map(part => Text(part)).reversed())
+        links += 1
+      }
+      else => return path  // No file can have been there.
+    }
+  }
+
+  reached
+}
+
 // Returns none if nothing is installed there. The service may still be running.
 fn find_program(text: ProgramPath) -> Executable? {
   // The administrator may name any program on the machine, and it's only looked at.
@@ -215,10 +244,14 @@ pub fn resolve(listings: [Listing]) -> List<Service> {
     files.add(listing.file)
   }
 
-  listings.map(listing => Service {
-    listing,
-    installed: find_program(listing.program),
-    user: listing.user.map(user => users.look_up(user)),
+  listings.map(listing => {
+    program = find_program(listing.program)
+    Service {
+      listing,
+      real_path: program?.path else follow_links(listing.program),
+      installed: program?.id,
+      user: listing.user.map(user => users.look_up(user)),
+    }
   })
 }
 

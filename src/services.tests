@@ -11,7 +11,8 @@ fn executable(path: Str, inode: Int, is_deleted: Bool = false) -> Executable {
 fn web() -> Service {
   Service {
     listing: Listing { file: "web.pid", program: "/bin/web", args: ["--port", "80"] },
-    installed: executable("/opt/v2/webd", 2),
+    real_path: "/opt/v2/webd",
+    installed: FileId { device: 1, inode: 2 },
   }
 }
 
@@ -74,7 +75,7 @@ test "a program's links are followed, and it needn't be installed" {
   file_details.make_symlink("/opt/webd", "/opt/web")
 
   services = load(`[{"file": "a", "program": "/opt/web"}, {"file": "b", "program": "/gone"}]`)
-  expect services[0].installed?.path == "/opt/webd"
+  expect services[0].real_path == "/opt/webd"
   expect services[1].installed is none
 }
 
@@ -97,16 +98,23 @@ test "deleting a program doesn't stop it from fitting, however its listed path l
   )
 
   listings = [Listing { file: "a", program }]
-  was = resolve(listings)[0].installed else panic("it's installed")
   io.remove_tree(deleted)
-  expect resolve(listings)[0].fit(running(Executable { ..was, is_deleted: true })) == :yes
+  expect resolve(listings)[0].fit(running(executable("/opt/app/v1/webd-1.2", 9, is_deleted: true)))
+    == :yes
   expect resolve(listings)[0].fit(running(executable("/opt/app/v1/db", 9, is_deleted: true))) == :no
+}
+
+test "a path that no file can have had is left as it's listed" {
+  Fs.files["/opt/webd"] = copy "ELF".bytes
+  file_details.make_symlink("gone/../loop", "/opt/loop")
+  path = each("/opt/loop", "/opt/webd/", "/opt/webd/x")
+  expect follow_links(path) == path
 }
 
 test "a program needn't be readable" {
   Fs.files["/opt/webd"] = copy "ELF".bytes
   file_details.chmod("/opt/webd", 0o111)
-  expect load(`[{"file": "a", "program": "/opt/webd"}]`)[0].installed?.path == "/opt/webd"
+  expect load(`[{"file": "a", "program": "/opt/webd"}]`)[0].real_path == "/opt/webd"
 }
 
 test "a file is a relative path, with no empty, . or .. part" {
