@@ -1548,3 +1548,47 @@ test "a service that has set its title keeps its file after an upgrade" with sce
     }
   })
 }
+
+test "a service that has set its title may be running, though its program can't be read"
+    with scenarios {
+  with_spamd(() => {
+    main_host().run_function(() => io.remove("/proc/50/exe"))
+    scenarios.remove_file("one/spamd.pid")
+    expect run_command("audit one one.json") == CommandResult {
+      exit_code: 1,
+      stdout: "spamd.pid  ambiguous  no file; the service may be 50\n",
+    }
+
+    write_file("one/spamd.pid", "99\n")
+    expect run_command("audit one one.json") == CommandResult {
+      exit_code: 1,
+      stdout: "spamd.pid  ambiguous  99 isn't running; the service may be 50\n",
+    }
+  })
+}
+
+test "a service is still stopped if no process has its arguments" with scenarios {
+  with_spamd(() => {
+    main_host().run_function(() => io.remove("/proc/50/exe"))
+    write_file(
+      "one.json",
+      `[{"file": "spamd.pid", "program": "/opt/example/interpreter", "args": ["example-spamd"]}]`,
+    )
+
+    write_file("one/spamd.pid", "4194304\n")
+    expect run_command("audit one one.json --plan plan") == CommandResult {
+      exit_code: 1,
+      stdout: """
+        spamd.pid  stale  4194304 isn't running; the service wasn't found
+
+        Proposed corrections:
+        spamd.pid  remove
+
+        """,
+    }
+
+    expect run_command("repair one plan") == CommandResult { stdout: "spamd.pid  remove  done\n" }
+    expect run_command("audit one one.json")
+      == CommandResult { stdout: "spamd.pid  stopped  no file; the service wasn't found\n" }
+  })
+}
