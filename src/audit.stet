@@ -318,6 +318,12 @@ pub fn audit(facts: Facts) -> List<Finding> {
     }
   }
 
+  // A service is never called stopped while an inspected process may be it, unless that's another
+  // service's.
+  claim every i, service in facts.services {
+    if result[i].verdict() is :stopped { facts.leaves_only(service, none) }
+  }
+
   // No process is assigned to two services.
   claim every i in 0..result.size {
     every j in 0..i {

@@ -90,8 +90,11 @@ pub spec fn may_be_users(service: Service, process: Process) -> Bool {
   seen.real == user or seen.effective == user or (seen.real == 0 and seen.effective == 0)
 }
 
+// Its users don't rule it out, and it resembles the service, or has the listed arguments and a
+// program that can't be read.
 pub spec fn could_be(service: Service, process: Process) -> Bool {
-  resembles(service, process) and may_be_users(service, process)
+  is_unconfirmed = process.program is :hidden and has_listed_words(service, process)
+  (resembles(service, process) or is_unconfirmed) and may_be_users(service, process)
 }
 
 // Its program can't be read, and it has no arguments that rule it out. Its name is no evidence
