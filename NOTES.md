@@ -20,6 +20,8 @@
     still in the plan.
 12. An unlisted PID file is never rewritten or created.
 13. A running unlisted service never loses a file that names it, whatever the clock says.
+14. A service is never called stopped while an inspected process may be it, unless that's another
+    service's.
 
 ## Other rules
 - A service's `file` is a relative path with no empty, `.` or `..` part. It's unreadable if that goes

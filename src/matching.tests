@@ -99,3 +99,19 @@ test "services that differ only by user each get their own process, unless one i
   expect match_services(facts_of(listed, [("a", naming(11))], with_root))
     == [:recorded(11), :found(10)]
 }
+
+test "a process with the listed arguments and a hidden program may be the service, by any name" {
+  listed = [Service { ..service("web", :web, ["-x"]), user: 7 }]
+  hidden = run_by(Process { ..process(10, :shell, 4, ["-x"]), program: :hidden }, 7)
+  expect match_services(facts_of(listed, [], [hidden])) == [:unclear([10])]
+
+  ruled_out = each(run_by(hidden, 8), Process { ..hidden, args: ["-y"] })
+  expect match_services(facts_of(listed, [], [ruled_out])) == [:not_running]
+  expect match_services(facts_of(listed, [], [hidden, process(5, :shell)], [5])) == [:not_running]
+  expect match_web(:absent, [hidden]) == :not_running
+
+  // It may be just a launcher, such as sudo.
+  running = [hidden, run_by(process(11, :web, 10, ["-x"]), 7)]
+  expect match_services(facts_of(listed, [], running)) == [:unclear([10, 11])]
+  expect match_services(facts_of(listed, [("web", naming(11))], running)) == [:recorded(11)]
+}

@@ -128,10 +128,13 @@ pub fn Service.full_fit(self, process: Process) -> Fit {
     == (evidence.is_instance(self, process) and evidence.is_users(self, process))
   claim (result is not :no) == evidence.could_be(self, process)
 
-  match @user_fit(process) {
-    :yes => @fit(process)
-    :maybe => if @fit(process) is :no { :no } else { :maybe }
-    :no => :no
+  by_user = @user_fit(process)
+  if by_user is :no { return :no }
+
+  match @fit(process) {
+    :yes => by_user
+    :maybe => :maybe
+    :no => if process.program is :hidden and @lists_args_of(process) { :maybe } else { :no }
   }
 }
 

@@ -1,0 +1,34 @@
+#!/usr/bin/env python3
+"""Checks the verdicts on real processes whose programs the audit may not read."""
+import ctypes, os, subprocess, sys
+
+sys.dont_write_bytecode = True
+from harness import *
+
+# What this script runs has no CAP_SYS_PTRACE, so it can't inspect a process that isn't dumpable.
+PR_CAPBSET_DROP, PR_SET_DUMPABLE, CAP_SYS_PTRACE = 24, 4, 19
+ctypes.CDLL(None).prctl(PR_CAPBSET_DROP, CAP_SYS_PTRACE, 0, 0, 0)
+
+hide = f"""
+import ctypes, os, threading, time
+with open("/proc/self/comm", "w") as name:
+    name.write("main-loop")
+ctypes.CDLL(None).prctl({PR_SET_DUMPABLE}, 0, 0, 0, 0)
+"""
+
+
+def start_titled(title, interpreter, code):
+    """Returns the process's number, and the first line that it prints."""
+    environment = {**os.environ, "PYTHONHOME": sys.base_prefix}
+    pid = spawn(title, "-c", code, executable=interpreter, stdout=subprocess.PIPE, env=environment)
+    return pid, children[-1].stdout.readline()
+
+
+title = f"spamd-{os.getpid()}"
+interpreter = expect_service("spamd", install("spamd", sys.executable), [title])
+spamd, _ = start_titled(title, interpreter, hide + f"print(flush=True); time.sleep({LIFETIME})")
+check(audit(), "spamd", f"ambiguous: no file; the service may be {spamd}")
+
+dead = dead_number()
+record("spamd", dead)
+check(audit(), "spamd", f"ambiguous: {dead} isn't running; the service may be {spamd}")
