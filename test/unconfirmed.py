@@ -32,3 +32,34 @@ check(audit(), "spamd", f"ambiguous: no file; the service may be {spamd}")
 dead = dead_number()
 record("spamd", dead)
 check(audit(), "spamd", f"ambiguous: {dead} isn't running; the service may be {spamd}")
+
+
+def start_headless(name, then=""):
+    """Starts a master that forks a worker, starts a thread and ends its main thread."""
+    code = f"""
+import ctypes, os, threading, time
+worker = os.fork()
+if not worker:
+    time.sleep({LIFETIME})
+    os._exit(0)
+{then}
+threading.Thread(target=time.sleep, args=({LIFETIME},)).start()
+print(worker, flush=True)
+ctypes.CDLL(None).pthread_exit(0)
+"""
+    master, line = start_titled("serving", expect_service(name, install(name, sys.executable)), code)
+    worker = track(int(line))
+    wait_until(lambda: ") Z " in open(f"/proc/{master}/stat").read())
+    record(name, worker)
+    return master, worker
+
+
+master, worker = start_headless("pool")
+check(audit(), "pool", f"misdirected: {worker} is a worker or a thread of the service; the service is {master}")
+record("pool", master)
+check(audit(), "pool", "live")
+
+master, worker = start_headless("private", then=hide)
+check(audit(), "private", f"ambiguous: {worker} fits, but may be a worker")
+os.remove("run/private.pid")
+check(audit(), "private", "ambiguous: no file")
