@@ -121,13 +121,33 @@ pub spec fn is_underling(snapshot: Snapshot, service: Service, process: Process)
       and is_instance(service, parent))
 }
 
-// The number is that of a process which runs the service as its user, and isn't a thread or a
+// It may have the service's program and arguments. If its program can't be read, something else has
+// to suggest that, or a daemon that init has adopted would pass for init's worker.
+spec fn may_be_master(service: Service, process: Process) -> Bool {
+  if process.program is :hidden {
+    resembles(service, process) or has_listed_words(service, process) or process.args.size == 0
+  } else {
+    resembles(service, process) and runs_program(service, process)
+  }
+}
+
+// It's a fork that has stayed in the session of a parent which may be the service.
+pub spec fn may_be_worker(snapshot: Snapshot, service: Service, process: Process) -> Bool {
+  process.is_fork
+    and process.parent is some(pid)
+    and snapshot.running.get(pid) is some(parent)
+    and parent.session == process.session
+    and may_be_master(service, parent)
+}
+
+// The number is that of a process which runs the service as its user, and can't be a thread or a
 // worker.
 pub spec fn is_main_process(snapshot: Snapshot, service: Service, pid: Pid) -> Bool {
   snapshot.running.get(pid) is some(process)
     and is_instance(service, process)
     and is_users(service, process)
     and not is_underling(snapshot, service, process)
+    and not may_be_worker(snapshot, service, process)
 }
 
 // It's one of the service's threads, or a fork that has stayed in its parent's session. Any other
