@@ -57,9 +57,13 @@
   is a worker, or a child of the service.
 - A `user` in quotes is always a name, and the first line of /etc/passwd that has it counts. A repair
   looks it up again. A number needn't be in that file, and is at most 4,294,967,294.
-- A zombie has exited. A thread's number is never the service's.
+- A zombie has exited. A thread's number is never the service's. A process whose main thread has ended
+  has the program, arguments and users of one of its other threads.
 - A fork in its parent's session is a worker, and a file that names it is rewritten for the parent.
   If the parent is just a monitor, give `args` that only the child matches, or decline the correction.
+- Such a fork is ambiguous if its parent only may be the master. That's a parent with the service's
+  program and arguments that can't be read. Or its program can't be read, `args` don't rule it out, and
+  it has the program's name, the listed `args`, no readable arguments or no main thread.
 - A child that fits its parent's service, but ran the program afresh or left the session, may be a
   successor, so a file that names it is ambiguous.
 - A process that only may be a service, such as a surviving fork, isn't counted as that service's.

@@ -41,6 +41,7 @@ pub table Cause   | verdict: Verdict | phrase: Str {
   lookalike       | :ambiguous       | "resembles the service, but its program or arguments can't be confirmed"
   other_program   | :ambiguous       | "has the service's arguments, but runs another program, which may be an older version"
   child           | :ambiguous       | "fits, but so does its parent, so it may be a worker or a successor"
+  possible_worker | :ambiguous       | "fits, but may be a worker, since its parent can't be confirmed"
   survivor        | :ambiguous       | "has exited, and the fork that it left may be just a worker"
   hidden          | :ambiguous       | "is in use by a process that we may not inspect"
   undated         | :ambiguous       | "isn't the service, but the file is dated in the future"
@@ -113,7 +114,8 @@ fn judge_similar(
   }
 
   if facts.trees.place(process.pid) is :outside { return :outside }
-  if facts.timing(process, record) is :after_file { :too_new } else { :contested }
+  if facts.timing(process, record) is :after_file { return :too_new }
+  if facts.may_be_worker(service, process) { :possible_worker } else { :contested }
 }
 
 // For a process that isn't like the service. `assigned` has the processes that are some service.

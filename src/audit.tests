@@ -41,6 +41,40 @@ test "a worker is the wrong process, but a successor may be the right one" {
   expect judged(naming(11), [leader, successor]) == (:ambiguous, :child)
 }
 
+test "a fork is never the service if its parent may be its master, but can't be confirmed" {
+  web = process(10, :web)
+  master = each(
+    Process { ..web, program: :hidden },
+    Process { ..web, program: :hidden, args: [] },
+    Process { ..web, program: :hidden, args: ["serving"], is_headless: true },
+  )
+
+  running = [master, worker_of(web, 11)]
+  expect judged(naming(11), running) == (:ambiguous, :possible_worker)
+  expect judged(:absent, running) == (:ambiguous, :lost)
+}
+
+test "nor is a fork with the listed arguments, if its parent's can't be read, or its program" {
+  web = process(10, :web, args: ["-x"])
+  master = each(Process { ..web, args: [] }, Process { ..web, program: :hidden, args: ["-x"] })
+  running = [master, worker_of(web, 11)]
+  finding = audit(facts_of([service("web", :web, ["-x"])], [("web", naming(11))], running))[0]
+  expect (finding.verdict(), finding.cause) == (:ambiguous, :possible_worker)
+}
+
+test "a service stays live if what launched or adopted it can't be inspected" {
+  web = process(10, :web)
+  hidden = Process { ..web, program: :hidden }
+  fork = worker_of(web, 11)
+  running = each(
+    [hidden, Process { ..fork, is_fork: false }],
+    [hidden, Process { ..fork, session: 11 }],
+    [Process { ..hidden, args: ["init"] }, fork],
+  )
+
+  expect judged(naming(11), running) == (:live, :confirmed)
+}
+
 test "a fork is a survivor if the file names the leader of just its group, or just its session" {
   fork = Process { ..process(11, :web), is_fork: true }
   survivor = each(Process { ..fork, group: 10 }, Process { ..fork, session: 10 })

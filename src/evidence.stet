@@ -125,7 +125,10 @@ pub spec fn is_underling(snapshot: Snapshot, service: Service, process: Process)
 // to suggest that, or a daemon that init has adopted would pass for init's worker.
 spec fn may_be_master(service: Service, process: Process) -> Bool {
   if process.program is :hidden {
-    resembles(service, process) or has_listed_words(service, process) or process.args.size == 0
+    resembles(service, process)
+      or has_listed_words(service, process)
+      or process.args.size == 0
+      or (process.is_headless and service.listing.args.size == 0)
   } else {
     resembles(service, process) and runs_program(service, process)
   }

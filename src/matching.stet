@@ -61,6 +61,14 @@ pub fn Facts.is_subordinate(self, service: Service, process: Process) -> Bool {
     or (@snapshot.parent_of(process) is some(parent) and service.fit(parent) is :yes)
 }
 
+// Whether the process is a fork in the session of what may be its master, even an unconfirmed one.
+pub fn Facts.may_be_worker(self, service: Service, process: Process) -> Bool {
+  claim result == evidence.may_be_worker(@snapshot, service, process)
+
+  parent = @snapshot.parent_of(process) else return false
+  process.is_fork and process.session == parent.session and service.may_be_master(parent)
+}
+
 // The number in the service's file.
 pub spec fn Facts.number_for(self, service: Service) -> Pid? {
   some(:present(record)) = @files.get(service.listing.file) else return none
@@ -202,6 +210,7 @@ fn Facts.confirm(self, service: Service) -> Pid? {
   :number(pid, _) = record.contents else return none
   process = try @snapshot.running.get(pid)
   if service.full_fit(process) is not :yes or @is_subordinate(service, process) { return none }
+  if @may_be_worker(service, process) { return none }
   if @trees.place(pid) is :outside or @timing(process, record) is :after_file { return none }
   pid
 }
@@ -294,7 +303,9 @@ fn Facts.search(self, index: Size, taken: Set<Pid>, unlisted: [Pid]) -> Match {
   prove @leaves_only(service, pid)
 
   process = @snapshot.running.get(pid) else panic("the candidates are running")
-  if @may_be_survivor(service, pid) or not service.can_tell_apart(process) {
+  if @may_be_survivor(service, pid)
+      or @may_be_worker(service, process)
+      or not service.can_tell_apart(process) {
     return :unclear(candidates)
   }
 

@@ -29,6 +29,7 @@ pub data Process {
   is_fork: Bool = false,  // It still runs the program that it was forked from.
   // Threads take their numbers from the same pool. A thread's `parent` is its process.
   is_thread: Bool = false,
+  is_headless: Bool = false,  // Its main thread has ended, and others run on.
 }
 
 pub fn Process.can_be_service(self) -> Bool { not @is_thread and @program is not :kernel }

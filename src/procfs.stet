@@ -14,6 +14,9 @@ const kernel_flag: u64 = 0x20_0000
 // What /proc/PID/stat says. `code_address` is where the program's code is mapped.
 data Stat { process: Process, has_exited: Bool, code_address: u64 }
 
+// A running thread's folder in /proc, which shows its process's program, arguments and users.
+data Thread { folder: Path, code_address: u64 }
+
 type Sighting = running(Process) | gone | hidden
 
 // Returns the field that has this number in proc_pid_stat(5), given the fields after the name.
@@ -39,6 +42,7 @@ fn parse_stat(pid: Pid, line: [u8]) -> Stat? {
       name: system.decode_file_name(name),
       program: if (flags & kernel_flag) != 0 { :kernel } else { :hidden },
       is_fork: (flags & fork_flag) != 0,
+      is_headless: state == "Z" and not has_exited,
     },
     has_exited,
     code_address: try stat_field(fields, 26),
@@ -78,15 +82,36 @@ fn read_stat(pid: Pid) -> Stat? {
   parse_stat(pid, line) else fail io.error("/proc/{pid}/stat", :invalid)
 }
 
-fn read_program(pid: Pid, code_address: u64) -> Program {
+// Returns the main thread, or another if that has ended. An ended one shows no program or
+// arguments, and its users are out of date.
+fn find_thread(stat: Stat) -> Thread? {
+  pid = stat.process.pid
+  if not stat.process.is_headless {
+    return Thread { folder: "/proc/{pid}", code_address: stat.code_address }
+  }
+
+  for name in io.list_names("/proc/{pid}/task") catch _ { [] } {
+    folder: Path = "/proc/{pid}/task/{name}"
+    line = io.read("{folder}/stat") catch _ { continue }
+    if parse_stat(pid, line) is some(thread)
+        and not thread.has_exited
+        and not thread.process.is_headless {
+      return Thread { folder, code_address: thread.code_address }
+    }
+  }
+
+  none
+}
+
+fn read_program(folder: Path, code_address: u64) -> Program {
   // The kernel makes this link, and nobody can plant another in its place.
-  link: Path = "/proc/{pid}/exe"
+  link: Path = "{folder}/exe"
   metadata = file_details.metadata(link.any_links(), true) else return :hidden
   id = FileId { device: metadata.device, inode: metadata.inode }
 
   // A deleted file has no real path, but the memory map remembers the one that it had.
   path = io.real_path(link.any_links()) catch _ {
-    mapped = mapped_path(io.read("/proc/{pid}/maps"), code_address) else return :hidden
+    mapped = mapped_path(io.read("{folder}/maps"), code_address) else return :hidden
     is_deleted = mapped.ends_with(" (deleted)")
     return :known(Executable { path: mapped.trim_suffix(" (deleted)"), id, is_deleted })
   }
@@ -95,18 +120,33 @@ fn read_program(pid: Pid, code_address: u64) -> Program {
 }
 
 // Returns what follows this label in /proc/PID/status.
-fn read_status(pid: Pid, label: Str) -> Text? {
-  for line in io.read("/proc/{pid}/status").split('\n') {
+fn read_status(folder: Path, label: Str) -> Text? {
+  for line in io.read("{folder}/status").split('\n') {
     if line.strip_prefix(label) is some(value) { return value.trim().utf8_lossy() }
   }
 
   none
 }
 
-fn read_users(pid: Pid) -> Users? {
-  line = try read_status(pid, "Uid:")
+fn read_users(folder: Path) -> Users? {
+  line = try read_status(folder, "Uid:")
   [real, effective, ..] = line.words().list() else return none
   Users { real: try UserId.of(try real.to_int()), effective: try UserId.of(try effective.to_int()) }
+}
+
+// Adds the arguments, the program and the users. What can't be read, for whatever reason, is
+// unknown, and the audit never counts that as proof.
+fn read_details(stat: Stat, with_users: Bool) -> Process {
+  some(Thread { folder, code_address }) = find_thread(stat) else return stat.process
+  args = parse_args(io.read("{folder}/cmdline") catch _ { [] })
+  program = read_program(folder, code_address) catch _ { :hidden }
+  users = if with_users {
+    read_users(folder) catch _ { none }
+  } else {
+    none
+  }
+
+  Process { ..stat.process, args, program, users }
 }
 
 // Returns none if /proc doesn't show us such a process.
@@ -126,29 +166,22 @@ fn read_process(pid: Pid, with_users: Bool = false) -> Sighting {
       or (last read_stat(pid) returned seen and seen?.has_exited == true)
   }
 
-  Stat { process: basics, has_exited, code_address } =
-    read_visible_stat(pid) else return unseen(pid)
-  if has_exited { return :gone }
-  if basics.program is :kernel { return :running(basics) }
+  stat = read_visible_stat(pid) else return unseen(pid)
+  if stat.has_exited { return :gone }
+  if stat.process.program is :kernel { return :running(stat.process) }
+  process = read_details(stat, with_users)
 
-  // What can't be read, for whatever reason, is unknown, and the audit never counts that as proof.
-  args = parse_args(io.read("/proc/{pid}/cmdline") catch _ { [] })
-  program = read_program(pid, code_address) catch _ { :hidden }
-  users = if with_users {
-    read_users(pid) catch _ { none }
-  } else {
-    none
-  }
-
-  // If the number changed hands meanwhile, those could describe two processes.
+  // If the number changed hands meanwhile, the details could describe two processes.
   again = read_visible_stat(pid) else return unseen(pid)
   if again.has_exited { return :gone }
-  if again.process.start != basics.start { return :hidden }
-  :running(Process { ..basics, args, program, users })
+  if again.process.start != process.start { return :hidden }
+  :running(process)
 }
 
 // Returns the process that this thread belongs to, which may have the same number.
-fn read_thread_group(pid: Pid) -> Pid? { Pid.of(try (try read_status(pid, "Tgid:")).to_int()) }
+fn read_thread_group(pid: Pid) -> Pid? {
+  Pid.of(try (try read_status("/proc/{pid}", "Tgid:")).to_int())
+}
 
 // For a number that /proc doesn't list, which may be a thread's, or a newer process's.
 fn read_unlisted(pid: Pid, with_users: Bool = false) -> Sighting {
@@ -169,7 +202,9 @@ pub fn is_running(pid: Pid, start: Ticks) -> Bool {
 
 // Whether the process is still this user's. One that was root's may have dropped its privileges.
 pub fn is_run_by(pid: Pid, user: UserId) -> Bool {
-  seen = read_users(pid) catch io.Error { reason: :missing, .. } { none }
+  stat = read_stat(pid) else return false
+  thread = find_thread(stat) else return false
+  seen = read_users(thread.folder) catch io.Error { reason: :missing, .. } { none }
   seen == Users { real: user, effective: user }
 }
 

@@ -84,6 +84,29 @@ test "a process's users are read if they're asked for, and may be unknown" {
   expect read_process(21) is :running(unasked) and unasked.users is none
 }
 
+test "a process whose main thread has ended is read through another, if one can be found" {
+  for folder in ["/proc/21", "/proc/21/task/21"] {
+    put("{folder}/stat", stat_line(state: "Z", threads: 2))
+    put("{folder}/status", "Uid:\t0\t0\n")
+  }
+
+  expect read_process(21, with_users: true) is :running(unknown)
+    and unknown.program is :hidden
+    and unknown.users is none
+
+  put("/bin/cat", "")
+  put("/proc/21/task/22/stat", stat_line(name: "pool", flags: 0x40, threads: 2))
+  put("/proc/21/task/22/status", "Uid:\t7\t7\n")
+  put("/proc/21/task/22/cmdline", "cat\0")
+  file_details.make_symlink("/bin/cat", "/proc/21/task/22/exe")
+  expect read_process(21, with_users: true) is :running(cat)
+    and (cat.pid, cat.name, cat.is_fork, cat.is_headless) == (21, "cat", false, true)
+    and cat.args == ["cat"]
+    and cat.program is :known(_)
+    and cat.users == Users { real: 7, effective: 7 }
+  expect is_run_by(21, 7) and not is_run_by(21, 0)
+}
+
 test "a thread is put under its process" {
   put("/proc/21/stat", stat_line())
   put("/proc/21/status", "Name:\tcat\nTgid:\t20\nPid:\t21\n")
@@ -126,7 +149,7 @@ test "a program with no real path counts as deleted only if the memory map says 
   file_details.make_symlink("/bin/cat", "/proc/21/exe")
 
   Disk.real_path.answer_next(:failed(:missing))
-  expect read_program(21, 0x10) is :known(program)
+  expect read_program("/proc/21", 0x10) is :known(program)
     and program.path == "/bin/cat"
     and program.is_deleted == is_deleted
 }

@@ -152,6 +152,17 @@ pub fn Service.may_hide_in(self, process: Process) -> Bool {
     and (process.args.is_empty() or has_args(process.args, @listing.args))
 }
 
+// Whether the process's forks may be the service's workers. That its program can't be read isn't
+// enough, since it may be an init that has adopted the service.
+pub fn Service.may_be_master(self, process: Process) -> Bool {
+  if process.program is not :hidden { return @is_program_of(process) and @fit(process) is not :no }
+
+  @fit(process) is :maybe
+    or @lists_args_of(process)
+    or process.args.is_empty()
+    or (process.is_headless and @listing.args.is_empty())
+}
+
 fn is_script(program: Path) -> Bool {
   // A program may be executable without being readable, but a script can't.
   file = io.open(program) catch io.Error { reason: :denied, .. } { return false }

@@ -134,8 +134,7 @@ os.kill(master, signal.SIGKILL)
 wait_until(lambda: f"PPid:\t{master}\n" not in open(f"/proc/{survivor}/status").read())
 case("crashed", master, f"ambiguous: {master} has exited, and the fork that it left may be just a worker")
 
-# Once its main thread has ended, not even root can read a process's program. This one has also
-# renamed itself, and seems newer than its file.
+# This one has ended its main thread and renamed itself, and seems newer than its file.
 headless = f"""
 import ctypes, threading, time
 threading.Thread(target=time.sleep, args=({LIFETIME},)).start()
