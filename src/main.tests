@@ -5,6 +5,7 @@ import sim
 import system
 import server/scenarios { CommandResult, main_host, run_command, write_file }
 import ./examples
+import ./procfs
 import ./users
 
 // `start` is in ticks since the boot. `forked_in` makes it a fork in that leader's session.
@@ -1590,5 +1591,24 @@ test "a service is still stopped if no process has its arguments" with scenarios
     expect run_command("repair one plan") == CommandResult { stdout: "spamd.pid  remove  done\n" }
     expect run_command("audit one one.json")
       == CommandResult { stdout: "spamd.pid  stopped  no file; the service wasn't found\n" }
+  })
+}
+
+test "a stranger that started just after the file isn't said to have been running" with scenarios {
+  with_machine(() => {
+    write_file("one.json", `[{"file": "cron.pid", "program": "/bin/cron"}]`)
+    write_file("one/cron.pid", "20\n")
+    main_host().run_function(() => {
+      snapshot = procfs.read_snapshot([])
+      stranger = snapshot.running.get(20) else panic("the machine has a shell")
+      written = system.FileTime.of(snapshot.start_time(stranger) - 45s)
+      file_details.set_times("one/cron.pid", written, written)
+    })
+
+    expect run_command("audit one one.json") == CommandResult {
+      exit_code: 1,
+      stdout: "cron.pid  misdirected  20 isn't the service, but may have been running when the file "
+        + "was written; the service wasn't found\n",
+    }
   })
 }
