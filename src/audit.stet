@@ -29,7 +29,7 @@ pub table Cause   | verdict: Verdict | phrase: Str {
   launcher        | :misdirected     | "is the service's launcher"
   exited_launcher | :misdirected     | "was the service's launcher, and has exited"
   other_service   | :misdirected     | "belongs to another service"
-  stranger        | :misdirected     | "isn't the service, but was running when the file was written"
+  stranger        | :misdirected     | "isn't the service, but may have been running when the file was written"
   lost            | :missing         | "no file"
   idle            | :stopped         | "no file"
   contested       | :ambiguous       | "fits, but another service's file names it too"

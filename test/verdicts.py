@@ -153,7 +153,7 @@ _, piped = launch(f"""sh -c 'echo $$; exec "{program}" {LIFETIME}' | cat & echo 
 wait_for_exec(piped, program)
 wait_until(lambda: os.path.exists("run/piped.pid") and os.path.getsize("run/piped.pid"))
 logger = int(open("run/piped.pid").read())
-case("piped", logger, f"misdirected: {logger} isn't the service, but was running when the file was written; the service is {piped}")
+case("piped", logger, f"misdirected: {logger} isn't the service, but may have been running when the file was written; the service is {piped}")
 
 # A start script has written its own number, and has yet to exec a new copy.
 old_copy = start(expect_service("restarted"))
