@@ -112,7 +112,7 @@ test "an unlisted file in a subfolder gets a verdict, and keeps its process from
     expect run_command("audit one one.json") == CommandResult {
       exit_code: 1,
       stdout: """
-        mail.pid  ambiguous  no file; the service may be 30
+        mail.pid  ambiguous  no file; the service may be 30, which c/x.pid names
         a/x.pid   stale      99 isn't running; no service is listed for it
         b.pid     stale      99 isn't running; no service is listed for it
         c/x.pid   ambiguous  30 is running, but the number alone proves nothing; no service is listed for it
@@ -1610,5 +1610,21 @@ test "a stranger that started just after the file isn't said to have been runnin
       stdout: "cron.pid  misdirected  20 isn't the service, but may have been running when the file "
         + "was written; the service wasn't found\n",
     }
+  })
+}
+
+test "the report gives the first unlisted file that names a service's one candidate"
+    with scenarios {
+  with_machine(() => {
+    write_file("one.json", `[{"file": "web.pid", "program": "/bin/web"}]`)
+    for name in ["older", "old"] { write_file("one/{name}.pid", "10\n") }
+    expect run_command("audit one one.json").stdout.lines()[0]
+      == "web.pid    ambiguous  no file; the service may be 10, which old.pid names"
+
+    write_file("one/web.pid", "10\n")
+    backdate("one/web.pid")
+    expect run_command("audit one one.json").stdout.lines()[0]
+      == "web.pid    ambiguous  10 fits, but started after the file was written, unless the clock "
+        + "was changed; the service may be 10, which old.pid names"
   })
 }
