@@ -77,6 +77,9 @@
   running, though a file that names its process is ambiguous.
 - A process isn't given a record if it could be another service, or if an unlisted file names it,
   however old that is, and with or without `--remove-unlisted`.
+- If an unlisted file names a service's one candidate, the service's reason ends as in `the service may
+  be 2718, which old.pid names`, with the first such file in the report. That's so even if the
+  service's own file names the candidate too, unless it's live.
 - Blank lines after its number don't keep a file from being a leftover. One whose process has exited
   is a leftover even if its children live on.
 - A file that isn't live is ambiguous while some process is known to have it open for writing. Linux

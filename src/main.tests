@@ -173,6 +173,12 @@ test "a file's name can't forge a line of the report" with scenarios {
     write_file("odd/a\nweb.pid", "")
     write_file("none.json", "[]")
     expect run_command("audit odd none.json").stdout.lines().size == 1
+
+    // Nor can it where another file's reason gives it.
+    write_file("odd/a\nweb.pid", "10\n")
+    write_file("one.json", `[{"file": "web.pid", "program": "/bin/web"}]`)
+    lines = run_command("audit odd one.json").stdout.lines()
+    expect lines.size == 2 and lines[0].ends_with("web.pid names")
   })
 }
 

@@ -14,18 +14,32 @@ fn list_candidates(candidates: [Pid]) -> Text {
   if others > 0 { "{shown} or one of {others} more" } else { shown }
 }
 
+// For each number that an unlisted file holds, the first such file.
+fn unlisted_by_number(findings: [Finding]) -> Map<Pid, Text> {
+  var names = Map<Pid, Text>()
+  for finding in findings {
+    if finding.service is none and finding.file.number() is some(pid) {
+      _ = names.get_or_insert(pid, finding.name)
+    }
+  }
+
+  names
+}
+
 // Returns none if the file's own number says it all.
-fn whereabouts(service: Match?, number: Pid?) -> Text? {
+fn whereabouts(service: Match?, number: Pid?, unlisted: Map<Pid, Text>) -> Text? {
   match service else return "no service is listed for it" {
     :recorded(_) => none
     :found(pid) => if pid == number { none } else { "the service is {pid}" }
+    :unclear([pid]) if unlisted.get(pid) is some(name) =>
+      "the service may be {pid}, which {name} names"
     :unclear([pid]) if pid == number => none
     :unclear(candidates) => "the service may be {list_candidates(candidates)}"
     :not_running => "the service wasn't found"
   }
 }
 
-fn explain(finding: Finding) -> Text {
+fn explain(finding: Finding, unlisted: Map<Pid, Text>) -> Text {
   number = finding.file.number()
   var text = if number is some(pid) {
     "{pid} {finding.cause.phrase}"
@@ -43,7 +57,7 @@ fn explain(finding: Finding) -> Text {
     if finding.file.is_locked() { text += "; it's locked" }
   }
 
-  if whereabouts(finding.service, number) is some(more) { text += "; {more}" }
+  if whereabouts(finding.service, number, unlisted) is some(more) { text += "; {more}" }
   if finding.verdict() is :missing and finding.file is :no_folder {
     text += "; its folder doesn't exist"
   }
@@ -53,8 +67,9 @@ fn explain(finding: Finding) -> Text {
 
 // The table replaces control characters, so a file's name can't forge a line.
 pub fn findings_table(findings: [Finding]) -> Text {
+  unlisted = unlisted_by_number(findings)
   rows: List<List<Text>> =
-    findings.map(finding => [finding.name, finding.verdict().name, explain(finding)])
+    findings.map(finding => [finding.name, finding.verdict().name, explain(finding, unlisted)])
   unicode.format_table(rows, [])
 }
 
