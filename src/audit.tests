@@ -1,4 +1,5 @@
 import ./examples { facts_of, holding, naming, process, run_by, service, service_of, worker_of }
+import ./users { UserId }
 
 fn audit_web(file: PidFile, running: [Process], roots: [Pid] = []) -> Finding {
   audit(facts_of([service("web", :web)], [("web", file)], running, roots))[0]
@@ -201,4 +202,18 @@ test "the listed arguments don't make a thread, a launcher or another service an
 
   expect cause_with_args(0s, running) == expected
   expect cause_with_args(-1h, running) == :reused
+}
+
+test "a service isn't stopped if it may be the successor of a process that's ruled out" {
+  worker = run_by(worker_of(process(10, :web), 11), 7)
+  successor = each(Process { ..worker, is_fork: false }, Process { ..worker, session: 11 })
+  (parents_user, roots): (UserId, List<Pid>) = each((7, [11]), (8, []))
+  parent = run_by(process(10, :web), parents_user)
+  files: List<(Text, PidFile)> = [("web", each(:absent, naming(9), naming(11)))]
+
+  finding = audit(facts_of([service_of(7)], files, [parent, successor], roots))[0]
+  expect finding.verdict() == :ambiguous and finding.service == :unclear([11])
+
+  // A worker can't be the service, wherever its master is.
+  expect audit(facts_of([service_of(7)], [], [parent, worker], roots))[0].verdict() == :stopped
 }
