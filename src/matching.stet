@@ -94,11 +94,22 @@ pub spec fn Facts.is_spoken_for(self, pid: Pid) -> Bool {
   any i in 0..@services.size { @bears_out(@services[i], pid) }
 }
 
+// The process ran its program afresh or left the session, so it may have taken over from its
+// parent, which the trees or its users rule out.
+spec fn Facts.may_have_taken_over(self, service: Service, process: Process) -> Bool {
+  not process.is_thread
+    and process.parent is some(pid)
+    and @snapshot.running.get(pid) is some(parent)
+    and (not process.is_fork or process.session != parent.session)
+    and (@trees.place(pid) is :outside or not evidence.may_be_users(service, parent))
+}
+
 // The process is in the trees and could be the service, and no file shows whose it is.
 pub spec fn Facts.is_contender(self, service: Service, pid: Pid) -> Bool {
   @snapshot.running.get(pid) is some(process)
     and evidence.could_be(service, process)
-    and not evidence.is_underling(@snapshot, service, process)
+    and (not evidence.is_underling(@snapshot, service, process)
+      or @may_have_taken_over(service, process))
     and @trees.place(pid) is not :outside
     and not @is_spoken_for(pid)
 }
