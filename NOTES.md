@@ -65,7 +65,8 @@
   program and arguments that can't be read. Or its program can't be read, `args` don't rule it out, and
   it has the program's name, the listed `args`, no readable arguments or no main thread.
 - A child that fits its parent's service, but ran the program afresh or left the session, may be a
-  successor, so a file that names it is ambiguous.
+  successor, so a file that names it is ambiguous. If the trees or its users rule that parent out, the
+  child may be the service even with no such file, but is too uncertain to be given a record.
 - A process that only may be a service, such as a surviving fork, isn't counted as that service's.
   So another service's file that names it is taken to name a stranger, and isn't removed.
 - A number that's reused within `--clock-slack` can't be shown to be recycled. If it's now another

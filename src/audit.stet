@@ -92,8 +92,7 @@ fn judge_exited(facts: Facts, service: Service, pid: Pid, matched: Match) -> Cau
 // A child that ran the program afresh, or left the session, may be about to take over.
 fn is_worker_of(facts: Facts, process: Process, matched: Match) -> Bool {
   leader = facts.snapshot.parent_of(process) else return false
-  process.parent == matched.process()
-    and (process.is_thread or (process.is_fork and process.session == leader.session))
+  process.parent == matched.process() and (process.is_thread or process.is_plain_fork_of(leader))
 }
 
 // For a process that is like the service, though the file wasn't accepted as its record.

@@ -66,7 +66,17 @@ pub fn Facts.may_be_worker(self, service: Service, process: Process) -> Bool {
   claim result == evidence.may_be_worker(@snapshot, service, process)
 
   parent = @snapshot.parent_of(process) else return false
-  process.is_fork and process.session == parent.session and service.may_be_master(parent)
+  process.is_plain_fork_of(parent) and service.may_be_master(parent)
+}
+
+// A child that isn't a plain fork may be the service, if its parent can't be.
+fn Facts.may_be_successor(self, service: Service, process: Process) -> Bool {
+  claim result == @may_have_taken_over(service, process)
+
+  pid = process.parent else return false
+  parent = @snapshot.running.get(pid) else return false
+  if process.is_thread or process.is_plain_fork_of(parent) { return false }
+  @trees.place(pid) is :outside or service.user_fit(parent) is :no
 }
 
 // The number in the service's file.
@@ -234,12 +244,13 @@ fn Facts.candidates(self, service: Service, taken: Set<Pid>) -> List<Pid> {
 
   claim every pid in result {
     @snapshot.running.get(pid) is some(process)
-      and not evidence.is_underling(@snapshot, service, process)
+      and (not evidence.is_underling(@snapshot, service, process)
+        or @may_have_taken_over(service, process))
   }
 
   @snapshot.running.filter_map((pid, process) => {
     is_candidate = service.full_fit(process) is not :no
-      and not @is_subordinate(service, process)
+      and (not @is_subordinate(service, process) or @may_be_successor(service, process))
       and @trees.place(pid) is not :outside
       and not taken.has(pid)
     if is_candidate { pid } else { none }
@@ -315,6 +326,7 @@ fn Facts.search(self, index: Size, taken: Set<Pid>, unlisted: [Pid]) -> Match {
 
   process = @snapshot.running.get(pid) else panic("the candidates are running")
   if @may_be_survivor(service, pid)
+      or @is_subordinate(service, process)
       or @may_be_worker(service, process)
       or not service.can_tell_apart(process) {
     return :unclear(candidates)

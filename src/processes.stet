@@ -34,6 +34,11 @@ pub data Process {
 
 pub fn Process.can_be_service(self) -> Bool { not @is_thread and @program is not :kernel }
 
+// Whether it has neither run a program afresh nor left its parent's session.
+pub fn Process.is_plain_fork_of(self, parent: Process) -> Bool {
+  @is_fork and @session == parent.session
+}
+
 pub data Snapshot {
   boot_id: Text,
   booted: Moment,  // This goes by the clock as it's set now.
