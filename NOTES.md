@@ -4,6 +4,10 @@
 - **Is an old version that starts its own successor a launcher?** If it has set its title, nothing
   tells it from one. The ticket keeps a launcher's answer, so its file is rewritten for the successor,
   though rule 5 could be read as keeping it.
+- **Which processes "may be" a service, in rule 14?** With no file that names it, a process under
+  another name doesn't count if it runs another program, even with the listed `args`, or if its program
+  can't be read and none are listed. Otherwise an editor or a `grep`, or any other user's process, would
+  hold up corrections. So an upgraded service can be called stopped, as README.md's limits say.
 
 ## Rules that must always hold
 1. A matching number alone never proves that a service is alive.
@@ -11,7 +15,8 @@
 3. An ambiguous case is left untouched.
 4. A file found changed since the audit is skipped during repair.
 5. A running service never loses a file that correctly names it.
-6. An audit changes no PID file, and no process is ever signaled.
+6. An audit changes no PID file, and no process is ever signaled, except by Linux itself if it holds a
+   write lease on a PID file that's read.
 7. A file known to be locked is never replaced or deleted.
 8. Looking for a lock never makes a service's own attempt to take it fail.
 9. A repair changes nothing outside FOLDER, even if a subfolder is swapped for a link while it runs.
@@ -63,7 +68,8 @@
   If the parent is just a monitor, give `args` that only the child matches, or decline the correction.
 - Such a fork is ambiguous if its parent only may be the master. That's a parent with the service's
   program and arguments that can't be read. Or its program can't be read, `args` don't rule it out, and
-  it has the program's name, the listed `args`, no readable arguments or no main thread.
+  it has the program's name, the listed `args`, no readable arguments or no main thread. A parent that
+  hidepid conceals doesn't count, since it may be an init that has adopted the service.
 - A child that fits its parent's service, but ran the program afresh or left the session, may be a
   successor, so a file that names it is ambiguous. If the trees or its users rule that parent out, the
   child may be the service even with no such file, but is too uncertain to be given a record.

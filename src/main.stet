@@ -33,7 +33,8 @@ data AuditOptions {
 Command is cli.Cli
 AuditOptions is cli.Cli { trees as "--tree PID" }
 
-// No command changes a file in any other way, or signals a process.
+// No command changes a file in any other way, or signals a process. Linux itself signals the holder
+// of a write lease on a file that we open.
 claim never uses files except [files.read, plan.save, io.Folder.open_to_edit, repair.repair]
 claim never uses unix.ProcessControl
 claim never uses plan.save except [run_audit]
