@@ -1,45 +1,34 @@
 # Notes
 
-## Open questions
-- **Is an old version that starts its own successor a launcher?** If it has set its title, nothing
-  tells it from one. The ticket keeps a launcher's answer, so its file is rewritten for the successor,
-  though rule 5 could be read as keeping it.
-- **Which processes "may be" a service, in rule 14?** With no file that names it, a process under
-  another name doesn't count if it runs another program, even with the listed `args`, or if its program
-  can't be read and none are listed. Otherwise an editor or a `grep`, or any other user's process, would
-  hold up corrections. So an upgraded service can be called stopped, as README.md's limits say.
-
 ## Rules that must always hold
 1. A matching number alone never proves that a service is alive.
 2. No process is assigned to two services, whatever folders their files are in.
 3. An ambiguous case is left untouched.
 4. A file found changed since the audit is skipped during repair.
-5. A running service never loses a file that correctly names it.
+5. A running service never loses a file that correctly names it, nor any unlisted file that names it,
+   whatever the clock says.
 6. An audit changes no PID file, and no process is ever signaled, except by Linux itself if it holds a
    write lease on a PID file that's read.
 7. A file known to be locked is never replaced or deleted.
 8. Looking for a lock never makes a service's own attempt to take it fail.
 9. A repair changes nothing outside FOLDER, even if a subfolder is swapped for a link while it runs.
 10. A file is never called live for, or pointed at, a process that isn't its listed user's.
-11. An unlisted PID file is changed only if its audit was given `--remove-unlisted`, and its removal is
-    still in the plan.
-12. An unlisted PID file is never rewritten or created.
-13. A running unlisted service never loses a file that names it, whatever the clock says.
-14. A service is never called stopped while an inspected process may be it, unless that's another
-    service's.
+11. An unlisted PID file is only ever removed, and only if its audit was given `--remove-unlisted` and
+    its removal is still in the plan.
+12. A service is never called stopped while an inspected process may be it, unless that's another
+    service's. With no file that names it, a process under another name doesn't count if it runs
+    another program, even with the listed `args`, or if its program can't be read and none are listed.
+    Otherwise an editor or a `grep`, or any other user's process, would hold up corrections.
 
 ## Other rules
-- A service's `file` is a relative path with no empty, `.` or `..` part. It's unreadable if that goes
-  through a link, a plain file or a folder that can't be entered.
-- The searched folders are FOLDER, each folder directly inside it, and each listed file's folder.
-  Unlisted files follow the services, in byte order of their paths.
-- A subfolder that can't be listed or entered is named on standard error, by either command, which
-  doesn't change the exit code. A link, a plain file or a missing folder isn't named there.
+- A service's file is unreadable if its path goes through a link, a plain file or a folder that can't
+  be entered.
+- Unlisted files follow the services in the report, in byte order of their paths.
+- Either command names a subfolder that it can't list or enter, and that alone is no reason to exit
+  with 1. A link, a plain file or a missing folder isn't named.
 - A listed file is read in a folder that can be entered but not listed. Its writers can't be seen
   there, and a repair of it fails.
 - Files are told apart by their paths, so a folder that's mounted in two places counts as two.
-- A file whose folder doesn't exist is absent, and gets no correction. No folder is made or removed.
-- A tree is named by its root's number. With none given, the whole machine is inspected.
 - A file's time is its modification time, with two seconds' leeway on top of `--clock-slack`.
 - A clock that was set forward can't be told from an old file. Beyond the slack, a file that names
   the right program is ambiguous, and is neither live nor removed.
@@ -48,18 +37,17 @@
 - A program that an upgrade deleted or replaced still counts, so long as the listed path's links still
   lead to where it was. One that merely has the same name, such as an older version or a container's
   copy, makes the case ambiguous.
-- A running launcher is the parent of the one process that can be the service. Any other wrapper that
-  matches `args`, such as its grandparent, may be an older version, whatever its user or tree.
+- A running launcher is the parent of the one process that can be the service. An older version that
+  starts its own successor counts as its launcher, since nothing tells the two apart once it has set
+  its title. Any other wrapper that matches `args`, such as its grandparent, may be an older version,
+  whatever its user or tree.
 - A file that names a process whose program can't be read is ambiguous, unless that's newer than the
   file and `args` rule it out. So without root, list `args` to have other users' numbers called
   recycled.
-- A process is a service's `user`'s if its real and effective users both are. It only may be the
-  service if just one is, if both are root, or if they can't be read. Any other process isn't the
-  service, and holds up no correction. With no `user`, any user's process counts.
-- A file that names a process which fits in all but its user is ambiguous, whatever the clock says,
-  even if that's another service. So is one that names another user's lookalike, or another user's
-  process whose program can't be read, since the listed user may be wrong. Users play no part in who
-  is a worker, or a child of the service.
+- A process whose users can't be read only may be a service that lists a `user`.
+- A file that names another user's lookalike, or another user's process whose program can't be read, is
+  ambiguous whatever the clock says, as is one that fits in all but its user, even if that's another
+  service. Users play no part in who is a worker, or a child of the service.
 - A `user` in quotes is always a name, and the first line of /etc/passwd that has it counts. A repair
   looks it up again. A number needn't be in that file, and is at most 4,294,967,294.
 - A zombie has exited. A thread's number is never the service's. A process whose main thread has ended
@@ -99,13 +87,11 @@
   rewritten.
 - A file has changed if its inode, size, modification time, mode, owner or first 4,096 bytes have.
 - A rewritten file keeps its mode and group, and its owner too if root repairs it. A new one belongs
-  to whoever repairs, with mode 644 less the umask. But if root creates it in a folder that the
-  service's `user` owns, it gets that folder's owner and group.
+  to whoever repairs, with mode 644 less the umask, unless README.md gives it to the service's `user`.
 - `--plan` may be a link, unless it leads into the folder, even to a missing file. It can't be a hard
   link to a file in any searched folder, or a descriptor that's open on one.
 - A plan is refused for another folder, or after a reboot. A repair waits up to 30 seconds for another.
-- A repair locks only FOLDER, since a service may lock its own folder. So repairs of `/run` and of
-  `/run/redis` don't take turns, and mustn't be run at the same time.
+- A repair locks only FOLDER, since a service may lock its own folder.
 - A plan records whether its audit was given `--remove-unlisted`. One that doesn't say wasn't.
 - A repair moves the old file to `.NAME.pidaudit-aside`, in the file's own folder, and puts it back if
   it has just changed or been locked, unless the service has written or locked a newer one since. Its
