@@ -394,6 +394,93 @@ test "a file aside that names a running process is listed by a repair, and not b
   })
 }
 
+test "numbers are read from files of any name, and a plan is applied once, to its own folder"
+    with scenarios {
+  with_machine(() => {
+    start_process(1, "sh")
+    write_file(
+      "all.json",
+      `[{"file": "web.pid", "program": "/opt/example/webd"},`
+        + `{"file": "db/postmaster.pid", "program": "/opt/example/dbd"},`
+        + `{"file": "mail.lock", "program": "/opt/example/maild"},`
+        + `{"file": "zero.pid", "program": "/opt/example/zerod"}]`,
+    )
+
+    write_file("all/web.pid", " 04194304 \r\n\n")
+    write_file("all/db/postmaster.pid", "4194304\n/data\n")
+    write_file("all/mail.lock", "\n")
+    write_file("all/zero.pid", "0\n")
+    write_file("all/big.pid", "4194305\n")
+    write_file("all/pair.pid", "4194304 7\n")
+    expect run_command("audit all all.json --plan plan") == CommandResult {
+      exit_code: 1,
+      stdout: """
+        web.pid            stale       4194304 isn't running; the service wasn't found
+        db/postmaster.pid  stale       4194304 isn't running; the service wasn't found
+        mail.lock          stale       is empty; the service wasn't found
+        zero.pid           unreadable  doesn't hold a process number; the service wasn't found
+        big.pid            unreadable  doesn't hold a process number; no service is listed for it
+        pair.pid           unreadable  doesn't hold a process number; no service is listed for it
+
+        Proposed corrections:
+        web.pid            remove
+        db/postmaster.pid  remove
+        mail.lock          remove
+
+        """,
+    }
+
+    write_file("other/notes.txt", "x\n")
+    expect_refusal("repair other plan", "another")
+
+    write_file("all/web.pid", "1\n")
+    write_file("all/.old.pid.pidaudit-aside", "4194304\n")
+    expect run_command("repair all plan") == CommandResult {
+      exit_code: 1,
+      stdout: """
+        web.pid            remove  skipped: the file has changed since the audit
+        db/postmaster.pid  remove  done
+        mail.lock          remove  done
+
+        """,
+    }
+
+    expect scenarios.read_file("all/web.pid") == "1\n"
+    expect scenarios.read_file("all/.old.pid.pidaudit-aside") is none
+    expect run_command("repair all plan") == CommandResult {
+      exit_code: 1,
+      stdout: """
+        web.pid            remove  skipped: the file has changed since the audit
+        db/postmaster.pid  remove  skipped: the file has changed since the audit
+        mail.lock          remove  skipped: the file has changed since the audit
+
+        """,
+    }
+
+    expect_refusal("repair all all.json", "plan")
+  })
+}
+
+test "a file that's listed twice is refused, as is a tree that has no process" with scenarios {
+  with_machine(() => {
+    web = `{"file": "web.pid", "program": "/opt/example/webd"}`
+    write_file("one/web.pid", "4194304\n")
+    write_file("one.json", "[{web}, " + `{"file": "web.pid", "program": "/opt/example/dbd"}]`)
+    expect_refusal("audit one one.json", "twice")
+
+    write_file("one.json", "[{web}]")
+    expect_refusal("audit one one.json --tree 4194304", "4194304")
+  })
+}
+
+test "a file isn't a leftover if it has another ending, or is two folders down" with scenarios {
+  with_machine(() => {
+    write_file("none.json", "[]")
+    for path in ["notes.txt", "a/b/deep.pid"] { write_file("one/{path}", "4194304\n") }
+    expect run_command("audit one none.json --remove-unlisted") == CommandResult {}
+  })
+}
+
 test "a file that has changed is skipped, and the rest are repaired" with scenarios {
   with_plan(() => {
     name = each("db.pid", "mail.pid", "queue.pid")
