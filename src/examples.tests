@@ -1,5 +1,7 @@
-// Builds the facts for a test. The machine booted two hours ago. Unless a test says otherwise, each
-// process started an hour ago, and each file was written then.
+// Builds the facts for a test, and the lines of /proc. In the facts, the machine booted two hours
+// ago. Unless a test says otherwise, each process started an hour ago, and each file was written
+// then.
+import io
 import system
 import ./matching { Facts }
 import ./pid_files { Contents, Fingerprint, Pid, PidFile, Record }
@@ -80,12 +82,6 @@ pub fn holding(
 
 pub fn naming(pid: Pid, shift: Duration = 0s) -> PidFile { holding(:number(pid, false), shift) }
 
-// What /proc/locks says of a lock on this file.
-pub fn lock_line(file: system.Stat) -> Text {
-  device = "{(file.device / 256).hex(2)}:{(file.device % 256).hex(2)}"
-  "1: FLOCK  ADVISORY  WRITE 20 {device}:{file.inode} 0 EOF\n"
-}
-
 pub fn facts_of(
   listed: [Service],
   files: [(Text, PidFile)],
@@ -109,4 +105,41 @@ pub fn facts_of(
     trees: Trees(snapshot, roots),
     clock_slack: 1m,
   }
+}
+
+// What /proc/PID/stat says. This came from a real kernel, and is cut after the last field that's
+// read. `start` is in ticks since the boot.
+pub fn stat_line(
+  pid: Int = 2166,
+  name: Str = "cat",
+  state: Str = "S",
+  parent: Int = 2161,
+  group: Int = 2160,
+  session: Int = 1528,
+  flags: Int = 0x40_0000,
+  threads: Int = 1,
+  start: Int = 7284,
+) -> Text {
+  "{pid} ({name}) {state} {parent} {group} {session} 0 -1 {flags} 104 0 0 0 0 0 0 0 20 0 {threads} "
+    + "0 {start} 3133440 417 18446744073709551615 94220977360896 94220977380777\n"
+}
+
+// What /proc/locks says of a lock on this file.
+pub fn lock_line(file: system.Stat) -> Text {
+  device = "{(file.device / 256).hex(2)}:{(file.device % 256).hex(2)}"
+  "1: FLOCK  ADVISORY  WRITE 20 {device}:{file.inode} 0 EOF\n"
+}
+
+// Returns every file below the folder, as in "a/web.pid=10", and every empty folder, as in "b/".
+pub fn texts_in(top: Path) -> List<Text> {
+  folder = io.Folder.open_to_read(top)
+  texts = folder.walk(enter: _ => true).filter_map(entry => {
+    if entry.stat.kind is not :folder {
+      return "{entry.name}={folder.read_text(entry.name).trim()}"
+    }
+
+    if folder.subfolder(entry.name).list_names().is_empty() { "{entry.name}/" } else { none }
+  })
+
+  texts.sorted()
 }

@@ -4,7 +4,7 @@ import json
 import sim
 import system
 import server/scenarios { CommandResult, main_host, run_command, write_file }
-import ./examples
+import ./examples { stat_line }
 import ./procfs
 import ./users
 
@@ -12,10 +12,9 @@ import ./users
 fn start_process(pid: Pid, program: Literal, start: Int = 0, forked_in: Pid? = none) {
   leader = forked_in else pid
   flags = if forked_in is none { 0 } else { 0x40 }
-  write_file(
-    "/proc/{pid}/stat",
-    "{pid} ({program}) S 1 {leader} {leader} 0 -1 {flags} 0 0 0 0 0 0 0 0 20 0 1 0 {start} 0 0 0 1",
-  )
+  stat =
+    stat_line(pid, program, parent: 1, group: leader, session: leader, flags: flags, start: start)
+  write_file("/proc/{pid}/stat", stat)
   write_file("/proc/{pid}/cmdline", "{program}\0")
   main_host().run_function(() => {
     link = system.any_path("/proc/{pid}/exe")
@@ -26,10 +25,8 @@ fn start_process(pid: Pid, program: Literal, start: Int = 0, forked_in: Pid? = n
 
 fn start_kernel_thread(pid: Pid) {
   set_users(pid, 0, 0)
-  write_file(
-    "/proc/{pid}/stat",
-    "{pid} (kworker) S 2 0 0 0 -1 2129984 0 0 0 0 0 0 0 0 20 0 1 0 0 0 0 0 0",
-  )
+  stat = stat_line(pid, "kworker", parent: 2, group: 0, session: 0, flags: 0x20_8040, start: 0)
+  write_file("/proc/{pid}/stat", stat)
 }
 
 fn end_process(pid: Pid) {
@@ -41,12 +38,7 @@ fn backdate(path: Path) {
   main_host().run_function(() => file_details.set_times(path, long_ago, long_ago))
 }
 
-// Returns every file in the folder, as in "web.pid=10".
-fn pid_file_texts() -> List<Text> {
-  main_host().run_function(() => {
-    io.list_names("run").map(name => "{name}={io.read_text("run/{name}").trim()}")
-  })
-}
+fn files_in(top: Path) -> List<Text> { main_host().run_function(() => examples.texts_in(top)) }
 
 // A machine with a file for each of the main verdicts.
 fn with_machine(scene: fn()) {
@@ -184,9 +176,9 @@ test "a file's name can't forge a line of the report" with scenarios {
 
 test "an audit saves its corrections as a plan, and changes no PID file" with scenarios {
   with_machine(() => {
-    before = pid_file_texts()
+    before = files_in("run")
     expect run_command("audit run services.json --tree 30 --plan plan").exit_code == 1
-    expect pid_file_texts() == before
+    expect files_in("run") == before
 
     saved = main_host().run_function(() => plan.load("plan"))
     expect saved.boot_id == "first" and saved.scope.roots == [30] and saved.scope.services.size == 6
@@ -296,7 +288,7 @@ test "an audit that can't run says why" with scenarios {
 
 test "a plan can't reach the folder by a link" with scenarios {
   with_machine(() => {
-    before = pid_file_texts()
+    before = files_in("run")
     main_host().run_function(() => {
       file_details.make_symlink("run/web.pid", "to-file")
       file_details.make_symlink("run/queue.pid", "to-missing-file")
@@ -306,7 +298,7 @@ test "a plan can't reach the folder by a link" with scenarios {
 
     link = each("to-file", "to-missing-file", "to-folder/web.pid", "hard")
     expect_refusal("audit run services.json --plan {link}", "outside the folder")
-    expect pid_file_texts() == before
+    expect files_in("run") == before
   })
 }
 
@@ -340,7 +332,7 @@ test "a repair applies the plan, and leaves the other files" with scenarios {
         """,
     }
 
-    expect pid_file_texts() == ["mail.pid=30", "old.pid=98", "queue.pid=40", "web.pid=10"]
+    expect files_in("run") == ["mail.pid=30", "old.pid=98", "queue.pid=40", "web.pid=10"]
     expect not run_command("audit run services.json").stdout.contains("Proposed")
   })
 }
@@ -489,7 +481,7 @@ test "a file that has changed is skipped, and the rest are repaired" with scenar
     outcome = run_command("repair run plan")
     expect outcome.exit_code == 1 and outcome.stdout.count("done") == 3
     expect outcome.stdout.contains("skipped: the file has changed")
-    expect pid_file_texts().has("{name}=77")
+    expect files_in("run").has("{name}=77")
   })
 }
 
@@ -498,7 +490,7 @@ test "a file counts as changed even if it has the same number again, or has gone
     write_file("run/cache.pid", "20\n")
     scenarios.remove_file("run/mail.pid")
     expect run_command("repair run plan").stdout.count("the file has changed") == 2
-    expect pid_file_texts() == ["cache.pid=20", "old.pid=98", "queue.pid=40", "web.pid=10"]
+    expect files_in("run") == ["cache.pid=20", "old.pid=98", "queue.pid=40", "web.pid=10"]
   })
 }
 
@@ -553,7 +545,7 @@ test "bytes that aren't text survive the plan, and are told apart" with scenario
 
 test "a correction is skipped if the processes have changed" with scenarios {
   with_plan(() => {
-    before = pid_file_texts()
+    before = files_in("run")
     start_process(99, "db")              // The dead number is the service's again.
     start_process(50, "cache")           // The service has started.
     start_process(30, "mail", start: 1)  // Another process has the number.
@@ -561,7 +553,7 @@ test "a correction is skipped if the processes have changed" with scenarios {
 
     outcome = run_command("repair run plan")
     expect outcome.exit_code == 1 and outcome.stdout.count("no longer proposes") == 4
-    expect pid_file_texts() == before
+    expect files_in("run") == before
   })
 }
 
@@ -584,19 +576,19 @@ test "a plan can be shortened, but can't be made to do what an audit wouldn't" w
       ../escaped  create for 40  failed: the path or the operation is invalid
 
       """
-    expect pid_file_texts() == ["cache.pid=20", "mail.pid=10", "old.pid=98", "web.pid=10"]
+    expect files_in("run") == ["cache.pid=20", "mail.pid=10", "old.pid=98", "web.pid=10"]
     expect scenarios.read_file("escaped") is none
   })
 }
 
 test "a plan for another folder or boot is refused" with scenarios {
   with_plan(() => {
-    before = pid_file_texts()
+    before = files_in("run")
     expect_refusal("repair /bin plan", "another folder")
     expect_refusal("repair run services.json", "isn't a plan")
     write_file("/proc/sys/kernel/random/boot_id", "second\n")
     expect_refusal("repair run plan", "another boot")
-    expect pid_file_texts() == before
+    expect files_in("run") == before
   })
 }
 
@@ -693,7 +685,7 @@ test "a repair clears what a killed one left aside" with scenarios {
     write_file("run/.mail.pid.pidaudit-aside", "30\n")
     write_file("run/.mail.pid.pidaudit-undo", "30\n")
     expect run_command("repair run plan").exit_code == 0
-    expect pid_file_texts() == ["mail.pid=30", "old.pid=98", "queue.pid=40", "web.pid=10"]
+    expect files_in("run") == ["mail.pid=30", "old.pid=98", "queue.pid=40", "web.pid=10"]
   })
 }
 
@@ -732,7 +724,7 @@ test "a file that's kept aside is reported, and holds up only its own correction
     // It's spent once its process has gone.
     end_process(20)
     _ = run_command("repair run plan")
-    expect pid_file_texts() == ["mail.pid=30", "old.pid=98", "queue.pid=40", "web.pid=10"]
+    expect files_in("run") == ["mail.pid=30", "old.pid=98", "queue.pid=40", "web.pid=10"]
   })
 }
 
@@ -763,7 +755,7 @@ test "a correction that fails is reported, and the rest go on" with scenarios {
     main_host().edit_disk(disk => disk.write_errors_one_in = 1)
     outcome = run_command("repair run plan")
     expect outcome.exit_code == 1 and outcome.stdout.count("failed: ") == 2
-    expect pid_file_texts() == ["mail.pid=10", "old.pid=98", "web.pid=10"]
+    expect files_in("run") == ["mail.pid=10", "old.pid=98", "web.pid=10"]
   })
 }
 
@@ -870,12 +862,12 @@ test "whichever call fails, a repair that exits with 2 has changed nothing" with
       }
 
       expect run_command("audit run one.json --plan plan").exit_code == 1
-      before = pid_file_texts()
+      before = files_in("run")
 
       main_host().edit_disk(disk => disk.failing_calls = [good_calls])
       outcome = if is_read { run_command("repair run plan") } else { run_unread("repair run plan") }
       has_failed = main_host().edit_disk(disk => replace(edit disk.failing_calls, []).is_empty())
-      expect outcome.exit_code != 2 or pid_file_texts() == before
+      expect outcome.exit_code != 2 or files_in("run") == before
       good_calls += 1
     }
 
@@ -901,15 +893,6 @@ fn with_subfolders(scene: fn()) {
   })
 }
 
-// Returns every file below the folder, as in "a/web.pid=10".
-fn tree_texts(top: Path) -> List<Text> {
-  main_host().run_function(() => {
-    folder = io.Folder.open_to_read(top)
-    files = folder.walk(enter: _ => true).filter(entry => entry.stat.kind is :file)
-    files.map(entry => "{entry.name}={folder.read_text(entry.name).trim()}").sorted()
-  })
-}
-
 test "one repair corrects files in many folders, and leaves nothing aside" with scenarios {
   with_subfolders(() => {
     expect run_command("repair sub plan") == CommandResult {
@@ -921,7 +904,7 @@ test "one repair corrects files in many folders, and leaves nothing aside" with 
         """,
     }
 
-    expect tree_texts("sub").filter(text => not text.contains("keep"))
+    expect files_in("sub").filter(text => not text.contains("keep"))
       == ["creation/v1/queue.pid=40", "rewrite/v1/mail.pid=30"]
     expect run_command("audit sub sub.json").exit_code == 0
   })
@@ -930,14 +913,14 @@ test "one repair corrects files in many folders, and leaves nothing aside" with 
 test "nothing is changed in a folder that can't be listed, nor by a plan that's a file there"
     with scenarios {
   with_subfolders(() => {
-    before = tree_texts("sub")
+    before = files_in("sub")
     main_host().run_function(() => file_details.make_hard_link("sub/removal/v1/db.pid", "hard"))
     for kind in Kind.all { set_mode("sub/{kind.name}/v1", 0o300) }
     expect_refusal("audit sub sub.json --plan hard", "outside the folder")
     expect run_command("repair sub plan").stdout.count("failed: access is denied") == 3
 
     for kind in Kind.all { set_mode("sub/{kind.name}/v1", 0o755) }
-    expect tree_texts("sub") == before
+    expect files_in("sub") == before
   })
 }
 
@@ -1018,8 +1001,8 @@ test "a file is rewritten only for its own user's copy of the program" with scen
     if not is_running { end_process(10) }
     expect run_command("audit two two.json --plan plan").exit_code == 1
     expect run_command("repair two plan").exit_code == 0
-    expect tree_texts("two").join(" ")
-      == if is_running { "a/web.pid=10 b/web.pid=11" } else { "b/web.pid=11" }
+    expect files_in("two").join(" ")
+      == if is_running { "a/web.pid=10 b/web.pid=11" } else { "a/ b/web.pid=11" }
     expect run_command("audit two two.json").exit_code == 0
   })
 }
@@ -1060,7 +1043,7 @@ test "whichever call fails, a new file is its user's or isn't there" with scenar
 
       made = main_host().run_function(() => file_details.metadata("two/a/web.pid", false))
       expect if made is some(file) { (file.user, file.group) == (7, 70) } else { has_failed }
-      expect outcome.exit_code != 0 or tree_texts("two") == ["a/web.pid=10", "b/web.pid=11"]
+      expect outcome.exit_code != 0 or files_in("two") == ["a/web.pid=10", "b/web.pid=11"]
       good_changes += 1
     }
 
@@ -1088,7 +1071,7 @@ test "a user's service that writes its file as it's being created keeps it" with
       plan_anns_file()
       _ = interrupt("repair two plan", operation, () => write_file("two/a/web.pid", "77\n"))
         else break
-      expect tree_texts("two") == ["a/web.pid=77", "b/web.pid=11"]
+      expect files_in("two") == ["a/web.pid=77", "b/web.pid=11"]
       operation += 1
     }
 
@@ -1393,7 +1376,7 @@ test "a leftover stays if its removal is deleted from the plan, or it came later
     edit_plan(saved => saved.corrections.retain(one => one.file != "old.pid"))
     write_file("all/new.pid", "99\n")
     expect run_command("repair all plan") == CommandResult { stdout: "web.pid  remove  done\n" }
-    expect tree_texts("all") == ["new.pid=99", "old.pid=4194304"]
+    expect files_in("all") == ["new.pid=99", "old.pid=4194304"]
   })
 }
 
@@ -1417,7 +1400,7 @@ test "a plan from before the option applies, and can't be made to remove a lefto
       old.pid  remove  skipped: an audit no longer proposes this
 
       """
-    expect tree_texts("all") == ["old.pid=4194304"]
+    expect files_in("all") == ["old.pid=4194304"]
   })
 }
 
@@ -1433,7 +1416,7 @@ test "a plan can't be made to rewrite or create an unlisted file" with scenarios
     })
 
     expect run_command("repair all plan").stdout.count("no longer proposes") == 2
-    expect tree_texts("all") == ["old.pid=4194304", "web.pid=4194304"]
+    expect files_in("all") == ["old.pid=4194304", "web.pid=4194304"]
   })
 }
 
@@ -1473,7 +1456,7 @@ test "an unlisted service that writes its file during a repair keeps it" with sc
       plan_leftover()
       _ = interrupt("repair all plan", operation, () => write_file("all/a/job.pid", "20\n"))
         else break
-      expect tree_texts("all") == ["a/job.pid=20"]
+      expect files_in("all") == ["a/job.pid=20"]
       operation += 1
     }
 
@@ -1506,7 +1489,7 @@ test "a recycled leftover is removed, but not a file that names a service after 
     }
 
     expect run_command("repair all plan") == CommandResult { stdout: "job.pid  remove  done\n" }
-    expect tree_texts("all") == ["backup.pid=20", "queued.pid=40", "smtp.pid=30"]
+    expect files_in("all") == ["backup.pid=20", "queued.pid=40", "smtp.pid=30"]
   })
 }
 
@@ -1574,7 +1557,7 @@ test "an older plan's removal of a running unlisted service's file is skipped" w
       stdout: "httpd.pid  remove  skipped: an audit no longer proposes this\n",
     }
 
-    expect tree_texts("all") == ["httpd.pid=10"]
+    expect files_in("all") == ["httpd.pid=10"]
   })
 }
 
@@ -1584,7 +1567,7 @@ test "an older plan's killed repair leaves such a file aside, and the next one k
     plan_recycled_leftover(10)
     main_host().run_function(() => io.rename("all/httpd.pid", "all/.httpd.pid.pidaudit-aside"))
     outcome = run_command("repair all plan")
-    expect tree_texts("all") == [".httpd.pid.pidaudit-aside=10"]
+    expect files_in("all") == [".httpd.pid.pidaudit-aside=10"]
     expect outcome.exit_code == 1 and outcome.stdout.ends_with(":\n.httpd.pid.pidaudit-aside\n")
   })
 }
@@ -1596,7 +1579,7 @@ test "a leftover that a killed repair left aside is deleted if its number is the
     plan_recycled_leftover(5)
     main_host().run_function(() => io.rename("all/httpd.pid", "all/.httpd.pid.pidaudit-aside"))
     _ = run_command("repair all plan")
-    expect tree_texts("all").is_empty()
+    expect files_in("all").is_empty()
   })
 }
 

@@ -1,20 +1,15 @@
 import file_details
 import system { FakeDisk }
 import unix { FakeProcess }
+import ./examples { stat_line }
 
 with Fs, Disk, FileInfo, FileControl = FakeDisk.new(), unix.Process = FakeProcess.new()
-
-// This came from a real kernel, and is cut after the last field that's read.
-fn stat_line(name: Str = "cat", state: Str = "S", flags: Int = 4194304, threads: Int = 1) -> Text {
-  "2166 ({name}) {state} 2161 2160 1528 0 -1 {flags} 104 0 0 0 0 0 0 0 20 0 {threads} 0 7284 "
-    + "3133440 417 18446744073709551615 94220977360896 94220977380777\n"
-}
 
 fn put(path: Str, text: Str) { Fs.files[path] = copy text.bytes }
 
 test "a name can't be used to forge the other fields" {
   name = each("cat", "a) Z 1 (b", "two words", "", ")\n(")
-  expect parse_stat(2166, stat_line(name)) == Stat {
+  expect parse_stat(2166, stat_line(name: name)) == Stat {
     process: Process { pid: 2166, parent: 2161, group: 2160, session: 1528, start: 7284, name },
     has_exited: false,
     code_address: 94220977360896,

@@ -2,7 +2,7 @@
 import file_details
 import system { FakeDisk, OpenFile }
 import unix { FakeProcess, FileControl }
-import ./examples
+import ./examples { texts_in }
 import ./proposals { Target }
 
 with Fs, Disk, FileInfo, FileControl = FakeDisk.new(), unix.Process = FakeProcess.new()
@@ -10,18 +10,10 @@ with Fs, Disk, FileInfo, FileControl = FakeDisk.new(), unix.Process = FakeProces
 fn put(path: Str, text: Str) { Fs.files[path] = copy text.bytes }
 
 fn put_process(pid: Int, start: Int, state: Str = "S") {
-  put(
-    "/proc/{pid}/stat",
-    "{pid} (web) {state} 1 1 1 0 -1 0 0 0 0 0 0 0 0 0 20 0 1 0 {start} 0 0 0 1",
-  )
+  put("/proc/{pid}/stat", examples.stat_line(pid, "web", state, start: start))
 }
 
 fn run_folder() -> io.Folder { io.Folder.open_or_create("run") }
-
-// Returns every file in the folder, as in "web.pid=10".
-fn texts() -> List<Text> {
-  io.list_names("run").map(name => "{name}={io.read_text("run/{name}").trim()}")
-}
 
 fn correction_to(target: Target?) -> Correction {
   Correction {
@@ -50,7 +42,7 @@ type Fate = running | gone | zombie | replaced
 test "a file is written only if its process is still running" {
   if each(true, false) { put("run/web.pid", "99") }
   correction = correction_to(Target { pid: 10, start: 5 })
-  before = texts()
+  before = texts_in("run")
 
   fate = each(Fate.all)
   match fate {
@@ -62,23 +54,27 @@ test "a file is written only if its process is still running" {
 
   outcome = carry_out(correction)
   if fate is :running {
-    expect outcome == :applied and texts() == ["web.pid=10"]
+    expect outcome == :applied and texts_in("run") == ["web.pid=10"]
   } else {
-    expect outcome == :outdated and texts() == before
+    expect outcome == :outdated and texts_in("run") == before
   }
 }
 
 test "a file is written only if its process is still its user's" {
   if each(true, false) { put("run/web.pid", "99") }
   correction = correction_to(Target { pid: 10, start: 5 })
-  before = texts()
+  before = texts_in("run")
 
   put_process(10, start: 5)
   ids = each("0 0", "7 7", "0 7", "7 0", "")
   if ids != "" { put("/proc/10/status", "Uid: {ids} 0 0\n") }
 
   outcome = apply(run_folder(), correction, Set.of([correction]), user: 0)
-  expect if ids == "0 0" { outcome == :applied } else { outcome == :outdated and texts() == before }
+  expect if ids == "0 0" {
+    outcome == :applied
+  } else {
+    outcome == :outdated and texts_in("run") == before
+  }
 }
 
 test "a file that's open for writing is skipped, though nothing is written yet" {
@@ -89,7 +85,7 @@ test "a file that's open for writing is skipped, though nothing is written yet" 
   writer = io.open_to_write("run/web.pid")
   expect carry_out(correction) == :changed
   writer.write_at(0, "77")
-  expect texts() == ["web.pid=77"]
+  expect texts_in("run") == ["web.pid=77"]
 }
 
 test "a rewritten file keeps its mode, and keeps its owner if root repairs it" {
@@ -262,7 +258,7 @@ test "however often a service writes its file during a repair, its last write is
   var service = BusyService { how: each(Writing.all), writes_at }
   outcome = with FileControl = edit service { carry_out(correction) }
   expect outcome == :changed and service.moment <= 6
-  expect service.last_written is some(number) and texts() == ["web.pid={number}"]
+  expect service.last_written is some(number) and texts_in("run") == ["web.pid={number}"]
 }
 
 test "whenever a service locks its file during a repair, that file is kept" {
@@ -304,8 +300,8 @@ test "whichever call fails, a busy service's last write is in its place or where
   Fs.failing_calls = []
 
   number = service.last_written else "99"
-  expect texts().has("web.pid={number}")
-    or (outcome is :stranded(place, _) and texts().has("{place}={number}"))
+  expect texts_in("run").has("web.pid={number}")
+    or (outcome is :stranded(place, _) and texts_in("run").has("{place}={number}"))
 }
 
 test "whichever call fails in a rewrite, a kill at any moment would leave a file" {
@@ -324,5 +320,5 @@ test "whichever call fails in a rewrite, a kill at any moment would leave a file
 
   Fs.failing_calls = []
   expect not service.saw_no_file
-  expect texts().has(if outcome is :applied { "web.pid=10" } else { "web.pid=99" })
+  expect texts_in("run").has(if outcome is :applied { "web.pid=10" } else { "web.pid=99" })
 }
