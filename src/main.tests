@@ -187,12 +187,67 @@ test "an audit saves its corrections as a plan, and changes no PID file" with sc
   })
 }
 
-// Runs the command, and does `act` just before its file operation of this number, counting from 1.
-// Returns none if it has fewer operations.
-fn interrupt(command: Str, operation: Int, act: concurrent fn()) -> CommandResult? {
-  (outcome, acted) =
-    sim.pause_at_file_operation(operation, 1m, () => run_command(command), _ => act())
-  if acted is none { none } else { outcome }
+// One run of a command, with what `prepare` and `act` returned.
+data Interrupted<P, A> { prepared: P, acted: A, outcome: CommandResult }
+
+// Runs the command once for each of its file operations, and does `act` just before that one.
+// `prepare` comes before each run, and `check` after it.
+fn interrupt_each_step<P, A>(
+  command: Str,
+  prepare: fn() -> P,
+  act: concurrent fn() -> A,
+  check: fn(Interrupted<P, A>),
+) {
+  var operation = 1
+  loop {
+    prepared = prepare()
+    (outcome, some(acted)) =
+      sim.pause_at_file_operation(operation, 1m, () => run_command(command), _ => act()) else break
+    check(Interrupted { prepared, acted, outcome })
+    operation += 1
+  }
+
+  expect operation > 20  // So the pauses did happen.
+}
+
+// Which file calls may fail. Every command that's tried makes more than `fewest` of them.
+table Calls | fewest: Int {
+  any_kind  | 20
+  changes   | 3
+}
+
+// Has one call fail, after this many good ones, or none at all. Returns whether the failure that
+// was set before has happened.
+fn set_failure(calls: Calls, good_calls: Int?) -> Bool {
+  failing: List<Int> = if good_calls is some(count) { [count] } else { [] }
+  main_host().edit_disk(disk => match calls {
+    :any_kind => replace(edit disk.failing_calls, failing).is_empty()
+    :changes => replace(edit disk.failing_changes, failing).is_empty()
+  })
+}
+
+// One run of a command, with what `prepare` returned.
+data Faulted<P> { prepared: P, has_failed: Bool, outcome: CommandResult }
+
+// Does `command` once for each of its calls, with that one failing, and then once with no failure.
+// `prepare` comes before each run, and `check` after it.
+fn fail_each_call<P>(
+  calls: Calls,
+  prepare: fn() -> P,
+  command: fn() -> CommandResult,
+  check: fn(Faulted<P>),
+) {
+  var good_calls = 0, has_failed = true
+  while has_failed {
+    prepared = prepare()
+    _ = set_failure(calls, good_calls)
+    outcome = command()
+    has_failed = set_failure(calls, none)
+    check(Faulted { prepared, has_failed, outcome })
+    good_calls += 1
+  }
+
+  expect good_calls > calls.fewest  // So the failures did happen.
 }
 
 test "a service that starts during an audit isn't taken for stale" with scenarios {
@@ -200,16 +255,21 @@ test "a service that starts during an audit isn't taken for stale" with scenario
     write_file("one/keep", "")
     write_file("one.json", `[{"file": "cron.pid", "program": "/bin/cron"}]`)
 
-    var verdicts = List<Text>(), operation = 1
-    while interrupt("audit one one.json", operation, () => {
-      start_process(50, "cron")
-      write_file("one/cron.pid", "50\n")
-    }) is some(outcome) {
-      verdicts.push(outcome.stdout.words().get(1) else panic("there's no verdict"))
-      end_process(50)
-      scenarios.remove_file("one/cron.pid")
-      operation += 1
-    }
+    var verdicts = List<Text>()
+    interrupt_each_step(
+      "audit one one.json",
+      prepare: () => {
+        end_process(50)
+        scenarios.remove_file("one/cron.pid")
+      },
+      act: () => {
+        start_process(50, "cron")
+        write_file("one/cron.pid", "50\n")
+      },
+      check: trial => {
+        verdicts.push(trial.outcome.stdout.words().get(1) else panic("there's no verdict"))
+      },
+    )
 
     // It starts before its file is read, before the processes are listed, or after both.
     verdicts.dedup()
@@ -223,18 +283,14 @@ test "a number that changes hands during an audit isn't taken for live" with sce
     write_file("one.json", `[{"file": "cron.pid", "program": "/bin/cron"}]`)
 
     // The first has the right time and the second the right program, but neither has both.
-    var operation = 1
-    loop {
-      start_process(50, "sh")
-      outcome = interrupt("audit one one.json", operation, () => {
-        start_process(50, "cron", start: 1 << 40)
-      }) else break
-
-      expect outcome.exit_code == 1 and not outcome.stdout.contains("live")
-      operation += 1
-    }
-
-    expect operation > 20  // So the pauses did happen.
+    interrupt_each_step(
+      "audit one one.json",
+      prepare: () => start_process(50, "sh"),
+      act: () => start_process(50, "cron", start: 1 << 40),
+      check: trial => {
+        expect trial.outcome.exit_code == 1 and not trial.outcome.stdout.contains("live")
+      },
+    )
   })
 }
 
@@ -244,15 +300,12 @@ test "whichever call fails in an audit, a running service's file gets no correct
     write_file("one/web.pid", "10\n")
     write_file("one.json", `[{"file": "web.pid", "program": "/bin/web"}]`)
 
-    var good_calls = 0, has_failed = true
-    while has_failed {
-      main_host().edit_disk(disk => disk.failing_calls = [good_calls])
-      expect not run_command("audit one one.json").stdout.contains("Proposed")
-      main_host().edit_disk(disk => has_failed = disk.failing_calls.is_empty())
-      good_calls += 1
-    }
-
-    expect good_calls > 20  // So the failures did happen.
+    fail_each_call(
+      :any_kind,
+      prepare: () => {},
+      command: () => run_command("audit one one.json"),
+      check: trial => { expect not trial.outcome.stdout.contains("Proposed") },
+    )
   })
 }
 
@@ -638,45 +691,27 @@ test "a kill or a failing disk leaves the old file or the new one" with scenario
 test "a service that writes its file during a repair keeps it" with scenarios {
   with_machine(() => {
     kind = each(Kind.all)
-    var operation = 1
-    loop {
-      plan_one(kind)
-      (_, written) = sim.pause_at_file_operation(
-        operation,
-        1m,
-        () => run_command("repair one plan"),
-        _ => write_file("one/{kind.file}", "77\n"),
-      )
-
-      if written is none { break }
-      expect scenarios.read_file("one/{kind.file}") == "77\n"
-      operation += 1
-    }
-
-    expect operation > 20  // So the pauses did happen.
+    interrupt_each_step(
+      "repair one plan",
+      prepare: () => plan_one(kind),
+      act: () => write_file("one/{kind.file}", "77\n"),
+      check: _ => { expect scenarios.read_file("one/{kind.file}") == "77\n" },
+    )
   })
 }
 
 test "a service that opens its file during a repair, and writes later, keeps it" with scenarios {
   with_machine(() => {
     kind = each(Kind.all)
-    var operation = 1
-    loop {
-      plan_one(kind)
-      (_, opened) = sim.pause_at_file_operation(
-        operation,
-        1m,
-        () => run_command("repair one plan"),
-        _ => main_host().run_function(() => io.open_to_write("one/{kind.file}")),
-      )
-
-      file = take opened else break
-      main_host().run_function(() => file.write_at(0, "77\n"))
-      expect scenarios.read_file("one/{kind.file}") == "77\n"
-      operation += 1
-    }
-
-    expect operation > 20  // So the pauses did happen.
+    interrupt_each_step(
+      "repair one plan",
+      prepare: () => plan_one(kind),
+      act: () => main_host().run_function(() => io.open_to_write("one/{kind.file}")),
+      check: trial => {
+        main_host().run_function(() => trial.acted.write_at(0, "77\n"))
+        expect scenarios.read_file("one/{kind.file}") == "77\n"
+      },
+    )
   })
 }
 
@@ -763,24 +798,24 @@ test "a file that's written during a repair isn't deleted if the disk then fails
   with_machine(() => {
     kind = each(Kind.removal, Kind.rewrite)
     good_changes = each(0..4)
-    var operation = 1
-    loop {
-      main_host().edit_disk(disk => disk.failing_changes = [])
-      main_host().run_function(() => io.remove_tree("one"))
-      plan_one(kind)
-      outcome = interrupt("repair one plan", operation, () => {
+    interrupt_each_step(
+      "repair one plan",
+      prepare: () => {
+        _ = set_failure(:changes, none)
+        main_host().run_function(() => io.remove_tree("one"))
+        plan_one(kind)
+      },
+      act: () => {
         write_file("one/{kind.file}", "77\n")
-        main_host().edit_disk(disk => disk.failing_changes = [good_changes])
-      }) else break
-
-      // It's in its place, or else where the report says.
-      aside = ".{kind.file}.pidaudit-aside"
-      place = if outcome.stdout.contains(aside) { aside } else { Text(kind.file) }
-      expect scenarios.read_file("one/{place}") == "77\n"
-      operation += 1
-    }
-
-    expect operation > 20  // So the pauses did happen.
+        _ = set_failure(:changes, good_changes)
+      },
+      check: trial => {
+        // It's in its place, or else where the report says.
+        aside = ".{kind.file}.pidaudit-aside"
+        place = if trial.outcome.stdout.contains(aside) { aside } else { Text(kind.file) }
+        expect scenarios.read_file("one/{place}") == "77\n"
+      },
+    )
   })
 }
 
@@ -850,28 +885,30 @@ test "a repair whose report is lost exits with 1 if it changed a file, and else 
 test "whichever call fails, a repair that exits with 2 has changed nothing" with scenarios {
   with_machine(() => {
     is_read = each(true, false)
-    has_leftovers = each(true, false)
+    has_files_aside = each(true, false)
     write_file("one.json", `[{"file": "db.pid", "program": "/bin/db"}]`)
 
-    var good_calls = 0, has_failed = true
-    while has_failed {
-      main_host().run_function(() => io.remove_tree("run"))
-      write_file("run/db.pid", "99\n")
-      for name in ["a", "b"] {
-        if has_leftovers { write_file("run/.{name}.pidaudit-aside", "") }
-      }
+    fail_each_call(
+      :any_kind,
+      prepare: () => {
+        main_host().run_function(() => io.remove_tree("run"))
+        write_file("run/db.pid", "99\n")
+        for name in ["a", "b"] {
+          if has_files_aside { write_file("run/.{name}.pidaudit-aside", "") }
+        }
 
-      expect run_command("audit run one.json --plan plan").exit_code == 1
-      before = files_in("run")
-
-      main_host().edit_disk(disk => disk.failing_calls = [good_calls])
-      outcome = if is_read { run_command("repair run plan") } else { run_unread("repair run plan") }
-      has_failed = main_host().edit_disk(disk => replace(edit disk.failing_calls, []).is_empty())
-      expect outcome.exit_code != 2 or files_in("run") == before
-      good_calls += 1
-    }
-
-    expect good_calls > 20  // So the failures did happen.
+        expect run_command("audit run one.json --plan plan").exit_code == 1
+        files_in("run")
+      },
+      command: () => if is_read {
+        run_command("repair run plan")
+      } else {
+        run_unread("repair run plan")
+      },
+      check: trial => {
+        expect trial.outcome.exit_code != 2 or files_in("run") == trial.prepared
+      },
+    )
   })
 }
 
@@ -1034,20 +1071,21 @@ fn plan_anns_file() {
 
 test "whichever call fails, a new file is its user's or isn't there" with scenarios {
   with_users(() => {
-    var good_changes = 0, has_failed = true
-    while has_failed {
-      plan_anns_file()
-      main_host().edit_disk(disk => disk.failing_changes = [good_changes])
-      outcome = run_command("repair two plan")
-      has_failed = main_host().edit_disk(disk => replace(edit disk.failing_changes, []).is_empty())
+    fail_each_call(
+      :changes,
+      prepare: plan_anns_file,
+      command: () => run_command("repair two plan"),
+      check: trial => {
+        made = main_host().run_function(() => file_details.metadata("two/a/web.pid", false))
+        expect if made is some(file) {
+          (file.user, file.group) == (7, 70)
+        } else {
+          trial.has_failed
+        }
 
-      made = main_host().run_function(() => file_details.metadata("two/a/web.pid", false))
-      expect if made is some(file) { (file.user, file.group) == (7, 70) } else { has_failed }
-      expect outcome.exit_code != 0 or files_in("two") == ["a/web.pid=10", "b/web.pid=11"]
-      good_changes += 1
-    }
-
-    expect good_changes > 3  // So the failures did happen.
+        expect trial.outcome.exit_code != 0 or files_in("two") == ["a/web.pid=10", "b/web.pid=11"]
+      },
+    )
   })
 }
 
@@ -1066,16 +1104,12 @@ test "a kill leaves a user's new file whole, or for the next repair to make" wit
 
 test "a user's service that writes its file as it's being created keeps it" with scenarios {
   with_users(() => {
-    var operation = 1
-    loop {
-      plan_anns_file()
-      _ = interrupt("repair two plan", operation, () => write_file("two/a/web.pid", "77\n"))
-        else break
-      expect files_in("two") == ["a/web.pid=77", "b/web.pid=11"]
-      operation += 1
-    }
-
-    expect operation > 20  // So the pauses did happen.
+    interrupt_each_step(
+      "repair two plan",
+      prepare: plan_anns_file,
+      act: () => write_file("two/a/web.pid", "77\n"),
+      check: _ => { expect files_in("two") == ["a/web.pid=77", "b/web.pid=11"] },
+    )
   })
 }
 
@@ -1084,6 +1118,24 @@ fn fingerprints(path: Path) -> List<(Text, pid_files.PidFile)> {
   main_host().run_function(() => {
     folder = io.Folder.open_to_read(path)
     folder.list_names().map(name => (name, pid_files.read_one(folder, name)))
+  })
+}
+
+// Makes one/a afresh, with the file that needs this kind of correction, and a decoy just like it.
+fn make_decoy(decoy: Path, kind: Kind) {
+  main_host().run_function(() => {
+    for path in [decoy, "one"] { io.remove_tree(path) }
+    for path in [decoy, "one/a"] {
+      io.make_folders(path)
+      file_details.chown(path, 7, 7)
+      io.save("{path}/.x.pidaudit-aside", "")
+    }
+
+    // It's the very file that the plan gives up.
+    if kind.before is some(text) {
+      io.save("one/a/{kind.file}", text)
+      file_details.make_hard_link("one/a/{kind.file}", "{decoy}/{kind.file}")
+    }
   })
 }
 
@@ -1098,35 +1150,19 @@ test "a subfolder that's swapped for a link during a repair leads it nowhere" wi
 
     // The link leads out of the folder, or to another part of it.
     decoy: Path = if each(true, false) { "decoy" } else { "one/deep/decoy" }
-    var operation = 1
-    loop {
-      main_host().run_function(() => {
-        for path in [decoy, "one"] { io.remove_tree(path) }
-        for path in [decoy, "one/a"] {
-          io.make_folders(path)
-          file_details.chown(path, 7, 7)
-          io.save("{path}/.x.pidaudit-aside", "")
-        }
-
-        // It's the very file that the plan gives up.
-        if kind.before is some(text) {
-          io.save("one/a/{kind.file}", text)
-          file_details.make_hard_link("one/a/{kind.file}", "{decoy}/{kind.file}")
-        }
-      })
-
-      expect run_command("audit one one.json --plan plan").stdout.contains("Proposed")
-      before = fingerprints(decoy)
-      _ = interrupt("repair one plan", operation, () => main_host().run_function(() => {
+    interrupt_each_step(
+      "repair one plan",
+      prepare: () => {
+        make_decoy(decoy, kind)
+        expect run_command("audit one one.json --plan plan").stdout.contains("Proposed")
+        fingerprints(decoy)
+      },
+      act: () => main_host().run_function(() => {
         io.rename("one/a", "one/moved")
         file_details.make_symlink(system.any_path(io.real_path(decoy)), "one/a")
-      })) else break
-
-      expect fingerprints(decoy) == before
-      operation += 1
-    }
-
-    expect operation > 20  // So the pauses did happen.
+      }),
+      check: trial => { expect fingerprints(decoy) == trial.prepared },
+    )
   })
 }
 
@@ -1451,16 +1487,12 @@ fn plan_leftover() {
 
 test "an unlisted service that writes its file during a repair keeps it" with scenarios {
   with_machine(() => {
-    var operation = 1
-    loop {
-      plan_leftover()
-      _ = interrupt("repair all plan", operation, () => write_file("all/a/job.pid", "20\n"))
-        else break
-      expect files_in("all") == ["a/job.pid=20"]
-      operation += 1
-    }
-
-    expect operation > 20  // So the pauses did happen.
+    interrupt_each_step(
+      "repair all plan",
+      prepare: plan_leftover,
+      act: () => write_file("all/a/job.pid", "20\n"),
+      check: _ => { expect files_in("all") == ["a/job.pid=20"] },
+    )
   })
 }
 
