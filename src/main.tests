@@ -16,11 +16,7 @@ fn start_process(pid: Pid, program: Literal, start: Int = 0, forked_in: Pid? = n
     stat_line(pid, program, parent: 1, group: leader, session: leader, flags: flags, start: start)
   write_file("/proc/{pid}/stat", stat)
   write_file("/proc/{pid}/cmdline", "{program}\0")
-  main_host().run_function(() => {
-    link = system.any_path("/proc/{pid}/exe")
-    io.remove(link)
-    file_details.make_symlink(system.any_path("/bin/{program}"), link)
-  })
+  link_to("/bin/{program}", "/proc/{pid}/exe")
 }
 
 fn start_kernel_thread(pid: Pid) {
@@ -33,10 +29,11 @@ fn end_process(pid: Pid) {
   main_host().run_function(() => io.remove_tree("/proc/{pid}"))
 }
 
-fn backdate(path: Path) {
-  long_ago = system.FileTime.from_seconds(1000)
-  main_host().run_function(() => file_details.set_times(path, long_ago, long_ago))
+fn set_time(path: Path, time: system.FileTime) {
+  main_host().run_function(() => file_details.set_times(path, time, time))
 }
+
+fn backdate(path: Path) { set_time(path, system.FileTime.from_seconds(1000)) }
 
 fn files_in(top: Path) -> List<Text> { main_host().run_function(() => examples.texts_in(top)) }
 
@@ -312,8 +309,7 @@ test "whichever call fails in an audit, a running service's file gets no correct
 test "a file may be dated at either end of time" with scenarios {
   with_machine(() => {
     seconds = each(Int.min_value(), Int.max_value())
-    time = system.FileTime.from_seconds(seconds)
-    main_host().run_function(() => file_details.set_times("run/web.pid", time, time))
+    set_time("run/web.pid", system.FileTime.from_seconds(seconds))
     expect run_command("audit run services.json").stdout
       .starts_with(if seconds < 0 { "web.pid    ambiguous" } else { "web.pid    live" })
   })
@@ -342,12 +338,10 @@ test "an audit that can't run says why" with scenarios {
 test "a plan can't reach the folder by a link" with scenarios {
   with_machine(() => {
     before = files_in("run")
-    main_host().run_function(() => {
-      file_details.make_symlink("run/web.pid", "to-file")
-      file_details.make_symlink("run/queue.pid", "to-missing-file")
-      file_details.make_symlink("run", "to-folder")
-      file_details.make_hard_link("run/old.pid", "hard")
-    })
+    link_to("run/web.pid", "to-file")
+    link_to("run/queue.pid", "to-missing-file")
+    link_to("run", "to-folder")
+    main_host().run_function(() => file_details.make_hard_link("run/old.pid", "hard"))
 
     link = each("to-file", "to-missing-file", "to-folder/web.pid", "hard")
     expect_refusal("audit run services.json --plan {link}", "outside the folder")
@@ -612,15 +606,13 @@ test "a correction is skipped if the processes have changed" with scenarios {
 
 test "a plan can be shortened, but can't be made to do what an audit wouldn't" with scenarios {
   with_plan(() => {
-    main_host().run_function(() => {
-      var edited = plan.load("plan")
+    edit_plan(saved => {
       live = pid_files.read_one(io.Folder.open_to_read("run"), "web.pid").fingerprint()
-      edited.corrections = [
-        edited.corrections[0],
+      saved.corrections = [
+        saved.corrections[0],
         proposals.Correction { file: "web.pid", was: live, target: none },
-        proposals.Correction { ..edited.corrections[3], file: "../escaped" },
+        proposals.Correction { ..saved.corrections[3], file: "../escaped" },
       ]
-      plan.save("plan", edited)
     })
 
     expect run_command("repair run plan").stdout == """
@@ -1166,7 +1158,6 @@ test "a subfolder that's swapped for a link during a repair leads it nowhere" wi
   })
 }
 
-// These are the cases that came with the ticket for subfolders and users.
 test "one audit and one repair cover the services' own folders" with scenarios {
   with_machine(() => {
     write_file("/etc/passwd", "root:x:0:0:root:/root:/bin/sh\n")
@@ -1267,7 +1258,7 @@ test "a file aside holds up only the correction in its own folder" with scenario
   })
 }
 
-// These three are the cases that came with the ticket for leftovers.
+// The folder "all" has two stale files, of which only web.pid is listed.
 fn with_leftovers(scene: fn()) {
   with_machine(() => {
     start_process(1, "sh")
@@ -1706,12 +1697,9 @@ test "a stranger that started just after the file isn't said to have been runnin
   with_machine(() => {
     write_file("one.json", `[{"file": "cron.pid", "program": "/bin/cron"}]`)
     write_file("one/cron.pid", "20\n")
-    main_host().run_function(() => {
-      snapshot = procfs.read_snapshot([])
-      stranger = snapshot.running.get(20) else panic("the machine has a shell")
-      written = system.FileTime.of(snapshot.start_time(stranger) - 45s)
-      file_details.set_times("one/cron.pid", written, written)
-    })
+    snapshot = main_host().run_function(() => procfs.read_snapshot([]))
+    stranger = snapshot.running.get(20) else panic("the machine has a shell")
+    set_time("one/cron.pid", system.FileTime.of(snapshot.start_time(stranger) - 45s))
 
     expect run_command("audit one one.json") == CommandResult {
       exit_code: 1,
