@@ -1,63 +1,21 @@
 // These run the real main on a simulated machine, whose /proc the test fills in.
-import file_details
 import json
-import sim
 import system
 import server/scenarios { CommandResult, main_host, run_command, write_file }
-import ./examples { stat_line }
 import ./procfs
 import ./users
-
-// `start` is in ticks since the boot. `forked_in` makes it a fork in that leader's session.
-fn start_process(pid: Pid, program: Literal, start: Int = 0, forked_in: Pid? = none) {
-  leader = forked_in else pid
-  flags = if forked_in is none { 0 } else { 0x40 }
-  stat =
-    stat_line(pid, program, parent: 1, group: leader, session: leader, flags: flags, start: start)
-  write_file("/proc/{pid}/stat", stat)
-  write_file("/proc/{pid}/cmdline", "{program}\0")
-  link_to("/bin/{program}", "/proc/{pid}/exe")
+import ./scenes/faults { fail_each_call, interrupt_each_step, set_failure }
+import ./scenes/machine {
+  backdate, edit_plan, end_process, expect_refusal, files_in, link_to, lock, set_mode, set_time,
+  set_users, start_kernel_thread, start_process,
+}
+import ./scenes/setups {
+  Kind, plan_anns_file, plan_leftover, plan_one, unlisted_audit, with_machine, with_plan,
+  with_stale_file, with_users,
 }
 
-fn start_kernel_thread(pid: Pid) {
-  set_users(pid, 0, 0)
-  stat = stat_line(pid, "kworker", parent: 2, group: 0, session: 0, flags: 0x20_8040, start: 0)
-  write_file("/proc/{pid}/stat", stat)
-}
-
-fn end_process(pid: Pid) {
-  main_host().run_function(() => io.remove_tree("/proc/{pid}"))
-}
-
-fn set_time(path: Path, time: system.FileTime) {
-  main_host().run_function(() => file_details.set_times(path, time, time))
-}
-
-fn backdate(path: Path) { set_time(path, system.FileTime.from_seconds(1000)) }
-
-fn files_in(top: Path) -> List<Text> { main_host().run_function(() => examples.texts_in(top)) }
-
-// A machine with a file for each of the main verdicts.
-fn with_machine(scene: fn()) {
-  scenarios.run(main, autostart: false, () => {
-    write_file("/proc/sys/kernel/random/boot_id", "first\n")
-    names: List<Text> = ["web", "db", "cache", "mail", "queue", "cron"]
-    for name in names + ["sh"] { write_file("/bin/{name}", "ELF") }
-    listings = names.map(name => services.Listing { file: "{name}.pid", program: "/bin/{name}" })
-    write_file("services.json", json.encode(listings))
-
-    start_process(10, "web")
-    start_process(20, "sh")
-    start_process(30, "mail")
-    start_process(40, "queue")
-    for (name, pid) in [("web", 10), ("db", 99), ("cache", 20), ("mail", 10), ("old", 98)] {
-      write_file("run/{name}.pid", "{pid}\n")
-    }
-
-    backdate("run/cache.pid")
-    scene()
-  })
-}
+// Runs the scene on an empty machine, whose commands are this program's.
+pub fn with_main(scene: fn()) { scenarios.run(main, autostart: false, scene) }
 
 test "an audit gives each file a verdict, and proposes corrections" with scenarios {
   with_machine(() => {
@@ -109,10 +67,6 @@ test "an unlisted file in a subfolder gets a verdict, and keeps its process from
         """,
     }
   })
-}
-
-fn set_mode(path: Path, mode: Int) {
-  main_host().run_function(() => file_details.chmod(path, mode))
 }
 
 test "a subfolder that can't be searched is named, and doesn't change the exit code"
@@ -184,69 +138,6 @@ test "an audit saves its corrections as a plan, and changes no PID file" with sc
   })
 }
 
-// One run of a command, with what `prepare` and `act` returned.
-data Interrupted<P, A> { prepared: P, acted: A, outcome: CommandResult }
-
-// Runs the command once for each of its file operations, and does `act` just before that one.
-// `prepare` comes before each run, and `check` after it.
-fn interrupt_each_step<P, A>(
-  command: Str,
-  prepare: fn() -> P,
-  act: concurrent fn() -> A,
-  check: fn(Interrupted<P, A>),
-) {
-  var operation = 1
-  loop {
-    prepared = prepare()
-    (outcome, some(acted)) =
-      sim.pause_at_file_operation(operation, 1m, () => run_command(command), _ => act()) else break
-    check(Interrupted { prepared, acted, outcome })
-    operation += 1
-  }
-
-  expect operation > 20  // So the pauses did happen.
-}
-
-// Which file calls may fail. Every command that's tried makes more than `fewest` of them.
-table Calls | fewest: Int {
-  any_kind  | 20
-  changes   | 3
-}
-
-// Has one call fail, after this many good ones, or none at all. Returns whether the failure that
-// was set before has happened.
-fn set_failure(calls: Calls, good_calls: Int?) -> Bool {
-  failing: List<Int> = if good_calls is some(count) { [count] } else { [] }
-  main_host().edit_disk(disk => match calls {
-    :any_kind => replace(edit disk.failing_calls, failing).is_empty()
-    :changes => replace(edit disk.failing_changes, failing).is_empty()
-  })
-}
-
-// One run of a command, with what `prepare` returned.
-data Faulted<P> { prepared: P, has_failed: Bool, outcome: CommandResult }
-
-// Does `command` once for each of its calls, with that one failing, and then once with no failure.
-// `prepare` comes before each run, and `check` after it.
-fn fail_each_call<P>(
-  calls: Calls,
-  prepare: fn() -> P,
-  command: fn() -> CommandResult,
-  check: fn(Faulted<P>),
-) {
-  var good_calls = 0, has_failed = true
-  while has_failed {
-    prepared = prepare()
-    _ = set_failure(calls, good_calls)
-    outcome = command()
-    has_failed = set_failure(calls, none)
-    check(Faulted { prepared, has_failed, outcome })
-    good_calls += 1
-  }
-
-  expect good_calls > calls.fewest  // So the failures did happen.
-}
-
 test "a service that starts during an audit isn't taken for stale" with scenarios {
   with_machine(() => {
     write_file("one/keep", "")
@@ -315,11 +206,6 @@ test "a file may be dated at either end of time" with scenarios {
   })
 }
 
-fn expect_refusal(command: Str, words: Str) {
-  outcome = run_command(command)
-  expect outcome.exit_code == 2 and outcome.stdout == "" and outcome.stderr.contains(words)
-}
-
 test "an audit that can't run says why" with scenarios {
   with_machine(() => {
     expect_refusal("audit nowhere services.json", "no such file or folder")
@@ -359,14 +245,6 @@ test "a plan can't be another name for a file in a subfolder" with scenarios {
   })
 }
 
-// The same machine, after an audit has saved a plan.
-fn with_plan(scene: fn()) {
-  with_machine(() => {
-    expect run_command("audit run services.json --plan plan").exit_code == 1
-    scene()
-  })
-}
-
 test "a repair applies the plan, and leaves the other files" with scenarios {
   with_plan(() => {
     expect run_command("repair run plan") == CommandResult {
@@ -381,26 +259,6 @@ test "a repair applies the plan, and leaves the other files" with scenarios {
 
     expect files_in("run") == ["mail.pid=30", "old.pid=98", "queue.pid=40", "web.pid=10"]
     expect not run_command("audit run services.json").stdout.contains("Proposed")
-  })
-}
-
-// A folder whose only file is stale, for a program that isn't installed.
-fn with_stale_file(scene: fn()) {
-  with_machine(() => {
-    write_file("one.json", `[{"file": "web.pid", "program": "/opt/example/webd"}]`)
-    write_file("one/web.pid", "4194304\n")
-    expect run_command("audit one one.json --plan plan") == CommandResult {
-      exit_code: 1,
-      stdout: """
-        web.pid  stale  4194304 isn't running; the service wasn't found
-
-        Proposed corrections:
-        web.pid  remove
-
-        """,
-    }
-
-    scene()
   })
 }
 
@@ -637,27 +495,6 @@ test "a plan for another folder or boot is refused" with scenarios {
   })
 }
 
-// Each kind of correction, with what the file holds beforehand.
-table Kind | file: Str   | program: Str | before: Text? {
-  removal  | "db.pid"    | "/bin/db"    | "99\n"
-  rewrite  | "mail.pid"  | "/bin/mail"  | "99\n"
-  creation | "queue.pid" | "/bin/queue" | none
-}
-
-// Saves a plan with just one correction, for the folder "one".
-fn plan_one(kind: Kind) {
-  write_file("one/keep", "")
-  if kind.before is some(text) {
-    write_file("one/{kind.file}", text)
-  } else {
-    scenarios.remove_file("one/{kind.file}")
-  }
-
-  listing = services.Listing { file: kind.file, program: kind.program }
-  write_file("one.json", "[{json.encode(listing)}]")
-  expect run_command("audit one one.json --plan plan").stdout.contains("Proposed")
-}
-
 test "two repairs at once act as if one ran after the other" with scenarios {
   with_machine(() => {
     plan_one(each(Kind.all))
@@ -809,12 +646,6 @@ test "a file that's written during a repair isn't deleted if the disk then fails
       },
     )
   })
-}
-
-// Has /proc/locks show a lock on the file, as its only one.
-fn lock(path: Path) {
-  file = main_host().run_function(() => io.stat(path)) else panic("there's no such file")
-  write_file("/proc/locks", examples.lock_line(file))
 }
 
 test "a locked file is ambiguous, and gets no correction" with scenarios {
@@ -1002,28 +833,6 @@ test "a file whose folder doesn't exist is absent, and gets no correction" with 
   })
 }
 
-fn set_users(pid: Pid, real: Int, effective: Int) {
-  write_file("/proc/{pid}/status", "Tgid:\t{pid}\nUid:\t{real}\t{effective}\t0\t0\n")
-}
-
-// The machine, with two services that differ only by user. Process 10 is Ann's, and 11 is 8's.
-fn with_users(scene: fn()) {
-  with_machine(() => {
-    write_file("/etc/passwd", "ann:x:7:70::/:\n")
-    write_file(
-      "two.json",
-      `[{"file": "a/web.pid", "program": "/bin/web", "user": "ann"},`
-        + `{"file": "b/web.pid", "program": "/bin/web", "user": 8}]`,
-    )
-
-    start_process(11, "web")
-    set_users(10, 7, 7)
-    set_users(11, 8, 8)
-    for name in ["a", "b"] { write_file("two/{name}/web.pid", "99\n") }
-    scene()
-  })
-}
-
 test "a file is rewritten only for its own user's copy of the program" with scenarios {
   with_users(() => {
     is_running = each(true, false)
@@ -1050,15 +859,6 @@ test "the report gives the users of a process that fits in all else" with scenar
         """,
     }
   })
-}
-
-// Saves a plan whose only correction is to create Ann's file, in her own folder.
-fn plan_anns_file() {
-  scenarios.remove_file("two/a/web.pid")
-  write_file("two/b/web.pid", "11\n")
-  main_host().run_function(() => file_details.chown("two/a", 7, 70))
-  expect run_command("audit two two.json --plan plan").stdout
-    .ends_with("a/web.pid  create for 10\n")
 }
 
 test "whichever call fails, a new file is its user's or isn't there" with scenarios {
@@ -1387,16 +1187,6 @@ test "with no services, leftovers are removed unless a file aside is in the way"
   })
 }
 
-const unlisted_audit = "audit all all.json --remove-unlisted --plan plan"
-
-fn edit_plan(change: concurrent fn(edit Plan)) {
-  main_host().run_function(() => {
-    var saved = plan.load("plan")
-    change(edit saved)
-    plan.save("plan", saved)
-  })
-}
-
 test "a leftover stays if its removal is deleted from the plan, or it came later" with scenarios {
   with_leftovers(() => {
     expect run_command(unlisted_audit).stdout.ends_with("old.pid  remove\n")
@@ -1467,13 +1257,6 @@ test "a leftover is skipped if it has been written or locked, or its number is i
     expect outcome.exit_code == 1 and outcome.stdout.ends_with("old.pid  remove  skipped: {why}\n")
     expect scenarios.read_file("all/old.pid") == before
   })
-}
-
-// Saves a plan whose only correction is to remove a/job.pid.
-fn plan_leftover() {
-  write_file("all.json", "[]")
-  write_file("all/a/job.pid", "99\n")
-  expect run_command(unlisted_audit).stdout.ends_with("  remove\n")
 }
 
 test "an unlisted service that writes its file during a repair keeps it" with scenarios {
@@ -1610,13 +1393,6 @@ test "a leftover that a killed repair left aside is deleted if its number is the
 fn start_spamd(pid: Pid, interpreter: Literal) {
   start_process(pid, "spamd")
   link_to("/bin/{interpreter}", "/proc/{pid}/exe")
-}
-
-fn link_to(target: Text, link: Text) {
-  main_host().run_function(() => {
-    io.remove(system.any_path(link))
-    file_details.make_symlink(system.any_path(target), system.any_path(link))
-  })
 }
 
 // Process 50 is spamd, which is listed by a link to its interpreter, and has a live file.
