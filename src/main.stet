@@ -5,6 +5,7 @@ import file_details
 import io
 import unix
 import ./audit
+import ./changes
 import ./folders
 import ./pid_files { Pid }
 import ./plan { Plan }
@@ -143,7 +144,7 @@ fn run(command: Command) -> u8 {
 
 fn main() -> u8 {
   // Once it has corrected or deleted a file, it doesn't end as if it couldn't run.
-  claim if repair.change_file returned :applied or io.Folder.remove returned _ {
+  claim if changes.change_file returned :applied or io.Folder.remove returned _ {
     result != could_not_run
   }
 

@@ -4,6 +4,7 @@ import system { FakeDisk, OpenFile }
 import unix { FakeProcess, FileControl }
 import ./examples { texts_in }
 import ./proposals { Target }
+import ./users { UserId }
 
 with Fs, Disk, FileInfo, FileControl = FakeDisk.new(), unix.Process = FakeProcess.new()
 

@@ -1,10 +1,10 @@
 // Words the findings for the administrator.
 import unicode
 import ./audit { Finding }
+import ./changes { Outcome }
 import ./matching { Match }
 import ./pid_files { Pid }
 import ./proposals { Correction }
-import ./repair { Outcome }
 
 const max_shown_candidates = 5
 
