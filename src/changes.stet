@@ -2,7 +2,7 @@
 //
 // Services take no lock of ours, and one may write its file just after we've looked at it. So the
 // old file is moved aside in one step, looked at again there, and put back if it has changed. No
-// move replaces a file, since that one could be newer still. Nothing is deleted here.
+// move replaces a file, since that one could be newer still. What stays aside is left for tidying.
 //
 // Nothing is synced, since a PID file means nothing after a power cut.
 import file_details

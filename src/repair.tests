@@ -27,7 +27,7 @@ fn correction_to(target: Target?) -> Correction {
 fn tidy(planned: [Correction], offered: [Correction]) -> List<Text> {
   before = io.list_names("run")
   var has_changed = false
-  kept = clear_aside(run_folder(), ["web.pid"], planned, offered, edit has_changed)
+  kept = Tidier(["web.pid"], planned, Set.of(offered)).clear_aside(run_folder(), edit has_changed)
   expect has_changed == (io.list_names("run") != before)
   kept
 }
@@ -154,6 +154,18 @@ test "a file aside is kept while it's open, or if its correction is no longer pr
   writer = io.open_to_write("run/.web.pid.pidaudit-aside")
   expect tidy([correction], [correction]).size == 1
   writer.write_at(0, "77")
+}
+
+test "a running process's file that the plan gives up is deleted only if it has a listed name" {
+  put_process(20, start: 5)
+  put("/proc/20/status", "Tgid:\t20\n")
+  put("run/web.pid", "20\n")
+  listed = correction_to(none)
+  unlisted = Correction { ..listed, file: "old.pid" }
+  io.rename("run/web.pid", "run/.web.pid.pidaudit-aside")
+
+  planned: List<Correction> = each([unlisted], [listed], [listed, unlisted], [unlisted, listed])
+  expect tidy(planned, []).is_empty() == planned.has(listed)
 }
 
 type Writing = in_place | as_new_file
