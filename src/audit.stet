@@ -174,7 +174,7 @@ spec fn spares_newcomer(
   cause: Cause,
   assigned: Set<Pid>,
 ) -> Bool {
-  if matched is :found(pid) and facts.newcomer(service, pid) is some(other) {
+  if matched is :found(pid) and evidence.newcomer(facts, service, pid) is some(other) {
     cause.verdict is :ambiguous or assigned.has(other)
   } else {
     true
@@ -188,7 +188,7 @@ spec fn spares_old_version(
   cause: Cause,
   assigned: Set<Pid>,
 ) -> Bool {
-  other = facts.old_version(service, matched) else return true
+  other = evidence.old_version(facts, service, matched) else return true
   cause.verdict is :live | :ambiguous or assigned.has(other)
 }
 
@@ -233,11 +233,11 @@ spec fn is_fair_to_unlisted(facts: Facts, finding: Finding) -> Bool {
     :stale => finding.file is :present(record)
       and (record.contents is :empty
         or (record.contents is :number(pid, _)
-          and facts.seems_gone(record, pid)
+          and evidence.seems_gone(facts, record, pid)
           and not facts.snapshot.running.has(pid)))
     :recycled => finding.file is :present(record)
       and record.contents is :number(pid, _)
-      and facts.seems_gone(record, pid)
+      and evidence.seems_gone(facts, record, pid)
     else => true
   }
 }
@@ -270,7 +270,7 @@ pub fn audit(facts: Facts) -> List<Finding> {
       i < facts.services.size
         and result[i].name == facts.services[i].listing.file
         and result[i].process() is some(pid)
-        and facts.bears_out(facts.services[i], pid)
+        and evidence.bears_out(facts, facts.services[i], pid)
     }
   }
 
@@ -288,7 +288,8 @@ pub fn audit(facts: Facts) -> List<Finding> {
   // say.
   claim result.size >= facts.services.size
   claim every i, service in facts.services {
-    if facts.number_for(service) is some(pid) and may_be_right(facts.snapshot, service, pid) {
+    if evidence.number_for(facts, service) is some(pid)
+        and may_be_right(facts.snapshot, service, pid) {
       result[i].verdict() is :live | :ambiguous
     }
   }
@@ -305,7 +306,8 @@ pub fn audit(facts: Facts) -> List<Finding> {
 
   // What may be about to become the service keeps its file, unless it's another service already.
   claim every i, service in facts.services {
-    if result[i].service is some(:found(pid)) and facts.newcomer(service, pid) is some(other) {
+    if result[i].service is some(:found(pid))
+        and evidence.newcomer(facts, service, pid) is some(other) {
       result[i].cause.verdict is :ambiguous
         or any j in 0..result.size { result[j].process() == other }
     }
@@ -313,7 +315,8 @@ pub fn audit(facts: Facts) -> List<Finding> {
 
   // So does what may be the service from before an upgrade, whatever the clock says.
   claim every i, service in facts.services {
-    if result[i].service is some(matched) and facts.old_version(service, matched) is some(other) {
+    if result[i].service is some(matched)
+        and evidence.old_version(facts, service, matched) is some(other) {
       result[i].cause.verdict is :live | :ambiguous
         or any j in 0..result.size { result[j].process() == other }
     }
@@ -322,7 +325,7 @@ pub fn audit(facts: Facts) -> List<Finding> {
   // A service is never called stopped while an inspected process may be it, unless that's another
   // service's.
   claim every i, service in facts.services {
-    if result[i].verdict() is :stopped { facts.leaves_only(service, none) }
+    if result[i].verdict() is :stopped { evidence.leaves_only(facts, service, none) }
   }
 
   // No process is assigned to two services.
@@ -338,7 +341,7 @@ pub fn audit(facts: Facts) -> List<Finding> {
       finding.name == service.listing.file
         and facts.files.get(finding.name) == finding.file
         and finding.service is some(matched)
-        and facts.supports(i, matched)
+        and evidence.supports(facts, i, matched)
     } else {
       finding.service is none
     }
@@ -347,7 +350,7 @@ pub fn audit(facts: Facts) -> List<Finding> {
   // Each of the others is about a file that no service has.
   claim every finding in result {
     if finding.service is none {
-      facts.is_unlisted(finding.name)
+      evidence.is_unlisted(facts, finding.name)
         and facts.files.get(finding.name) == finding.file
         and is_fair_to_unlisted(facts, finding)
     }
@@ -408,8 +411,8 @@ pub fn audit(facts: Facts) -> List<Finding> {
 pub proof fn no_crash_is_hidden(facts: Facts, pid: Pid) {
   claim every index, finding in audit(facts) {
     if facts.services.get(index) is some(service)
-        and facts.is_contender(service, pid)
-        and facts.may_have_outlived(service, pid) {
+        and evidence.is_contender(facts, service, pid)
+        and evidence.may_have_outlived(facts, service, pid) {
       finding.service is some(:unclear(_)) and finding.verdict() is :ambiguous
     }
   }

@@ -4,7 +4,8 @@
 // slip would change a claim along with it.
 import glob
 import system
-import ./pid_files { Pid }
+import ./matching { Facts, Match }
+import ./pid_files { Pid, Record }
 import ./processes { Process, Snapshot }
 import ./services { Service }
 
@@ -172,4 +173,148 @@ pub spec fn may_be_right(snapshot: Snapshot, service: Service, pid: Pid) -> Bool
     or (snapshot.running.get(pid) is some(process)
       and (resembles(service, process) or is_unidentified(service, process))
       and not is_worker(snapshot, service, process))
+}
+
+// The number in the service's file.
+pub spec fn number_for(facts: Facts, service: Service) -> Pid? {
+  some(:present(record)) = facts.files.get(service.listing.file) else return none
+  if record.contents is :number(pid, _) { pid } else { none }
+}
+
+// What it takes, besides the number, to show that this process is the service.
+pub spec fn bears_out(facts: Facts, service: Service, pid: Pid) -> Bool {
+  opaque
+  some(:present(record)) = facts.files.get(service.listing.file) else return false
+  process = facts.snapshot.running.get(pid) else return false
+  started = facts.snapshot.booted + Duration.from_ms(process.start * 10)
+  allowance = facts.clock_slack + 2s
+
+  record.contents is :number(number, _)
+    and number == pid
+    and is_main_process(facts.snapshot, service, pid)
+    and facts.trees.place(pid) is not :outside
+    and (started <= record.written + allowance or record.written > facts.snapshot.now + allowance)
+}
+
+pub spec fn is_spoken_for(facts: Facts, pid: Pid) -> Bool {
+  any i in 0..facts.services.size { bears_out(facts, facts.services[i], pid) }
+}
+
+// The process ran its program afresh or left the session, so it may have taken over from its
+// parent, which the trees or its users rule out.
+pub spec fn may_have_taken_over(facts: Facts, service: Service, process: Process) -> Bool {
+  not process.is_thread
+    and process.parent is some(pid)
+    and facts.snapshot.running.get(pid) is some(parent)
+    and (not process.is_fork or process.session != parent.session)
+    and (facts.trees.place(pid) is :outside or not may_be_users(service, parent))
+}
+
+// The process is in the trees and could be the service, and no file shows whose it is.
+pub spec fn is_contender(facts: Facts, service: Service, pid: Pid) -> Bool {
+  facts.snapshot.running.get(pid) is some(process)
+    and could_be(service, process)
+    and (not is_underling(facts.snapshot, service, process)
+      or may_have_taken_over(facts, service, process))
+    and facts.trees.place(pid) is not :outside
+    and not is_spoken_for(facts, pid)
+}
+
+// With no file to go by, nothing could be the service but this process, or none at all.
+pub spec fn leaves_only(facts: Facts, service: Service, only: Pid?) -> Bool {
+  every pid: Pid {
+    if is_contender(facts, service, pid) { only == pid }
+  }
+}
+
+// Every file that holds this number is a listed service's.
+pub spec fn is_named_only_by_listed(facts: Facts, pid: Pid) -> Bool {
+  every name, file in facts.files {
+    if file is :present(record) and record.contents is :number(number, _) and number == pid {
+      any service in facts.services { service.listing.file == name }
+    }
+  }
+}
+
+pub spec fn is_unlisted(facts: Facts, path: Str) -> Bool {
+  every service in facts.services { service.listing.file != path }
+}
+
+// The file's number is free, or its process started after the file by more than the allowance.
+pub spec fn seems_gone(facts: Facts, record: Record, pid: Pid) -> Bool {
+  allowance = facts.clock_slack + 2s
+  not facts.snapshot.hidden.has(pid)
+    and if facts.snapshot.running.get(pid) is some(holder) {
+      facts.snapshot.booted + Duration.from_ms(holder.start * 10) > record.written + allowance
+    } else {
+      true
+    }
+}
+
+// The process that the service's file was written for has gone, and this one may be just what it
+// left behind: a fork that doesn't lead its own session.
+pub spec fn may_have_outlived(facts: Facts, service: Service, pid: Pid) -> Bool {
+  some(:present(record)) = facts.files.get(service.listing.file) else return false
+  :number(number, _) = record.contents else return false
+  process = facts.snapshot.running.get(pid) else return false
+  allowance = facts.clock_slack + 2s
+  has_gone = if facts.snapshot.running.get(number) is some(holder) {
+    facts.snapshot.booted + Duration.from_ms(holder.start * 10) > record.written + allowance
+      and record.written <= facts.snapshot.now + allowance
+  } else {
+    true
+  }
+
+  has_gone and not facts.snapshot.hidden.has(number) and process.is_fork and process.session != pid
+}
+
+// The process that the service's file names, if that's something else, which may have written it,
+// and which started too long after this one to have come with it. It may yet become the service.
+pub spec fn newcomer(facts: Facts, service: Service, pid: Pid) -> Pid? {
+  opaque
+  some(:present(record)) = facts.files.get(service.listing.file) else return none
+  :number(number, _) = record.contents else return none
+  named = try facts.snapshot.running.get(number)
+  process = try facts.snapshot.running.get(pid)
+  is_newcomer = not resembles(service, named)
+    and facts.snapshot.booted + Duration.from_ms(named.start * 10)
+      <= record.written + facts.clock_slack + 2s
+    and (named.start - process.start) * 10 > 2000
+
+  if is_newcomer { named.pid } else { none }
+}
+
+// The process that the service's file names, if that may be the service from before an upgrade, and
+// isn't the launcher of the one that was found.
+pub spec fn old_version(facts: Facts, service: Service, matched: Match) -> Pid? {
+  opaque
+  named = try facts.snapshot.running.get(try number_for(facts, service))
+  is_launcher = matched is :found(pid) and facts.snapshot.running.get(pid)?.parent == named.pid
+  if may_be_old_version(service, named) and not is_launcher { named.pid } else { none }
+}
+
+// The process is in the trees, runs the service at this index, and couldn't be any other, whether
+// that's listed or not. Nor could it be what's left of a crash, or another use of the executable.
+pub spec fn singles_out(facts: Facts, index: Size, pid: Pid) -> Bool {
+  opaque
+  some(service) = facts.services.get(index) else return false
+  process = facts.snapshot.running.get(pid) else return false
+
+  is_main_process(facts.snapshot, service, pid)
+    and facts.trees.place(pid) is :inside
+    and every i, other in facts.services { i == index or not could_be(other, process) }
+    and is_named_only_by_listed(facts, pid)
+    and not may_have_outlived(facts, service, pid)
+    and not may_be_other_applet(service, process)
+}
+
+// What each kind of match has to rest on.
+pub spec fn supports(facts: Facts, index: Size, matched: Match) -> Bool {
+  some(service) = facts.services.get(index) else return false
+  match matched {
+    :recorded(pid) => bears_out(facts, service, pid)
+    :found(pid) => singles_out(facts, index, pid) and leaves_only(facts, service, pid)
+    :not_running => leaves_only(facts, service, none)
+    :unclear(_) => true
+  }
 }

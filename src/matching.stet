@@ -71,7 +71,7 @@ pub fn Facts.may_be_worker(self, service: Service, process: Process) -> Bool {
 
 // A child that isn't a plain fork may be the service, if its parent can't be.
 fn Facts.may_be_successor(self, service: Service, process: Process) -> Bool {
-  claim result == @may_have_taken_over(service, process)
+  claim result == evidence.may_have_taken_over(self, service, process)
 
   pid = process.parent else return false
   parent = @snapshot.running.get(pid) else return false
@@ -79,153 +79,12 @@ fn Facts.may_be_successor(self, service: Service, process: Process) -> Bool {
   @trees.place(pid) is :outside or service.user_fit(parent) is :no
 }
 
-// The number in the service's file.
-pub spec fn Facts.number_for(self, service: Service) -> Pid? {
-  some(:present(record)) = @files.get(service.listing.file) else return none
-  if record.contents is :number(pid, _) { pid } else { none }
-}
-
-// What it takes, besides the number, to show that this process is the service.
-pub spec fn Facts.bears_out(self, service: Service, pid: Pid) -> Bool {
-  opaque
-  some(:present(record)) = @files.get(service.listing.file) else return false
-  process = @snapshot.running.get(pid) else return false
-  started = @snapshot.booted + Duration.from_ms(process.start * 10)
-  allowance = @clock_slack + 2s
-
-  record.contents is :number(number, _)
-    and number == pid
-    and evidence.is_main_process(@snapshot, service, pid)
-    and @trees.place(pid) is not :outside
-    and (started <= record.written + allowance or record.written > @snapshot.now + allowance)
-}
-
-pub spec fn Facts.is_spoken_for(self, pid: Pid) -> Bool {
-  any i in 0..@services.size { @bears_out(@services[i], pid) }
-}
-
-// The process ran its program afresh or left the session, so it may have taken over from its
-// parent, which the trees or its users rule out.
-spec fn Facts.may_have_taken_over(self, service: Service, process: Process) -> Bool {
-  not process.is_thread
-    and process.parent is some(pid)
-    and @snapshot.running.get(pid) is some(parent)
-    and (not process.is_fork or process.session != parent.session)
-    and (@trees.place(pid) is :outside or not evidence.may_be_users(service, parent))
-}
-
-// The process is in the trees and could be the service, and no file shows whose it is.
-pub spec fn Facts.is_contender(self, service: Service, pid: Pid) -> Bool {
-  @snapshot.running.get(pid) is some(process)
-    and evidence.could_be(service, process)
-    and (not evidence.is_underling(@snapshot, service, process)
-      or @may_have_taken_over(service, process))
-    and @trees.place(pid) is not :outside
-    and not @is_spoken_for(pid)
-}
-
-// With no file to go by, nothing could be the service but this process, or none at all.
-pub spec fn Facts.leaves_only(self, service: Service, only: Pid?) -> Bool {
-  every pid: Pid {
-    if @is_contender(service, pid) { only == pid }
-  }
-}
-
-// Every file that holds this number is a listed service's.
-pub spec fn Facts.is_named_only_by_listed(self, pid: Pid) -> Bool {
-  every name, file in @files {
-    if file is :present(record) and record.contents is :number(number, _) and number == pid {
-      any service in @services { service.listing.file == name }
-    }
-  }
-}
-
-pub spec fn Facts.is_unlisted(self, path: Str) -> Bool {
-  every service in @services { service.listing.file != path }
-}
-
-// The file's number is free, or its process started after the file by more than the allowance.
-pub spec fn Facts.seems_gone(self, record: Record, pid: Pid) -> Bool {
-  allowance = @clock_slack + 2s
-  not @snapshot.hidden.has(pid)
-    and if @snapshot.running.get(pid) is some(holder) {
-      @snapshot.booted + Duration.from_ms(holder.start * 10) > record.written + allowance
-    } else {
-      true
-    }
-}
-
-// The process that the service's file was written for has gone, and this one may be just what it
-// left behind: a fork that doesn't lead its own session.
-pub spec fn Facts.may_have_outlived(self, service: Service, pid: Pid) -> Bool {
-  some(:present(record)) = @files.get(service.listing.file) else return false
-  :number(number, _) = record.contents else return false
-  process = @snapshot.running.get(pid) else return false
-  allowance = @clock_slack + 2s
-  has_gone = if @snapshot.running.get(number) is some(holder) {
-    @snapshot.booted + Duration.from_ms(holder.start * 10) > record.written + allowance
-      and record.written <= @snapshot.now + allowance
-  } else {
-    true
-  }
-
-  has_gone and not @snapshot.hidden.has(number) and process.is_fork and process.session != pid
-}
-
-// The process that the service's file names, if that's something else, which may have written it,
-// and which started too long after this one to have come with it. It may yet become the service.
-pub spec fn Facts.newcomer(self, service: Service, pid: Pid) -> Pid? {
-  opaque
-  some(:present(record)) = @files.get(service.listing.file) else return none
-  :number(number, _) = record.contents else return none
-  named = try @snapshot.running.get(number)
-  process = try @snapshot.running.get(pid)
-  is_newcomer = not evidence.resembles(service, named)
-    and @snapshot.booted + Duration.from_ms(named.start * 10) <= record.written + @clock_slack + 2s
-    and (named.start - process.start) * 10 > 2000
-
-  if is_newcomer { named.pid } else { none }
-}
-
-// The process that the service's file names, if that may be the service from before an upgrade, and
-// isn't the launcher of the one that was found.
-pub spec fn Facts.old_version(self, service: Service, matched: Match) -> Pid? {
-  opaque
-  named = try @snapshot.running.get(try @number_for(service))
-  is_launcher = matched is :found(pid) and @snapshot.running.get(pid)?.parent == named.pid
-  if evidence.may_be_old_version(service, named) and not is_launcher { named.pid } else { none }
-}
-
-// The process is in the trees, runs the service at this index, and couldn't be any other, whether
-// that's listed or not. Nor could it be what's left of a crash, or another use of the executable.
-pub spec fn Facts.singles_out(self, index: Size, pid: Pid) -> Bool {
-  opaque
-  some(service) = @services.get(index) else return false
-  process = @snapshot.running.get(pid) else return false
-
-  evidence.is_main_process(@snapshot, service, pid)
-    and @trees.place(pid) is :inside
-    and every i, other in @services { i == index or not evidence.could_be(other, process) }
-    and @is_named_only_by_listed(pid)
-    and not @may_have_outlived(service, pid)
-    and not evidence.may_be_other_applet(service, process)
-}
-
-// What each kind of match has to rest on.
-pub spec fn Facts.supports(self, index: Size, matched: Match) -> Bool {
-  some(service) = @services.get(index) else return false
-  match matched {
-    :recorded(pid) => @bears_out(service, pid)
-    :found(pid) => @singles_out(index, pid) and @leaves_only(service, pid)
-    :not_running => @leaves_only(service, none)
-    :unclear(_) => true
-  }
-}
-
 // Returns the number in the service's file, if program, arguments, user, ancestry and times bear it
 // out.
 fn Facts.confirm(self, service: Service) -> Pid? {
-  claim if result is some(pid) { @bears_out(service, pid) and @fit(service, pid) is :yes }
+  claim if result is some(pid) {
+    evidence.bears_out(self, service, pid) and @fit(service, pid) is :yes
+  }
 
   :present(record) = @file_of(service) else return none
   :number(pid, _) = record.contents else return none
@@ -239,13 +98,13 @@ fn Facts.confirm(self, service: Service) -> Pid? {
 // Returns the processes that could be the service, apart from those that are `taken`.
 fn Facts.candidates(self, service: Service, taken: Set<Pid>) -> List<Pid> {
   claim every pid: Pid {
-    if @is_contender(service, pid) { taken.has(pid) or result.has(pid) }
+    if evidence.is_contender(self, service, pid) { taken.has(pid) or result.has(pid) }
   }
 
   claim every pid in result {
     @snapshot.running.get(pid) is some(process)
       and (not evidence.is_underling(@snapshot, service, process)
-        or @may_have_taken_over(service, process))
+        or evidence.may_have_taken_over(self, service, process))
   }
 
   @snapshot.running.filter_map((pid, process) => {
@@ -265,7 +124,9 @@ pub fn Facts.unlisted_files(self) -> List<Text> {
 // Returns the numbers that may belong to services which we weren't told about. An old file counts
 // too, since the clock may have been set forward.
 fn Facts.unlisted_numbers(self) -> List<Pid> {
-  claim every pid: Pid { result.has(pid) or @is_named_only_by_listed(pid) }
+  claim every pid: Pid {
+    result.has(pid) or evidence.is_named_only_by_listed(self, pid)
+  }
 
   @unlisted_files().filter_map(name => (try @files.get(name)).number())
 }
@@ -279,7 +140,7 @@ fn Facts.fits_only(self, index: Size, pid: Pid) -> Bool {
 // Whether the process may be a worker that outlived the one which the service's file names. A
 // daemon that has forked twice looks just the same.
 pub fn Facts.may_be_survivor(self, service: Service, pid: Pid) -> Bool {
-  claim if @may_have_outlived(service, pid) { result }
+  claim if evidence.may_have_outlived(self, service, pid) { result }
 
   :present(record) = @file_of(service) else return false
   :number(recorded, _) = record.contents else return false
@@ -297,7 +158,7 @@ fn Facts.recorded_processes(self) -> List<Pid?> {
   claim result.size == @services.size
   claim every i in 0..result.size {
     if result[i] is some(pid) {
-      @bears_out(@services[i], pid) and @fit(@services[i], pid) is :yes
+      evidence.bears_out(self, @services[i], pid) and @fit(@services[i], pid) is :yes
     }
   }
 
@@ -311,18 +172,20 @@ fn Facts.recorded_processes(self) -> List<Pid?> {
 
 // Looks for a service whose file doesn't show where it is.
 fn Facts.search(self, index: Size, taken: Set<Pid>, unlisted: [Pid]) -> Match {
-  proved require every pid in taken { @is_spoken_for(pid) }
-  proved require every pid: Pid { unlisted.has(pid) or @is_named_only_by_listed(pid) }
+  proved require every pid in taken { evidence.is_spoken_for(self, pid) }
+  proved require every pid: Pid {
+    unlisted.has(pid) or evidence.is_named_only_by_listed(self, pid)
+  }
 
   claim result is not :recorded(_)
-  claim @supports(index, result)
+  claim evidence.supports(self, index, result)
   claim if result is :found(pid) { @fits_only(index, pid) }
 
   service = @services[index]
   candidates = @candidates(service, taken)
   if candidates.is_empty() { return :not_running }
   [pid] = candidates else return :unclear(candidates)
-  prove @leaves_only(service, pid)
+  prove evidence.leaves_only(self, service, pid)
 
   process = @snapshot.running.get(pid) else panic("the candidates are running")
   if @may_be_survivor(service, pid)
@@ -339,14 +202,14 @@ fn Facts.search(self, index: Size, taken: Set<Pid>, unlisted: [Pid]) -> Match {
     every i, other in @services { i == index or not evidence.could_be(other, process) }
   }
 
-  prove if is_certain { @singles_out(index, pid) }
+  prove if is_certain { evidence.singles_out(self, index, pid) }
   if is_certain { :found(pid) } else { :unclear(candidates) }
 }
 
 // Returns a match for each service, in order. No match depends on that order.
 pub fn match_services(facts: Facts) -> List<Match> {
   claim result.size == facts.services.size
-  claim every i, matched in result { facts.supports(i, matched) }
+  claim every i, matched in result { evidence.supports(facts, i, matched) }
   claim every i in 0..result.size {
     every j in 0..i {
       result[i].process() is none or result[i].process() != result[j].process()
@@ -359,14 +222,14 @@ pub fn match_services(facts: Facts) -> List<Match> {
     any i in 0..recorded.size { recorded[i] == pid }
   }
 
-  prove every pid in taken { facts.is_spoken_for(pid) }
+  prove every pid in taken { evidence.is_spoken_for(facts, pid) }
   unlisted = facts.unlisted_numbers()
 
   var matches = List<Match>()
   for index, named in recorded {
     // A found process fits no other service, and a recorded one fits its own, so they can't clash.
     invariant matches.size == index
-    invariant every i, matched in matches { facts.supports(i, matched) }
+    invariant every i, matched in matches { evidence.supports(facts, i, matched) }
     invariant every i in 0..index {
       match matches[i] {
         :recorded(pid) => recorded[i] == pid

@@ -156,8 +156,12 @@ pub spec fn is_harmless_to(facts: Facts, index: Size, correction: Correction) ->
 
   correction.file == service.listing.file
     and is_expendable(facts, service, correction.was)
-    and facts.leaves_only(service, correction.target?.pid)
-    and if correction.target is some(target) { facts.singles_out(index, target.pid) } else { true }
+    and evidence.leaves_only(facts, service, correction.target?.pid)
+    and if correction.target is some(target) {
+      evidence.singles_out(facts, index, target.pid)
+    } else {
+      true
+    }
 }
 
 pub spec fn is_harmless(facts: Facts, correction: Correction) -> Bool {
@@ -193,7 +197,7 @@ pub proof fn corrections_are_harmless(facts: Facts) {
 pub proof fn leftovers_are_unneeded(facts: Facts, correction: Correction) {
   claim every finding in audit.audit(facts) {
     if clears(facts, finding, correction) {
-      facts.is_unlisted(correction.file)
+      evidence.is_unlisted(facts, correction.file)
         and facts.files.get(correction.file) is some(:present(record))
         and correction.was == record.fingerprint
         and not record.is_open
@@ -202,7 +206,7 @@ pub proof fn leftovers_are_unneeded(facts: Facts, correction: Correction) {
           :empty => true
           :malformed => false
           :number(pid, has_more) => not has_more
-            and facts.seems_gone(record, pid)
+            and evidence.seems_gone(facts, record, pid)
             and not evidence.may_be_any_service(facts.snapshot, pid)
         }
     }
