@@ -1,4 +1,5 @@
-// What the claims mean by a service's process, in terms of just what was read from the machine.
+// The terms that the claims use, defined by just what was read from the machine and by what's in
+// the trees. First come those about a process, and then those that bring in the files.
 //
 // This repeats some of the code that it judges, on purpose. Nothing here may call that code, or one
 // slip would change a claim along with it.
@@ -175,25 +176,37 @@ pub spec fn may_be_right(snapshot: Snapshot, service: Service, pid: Pid) -> Bool
       and not is_worker(snapshot, service, process))
 }
 
+spec fn record_for(facts: Facts, service: Service) -> Record? {
+  if facts.files.get(service.listing.file) is some(:present(record)) { record } else { none }
+}
+
 // The number in the service's file.
 pub spec fn number_for(facts: Facts, service: Service) -> Pid? {
-  some(:present(record)) = facts.files.get(service.listing.file) else return none
-  if record.contents is :number(pid, _) { pid } else { none }
+  if (try record_for(facts, service)).contents is :number(pid, _) { pid } else { none }
+}
+
+// How far a file's time may be out.
+spec fn allowance(facts: Facts) -> Duration { facts.clock_slack + 2s }
+
+// The process started after the file was written, by more than the allowance.
+spec fn started_after(facts: Facts, process: Process, record: Record) -> Bool {
+  facts.snapshot.booted + Duration.from_ms(process.start * 10) > record.written + allowance(facts)
+}
+
+spec fn is_dated_in_future(facts: Facts, record: Record) -> Bool {
+  record.written > facts.snapshot.now + allowance(facts)
 }
 
 // What it takes, besides the number, to show that this process is the service.
 pub spec fn bears_out(facts: Facts, service: Service, pid: Pid) -> Bool {
   opaque
-  some(:present(record)) = facts.files.get(service.listing.file) else return false
+  record = record_for(facts, service) else return false
   process = facts.snapshot.running.get(pid) else return false
-  started = facts.snapshot.booted + Duration.from_ms(process.start * 10)
-  allowance = facts.clock_slack + 2s
 
-  record.contents is :number(number, _)
-    and number == pid
+  number_for(facts, service) == pid
     and is_main_process(facts.snapshot, service, pid)
     and facts.trees.place(pid) is not :outside
-    and (started <= record.written + allowance or record.written > facts.snapshot.now + allowance)
+    and (not started_after(facts, process, record) or is_dated_in_future(facts, record))
 }
 
 pub spec fn is_spoken_for(facts: Facts, pid: Pid) -> Bool {
@@ -242,43 +255,33 @@ pub spec fn is_unlisted(facts: Facts, path: Str) -> Bool {
 
 // The file's number is free, or its process started after the file by more than the allowance.
 pub spec fn seems_gone(facts: Facts, record: Record, pid: Pid) -> Bool {
-  allowance = facts.clock_slack + 2s
-  not facts.snapshot.hidden.has(pid)
-    and if facts.snapshot.running.get(pid) is some(holder) {
-      facts.snapshot.booted + Duration.from_ms(holder.start * 10) > record.written + allowance
-    } else {
-      true
-    }
+  if facts.snapshot.hidden.has(pid) { return false }
+  holder = facts.snapshot.running.get(pid) else return true
+  started_after(facts, holder, record)
 }
 
 // The process that the service's file was written for has gone, and this one may be just what it
 // left behind: a fork that doesn't lead its own session.
 pub spec fn may_have_outlived(facts: Facts, service: Service, pid: Pid) -> Bool {
-  some(:present(record)) = facts.files.get(service.listing.file) else return false
-  :number(number, _) = record.contents else return false
+  record = record_for(facts, service) else return false
+  number = number_for(facts, service) else return false
   process = facts.snapshot.running.get(pid) else return false
-  allowance = facts.clock_slack + 2s
-  has_gone = if facts.snapshot.running.get(number) is some(holder) {
-    facts.snapshot.booted + Duration.from_ms(holder.start * 10) > record.written + allowance
-      and record.written <= facts.snapshot.now + allowance
-  } else {
-    true
-  }
 
-  has_gone and not facts.snapshot.hidden.has(number) and process.is_fork and process.session != pid
+  seems_gone(facts, record, number)
+    and not (facts.snapshot.running.has(number) and is_dated_in_future(facts, record))
+    and process.is_fork
+    and process.session != pid
 }
 
 // The process that the service's file names, if that's something else, which may have written it,
 // and which started too long after this one to have come with it. It may yet become the service.
 pub spec fn newcomer(facts: Facts, service: Service, pid: Pid) -> Pid? {
   opaque
-  some(:present(record)) = facts.files.get(service.listing.file) else return none
-  :number(number, _) = record.contents else return none
-  named = try facts.snapshot.running.get(number)
+  record = try record_for(facts, service)
+  named = try facts.snapshot.running.get(try number_for(facts, service))
   process = try facts.snapshot.running.get(pid)
   is_newcomer = not resembles(service, named)
-    and facts.snapshot.booted + Duration.from_ms(named.start * 10)
-      <= record.written + facts.clock_slack + 2s
+    and not started_after(facts, named, record)
     and (named.start - process.start) * 10 > 2000
 
   if is_newcomer { named.pid } else { none }
