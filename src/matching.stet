@@ -133,6 +133,10 @@ fn Facts.unlisted_numbers(self) -> List<Pid> {
 
 // Whether the process fits the service at this index, and couldn't be any of the others.
 fn Facts.fits_only(self, index: Size, pid: Pid) -> Bool {
+  claim if result and @snapshot.running.get(pid) is some(process) {
+    every i, other in @services { i == index or not evidence.could_be(other, process) }
+  }
+
   @fit(@services[index], pid) is :yes
     and every other in 0..@services.size { other == index or @fit(@services[other], pid) is :no }
 }
@@ -170,6 +174,23 @@ fn Facts.recorded_processes(self) -> List<Pid?> {
   confirmed.map(pid => if confirmed.count(other => other == pid) == 1 { pid } else { none })
 }
 
+// Whether a service's one candidate can be taken for it, with no file to vouch for that. An adopted
+// orphan can't, since it could have come from anywhere.
+fn Facts.is_certain(self, index: Size, pid: Pid, unlisted: [Pid]) -> Bool {
+  proved require unlisted.has(pid) or evidence.is_named_only_by_listed(self, pid)
+  claim if result { evidence.singles_out(self, index, pid) }
+
+  service = @services[index]
+  process = @snapshot.running.get(pid) else panic("the candidates are running")
+  not @may_be_survivor(service, pid)
+    and not @is_subordinate(service, process)
+    and not @may_be_worker(service, process)
+    and service.can_tell_apart(process)
+    and @fits_only(index, pid)
+    and @trees.place(pid) is :inside
+    and not unlisted.has(pid)
+}
+
 // Looks for a service whose file doesn't show where it is.
 fn Facts.search(self, index: Size, taken: Set<Pid>, unlisted: [Pid]) -> Match {
   proved require every pid in taken { evidence.is_spoken_for(self, pid) }
@@ -183,27 +204,11 @@ fn Facts.search(self, index: Size, taken: Set<Pid>, unlisted: [Pid]) -> Match {
 
   service = @services[index]
   candidates = @candidates(service, taken)
-  if candidates.is_empty() { return :not_running }
-  [pid] = candidates else return :unclear(candidates)
-  prove evidence.leaves_only(self, service, pid)
-
-  process = @snapshot.running.get(pid) else panic("the candidates are running")
-  if @may_be_survivor(service, pid)
-      or @is_subordinate(service, process)
-      or @may_be_worker(service, process)
-      or not service.can_tell_apart(process) {
-    return :unclear(candidates)
+  match candidates {
+    [] => :not_running
+    [pid] if @is_certain(index, pid, unlisted) => :found(pid)
+    else => :unclear(candidates)
   }
-
-  // With no file to vouch for it, an adopted orphan could have come from anywhere.
-  is_certain = @fits_only(index, pid) and @trees.place(pid) is :inside and not unlisted.has(pid)
-  prove if is_certain { evidence.is_main_process(@snapshot, service, pid) }
-  prove if is_certain {
-    every i, other in @services { i == index or not evidence.could_be(other, process) }
-  }
-
-  prove if is_certain { evidence.singles_out(self, index, pid) }
-  if is_certain { :found(pid) } else { :unclear(candidates) }
 }
 
 // Returns a match for each service, in order. No match depends on that order.
