@@ -7,12 +7,12 @@ import unix
 import ./audit
 import ./changes
 import ./folders
+import ./listings
 import ./pid_files { Pid }
 import ./plan { Plan }
 import ./proposals
 import ./repair
 import ./report
-import ./services
 import ./survey { Scope }
 
 const all_well: u8 = 0
@@ -94,7 +94,7 @@ fn run_audit(folder_path: Path, services_file: Path, options: AuditOptions) -> u
   if options.plan is some(file) { check_plan_path(file.path(), folder_path, services_file) }
 
   scope = Scope {
-    services: services.read_listings(services_file),
+    services: listings.read_listings(services_file),
     roots: options.trees,
     clock_slack: options.clock_slack,
     remove_unlisted: options.remove_unlisted,

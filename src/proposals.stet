@@ -3,6 +3,7 @@ import json { Json }
 import ./audit { Finding }
 import ./evidence { may_be_right }
 import ./leftovers { is_leftover }
+import ./listings
 import ./matching { Facts }
 import ./pid_files { Fingerprint, Pid }
 import ./processes { Snapshot, Ticks }
@@ -185,7 +186,7 @@ pub proof fn targets_are_their_users(facts: Facts, correction: Correction) {
 }
 
 pub proof fn corrections_are_harmless(facts: Facts) {
-  require services.have_separate_files(facts.services)
+  require listings.have_separate_files(facts.services)
   claim every finding in audit.audit(facts) {
     every correction: Correction {
       if calls_for(finding, correction) { is_harmless(facts, correction) }

@@ -3,10 +3,10 @@ import error
 import io
 import ./audit
 import ./changes { Outcome, apply, change_file }
+import ./listings
 import ./pid_files { aside_name, undone_name }
 import ./plan { Plan }
 import ./proposals { Correction }
-import ./services
 import ./survey
 import ./tidying { Tidier, was_just_found_spent }
 
@@ -35,7 +35,7 @@ pub fn repair(folder: io.Folder, saved: Plan, edit has_changed: Bool) -> Summary
     saved.corrections.has(made)
       and last survey.survey(_, _) returned facts
       and facts.snapshot.boot_id == saved.boot_id
-      and services.have_separate_files(facts.services)
+      and listings.have_separate_files(facts.services)
       and any finding in audit.audit(facts) {
         proposals.calls_for(finding, made)
           or (saved.scope.remove_unlisted and proposals.clears(facts, finding, made))

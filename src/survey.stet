@@ -2,6 +2,7 @@
 import io
 import json { Json }
 import time
+import ./listings
 import ./matching { Facts }
 import ./pid_files { Pid }
 import ./procfs
@@ -36,12 +37,12 @@ pub fn survey(folder: io.Folder, scope: Scope) -> Facts {
   }
 
   claim if succeeds {
-    services.are_listed_as(result.services, scope.services)
-      and services.have_separate_files(result.services)
+    listings.are_listed_as(result.services, scope.services)
+      and listings.have_separate_files(result.services)
       and result.clock_slack == scope.clock_slack
   }
 
-  expected = services.resolve(scope.services)
+  expected = listings.resolve(scope.services)
   files = pid_files.read_all(folder, scope.files())
   snapshot = procfs.read_snapshot(
     files.filter_map((_, file) => file.number()),
