@@ -9,7 +9,7 @@ pub fn folder_of(path: Str) -> Str {
   if path.find_last('/') is some(slash) { path[..slash] } else { "" }
 }
 
-// The file's name in that folder.
+// The file's name in that folder, which is the path's last part.
 pub fn name_of(path: Str) -> Str {
   if path.find_last('/') is some(slash) { path[slash + 1..] } else { path }
 }

@@ -48,7 +48,7 @@ pub fn Facts.file_of(self, service: Service) -> read PidFile {
   @files.get(service.listing.file) else panic("each service's file was read")
 }
 
-pub fn Facts.fit(self, service: Service, pid: Pid) -> Fit {
+fn Facts.full_fit(self, service: Service, pid: Pid) -> Fit {
   if @snapshot.running.get(pid) is some(process) { service.full_fit(process) } else { :no }
 }
 
@@ -83,7 +83,7 @@ fn Facts.may_be_successor(self, service: Service, process: Process) -> Bool {
 // out.
 fn Facts.confirm(self, service: Service) -> Pid? {
   claim if result is some(pid) {
-    evidence.bears_out(self, service, pid) and @fit(service, pid) is :yes
+    evidence.bears_out(self, service, pid) and @full_fit(service, pid) is :yes
   }
 
   :present(record) = @file_of(service) else return none
@@ -137,8 +137,9 @@ fn Facts.fits_only(self, index: Size, pid: Pid) -> Bool {
     every i, other in @services { i == index or not evidence.could_be(other, process) }
   }
 
-  @fit(@services[index], pid) is :yes
-    and every other in 0..@services.size { other == index or @fit(@services[other], pid) is :no }
+  @full_fit(@services[index], pid) is :yes and every other in 0..@services.size {
+    other == index or @full_fit(@services[other], pid) is :no
+  }
 }
 
 // Whether the process may be a worker that outlived the one which the service's file names. A
@@ -162,7 +163,7 @@ fn Facts.recorded_processes(self) -> List<Pid?> {
   claim result.size == @services.size
   claim every i in 0..result.size {
     if result[i] is some(pid) {
-      evidence.bears_out(self, @services[i], pid) and @fit(@services[i], pid) is :yes
+      evidence.bears_out(self, @services[i], pid) and @full_fit(@services[i], pid) is :yes
     }
   }
 

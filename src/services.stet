@@ -3,6 +3,7 @@ import glob
 import json { Json }
 import system
 import ./evidence
+import ./folders { name_of }
 import ./processes { FileId, Process }
 import ./users { User, UserId, root }
 
@@ -37,11 +38,6 @@ pub fn Service.is_program_of(self, process: Process) -> Bool {
   running.is_deleted and (running.path == @listing.program or running.path == @real_path)
 }
 
-fn base_name(path: Str) -> Str {
-  (before, after) = path.cut_last('/')
-  after else before
-}
-
 // Linux may cut a name in the middle of a character. Only then are the bytes needed, which is
 // slower.
 fn is_cut_from(kept: Str, name: Str) -> Bool {
@@ -52,22 +48,24 @@ fn is_cut_from(kept: Str, name: Str) -> Bool {
   system.raw_name_bytes(kept) == name.bytes[..name_bytes]
 }
 
-// Whether this is the process's name, or the one that it was run by.
-fn is_called(process: Process, name: Str) -> Bool {
+// Whether the process gives this as its name, or as its command line's first word.
+fn calls_itself(process: Process, name: Str) -> Bool {
   is_cut_from(process.name, name)
-    or (process.args.first() is some(first) and base_name(first) == name)
+    or (process.args.first() is some(first) and name_of(first) == name)
+}
+
+fn runs_file_named(process: Process, name: Str) -> Bool {
+  process.program is :known(running) and name_of(running.path) == name
 }
 
 // A name proves nothing, but it's all that's left to go by if the program is hidden, or if an
 // upgrade moved it aside or pointed a link at another version.
-fn is_named_after(process: Process, program: Str) -> Bool {
-  name = base_name(program)
-  is_called(process, name)
-    or (process.program is :known(running) and base_name(running.path) == name)
-}
+fn Service.shares_name_with(self, process: Process) -> Bool {
+  listed = name_of(@listing.program)
+  if calls_itself(process, listed) or runs_file_named(process, listed) { return true }
 
-fn Service.is_namesake_of(self, process: Process) -> Bool {
-  is_named_after(process, @listing.program) or is_named_after(process, @real_path)
+  real = name_of(@real_path)
+  calls_itself(process, real) or runs_file_named(process, real)
 }
 
 // The patterns have to match consecutive arguments, so that an option stays with its value.
@@ -93,7 +91,7 @@ pub fn Service.fit(self, process: Process) -> Fit {
   if process.program is :kernel { return :no }
 
   is_program = @is_program_of(process)
-  if not is_program and not @is_namesake_of(process) { return :no }
+  if not is_program and not @shares_name_with(process) { return :no }
   if has_args(process.args, @listing.args) {
     return if is_program { :yes } else { :maybe }
   }
@@ -135,7 +133,7 @@ pub fn Service.full_fit(self, process: Process) -> Fit {
 pub fn Service.can_tell_apart(self, process: Process) -> Bool {
   claim result != evidence.may_be_other_applet(self, process)
 
-  not @listing.args.is_empty() or is_called(process, base_name(@listing.program))
+  not @listing.args.is_empty() or calls_itself(process, name_of(@listing.program))
 }
 
 // Whether only its program could show that the process isn't the service, and that can't be read.

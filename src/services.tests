@@ -40,7 +40,8 @@ test "a name alone is never more than a maybe" {
 }
 
 test "a long name is compared as far as Linux keeps it" {
-  expect is_named_after(Process { pid: 9, name: "systemd-journal" }, "/lib/systemd-journald")
+  journal = Service { ..web(), real_path: "/lib/systemd-journald" }
+  expect journal.shares_name_with(Process { pid: 9, name: "systemd-journal" })
 }
 
 test "the arguments have to match, and may be unknown" {
