@@ -113,7 +113,33 @@ pub fn Service.user_fit(self, process: Process) -> Fit {
   if seen.real == root and seen.effective == root { :maybe } else { :no }
 }
 
-// Goes by all three.
+// What's left to go by if a process's program can't be read. The less that ties it to the
+// service, the stronger the clue has to be:
+// - `keeps_file` is for one that the service's own file names, so it only has to be possible.
+// - `may_be_master` is for the parent of one of the service's forks. Being possible isn't enough,
+//   or a daemon that init has adopted would pass for init's worker.
+// - `is_candidate` is for any process at all. That takes a likeness, or every other user's process
+//   would hold up corrections.
+table Clue    | keeps_file: Bool | may_be_master: Bool | is_candidate: Bool {
+  likeness    | true             | true                | true
+  blank       | true             | true                | false
+  no_likeness | true             | false               | false
+  other_args  | false            | false               | false
+}
+
+fn Service.clue_in(self, process: Process) -> Clue {
+  if not process.args.is_empty() and not has_args(process.args, @listing.args) {
+    return :other_args
+  }
+
+  if @shares_name_with(process) or @lists_args_of(process) { return :likeness }
+
+  // Its arguments can't be read, or its main thread has ended, so a likeness may not show.
+  is_blank = process.args.is_empty() or (process.is_headless and @listing.args.is_empty())
+  if is_blank { :blank } else { :no_likeness }
+}
+
+// Goes by the program, the arguments and the user.
 pub fn Service.full_fit(self, process: Process) -> Fit {
   claim (result is :yes)
     == (evidence.is_instance(self, process) and evidence.is_users(self, process))
@@ -121,12 +147,12 @@ pub fn Service.full_fit(self, process: Process) -> Fit {
 
   by_user = @user_fit(process)
   if by_user is :no { return :no }
-
-  match @fit(process) {
-    :yes => by_user
-    :maybe => :maybe
-    :no => if process.program is :hidden and @lists_args_of(process) { :maybe } else { :no }
+  if process.program is :hidden {
+    return if @clue_in(process).is_candidate { :maybe } else { :no }
   }
+
+  by_program = @fit(process)
+  if by_program is :yes { by_user } else { by_program }
 }
 
 // One executable can be many programs, as BusyBox is. With no `args`, only the name tells which.
@@ -138,18 +164,11 @@ pub fn Service.can_tell_apart(self, process: Process) -> Bool {
 
 // Whether only its program could show that the process isn't the service, and that can't be read.
 pub fn Service.may_hide_in(self, process: Process) -> Bool {
-  process.program is :hidden
-    and not process.is_thread
-    and (process.args.is_empty() or has_args(process.args, @listing.args))
+  process.program is :hidden and not process.is_thread and @clue_in(process).keeps_file
 }
 
-// Whether the process's forks may be the service's workers. That its program can't be read isn't
-// enough, since it may be an init that has adopted the service.
+// Whether the process's forks may be the service's workers.
 pub fn Service.may_be_master(self, process: Process) -> Bool {
-  if process.program is not :hidden { return @is_program_of(process) and @fit(process) is not :no }
-
-  @fit(process) is :maybe
-    or @lists_args_of(process)
-    or process.args.is_empty()
-    or (process.is_headless and @listing.args.is_empty())
+  if process.program is :hidden { return @clue_in(process).may_be_master }
+  @is_program_of(process) and @fit(process) is not :no
 }
