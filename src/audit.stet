@@ -55,7 +55,7 @@ pub data Finding {
   name: Text,
   file: PidFile,
   cause: Cause,
-  service: Match?,             // This is none if no service is listed for the file.
+  matched: Match?,             // This is none if no service is listed for the file.
   other_users: Users? = none,  // The file names what's like the service, but has these users.
 }
 
@@ -67,11 +67,11 @@ pub fn Finding.verdict(self) -> Verdict {
   }
 
   if @cause.verdict is :live | :unreadable { return @cause.verdict }
-  is_in_doubt = @service is some(:unclear(_)) or @file.is_open() or @file.is_locked()
+  is_in_doubt = @matched is some(:unclear(_)) or @file.is_open() or @file.is_locked()
   if is_in_doubt { :ambiguous } else { @cause.verdict }
 }
 
-pub fn Finding.process(self) -> Pid? { (try @service).process() }
+pub fn Finding.process(self) -> Pid? { (try @matched).process() }
 
 pub fn Finding.needs_attention(self) -> Bool { @verdict() is not :live | :stopped }
 
@@ -259,7 +259,7 @@ fn judge_unlisted(facts: Facts, name: Str) -> Finding {
     )
   }
 
-  Finding { name, file, cause, service: none }
+  Finding { name, file, cause, matched: none }
 }
 
 // Returns a finding for each service, in order, and then for each other file.
@@ -306,7 +306,7 @@ pub fn audit(facts: Facts) -> List<Finding> {
 
   // What may be about to become the service keeps its file, unless it's another service already.
   claim every i, service in facts.services {
-    if result[i].service is some(:found(pid))
+    if result[i].matched is some(:found(pid))
         and evidence.newcomer(facts, service, pid) is some(other) {
       result[i].cause.verdict is :ambiguous
         or any j in 0..result.size { result[j].process() == other }
@@ -315,7 +315,7 @@ pub fn audit(facts: Facts) -> List<Finding> {
 
   // So does what may be the service from before an upgrade, whatever the clock says.
   claim every i, service in facts.services {
-    if result[i].service is some(matched)
+    if result[i].matched is some(matched)
         and evidence.old_version(facts, service, matched) is some(other) {
       result[i].cause.verdict is :live | :ambiguous
         or any j in 0..result.size { result[j].process() == other }
@@ -340,16 +340,16 @@ pub fn audit(facts: Facts) -> List<Finding> {
     if facts.services.get(i) is some(service) {
       finding.name == service.listing.file
         and facts.files.get(finding.name) == finding.file
-        and finding.service is some(matched)
+        and finding.matched is some(matched)
         and evidence.supports(facts, i, matched)
     } else {
-      finding.service is none
+      finding.matched is none
     }
   }
 
   // Each of the others is about a file that no service has.
   claim every finding in result {
-    if finding.service is none {
+    if finding.matched is none {
       evidence.is_unlisted(facts, finding.name)
         and facts.files.get(finding.name) == finding.file
         and is_fair_to_unlisted(facts, finding)
@@ -362,21 +362,21 @@ pub fn audit(facts: Facts) -> List<Finding> {
   var findings = List<Finding>()
   for index, service in facts.services {
     invariant findings.size == index
-    invariant every i in 0..index { findings[i].service == matches[i] }
+    invariant every i in 0..index { findings[i].matched == matches[i] }
     invariant every i in 0..index {
       spares_newcomer(facts, facts.services[i], matches[i], findings[i].cause, assigned)
         and spares_old_version(facts, facts.services[i], matches[i], findings[i].cause, assigned)
     }
 
     invariant every finding in findings {
-      if finding.verdict() is :live { finding.service is some(:recorded(_)) }
+      if finding.verdict() is :live { finding.matched is some(:recorded(_)) }
     }
 
     findings.push(Finding {
       name: service.listing.file,
       file: facts.file_of(service),
       cause: judge_listed(facts, service, matches[index], assigned),
-      service: matches[index],
+      matched: matches[index],
       other_users: other_users(facts, service),
     })
   }
@@ -388,9 +388,9 @@ pub fn audit(facts: Facts) -> List<Finding> {
         and spares_old_version(facts, facts.services[i], matches[i], findings[i].cause, assigned)
     }
 
-    invariant every i in 0..findings.size { findings[i].service == matches.get(i) }
+    invariant every i in 0..findings.size { findings[i].matched == matches.get(i) }
     invariant every finding in findings {
-      if finding.verdict() is :live { finding.service is some(:recorded(_)) }
+      if finding.verdict() is :live { finding.matched is some(:recorded(_)) }
     }
 
     findings.push(judge_unlisted(facts, name))
@@ -413,7 +413,7 @@ pub proof fn no_crash_is_hidden(facts: Facts, pid: Pid) {
     if facts.services.get(index) is some(service)
         and evidence.is_contender(facts, service, pid)
         and evidence.may_have_outlived(facts, service, pid) {
-      finding.service is some(:unclear(_)) and finding.verdict() is :ambiguous
+      finding.matched is some(:unclear(_)) and finding.verdict() is :ambiguous
     }
   }
 }

@@ -212,7 +212,7 @@ test "a service isn't stopped if it may be the successor of a process that's rul
   files: List<(Text, PidFile)> = [("web", each(:absent, naming(9), naming(11)))]
 
   finding = audit(facts_of([service_of(7)], files, [parent, successor], roots))[0]
-  expect finding.verdict() == :ambiguous and finding.service == :unclear([11])
+  expect finding.verdict() == :ambiguous and finding.matched == :unclear([11])
 
   // A worker can't be the service, wherever its master is.
   expect audit(facts_of([service_of(7)], [], [parent, worker], roots))[0].verdict() == :stopped

@@ -19,7 +19,7 @@ spec fn may_name_a_service(facts: Facts, file: PidFile) -> Bool {
 // What the verdict has to be for a file to be removed, though it's unlisted.
 pub spec fn may_be_cleared(facts: Facts, finding: Finding) -> Bool {
   opaque
-  finding.service is none
+  finding.matched is none
     and not finding.file.has_more()
     and (finding.verdict() is :stale
       or (finding.verdict() is :recycled and not may_name_a_service(facts, finding.file)))
@@ -29,7 +29,7 @@ pub spec fn may_be_cleared(facts: Facts, finding: Finding) -> Bool {
 pub fn is_leftover(facts: Facts, finding: Finding) -> Bool {
   claim if result { may_be_cleared(facts, finding) }
 
-  if finding.service is not none or finding.file.has_more() { return false }
+  if finding.matched is not none or finding.file.has_more() { return false }
 
   match finding.verdict() {
     :stale => true

@@ -183,8 +183,8 @@ fn read_thread_group(pid: Pid) -> Pid? {
   Pid.of(try (try read_status("/proc/{pid}", "Tgid:")).to_int())
 }
 
-// For a number that /proc doesn't list, which may be a thread's, or a newer process's.
-fn read_unlisted(pid: Pid, with_users: Bool = false) -> Sighting {
+// For a number that wasn't seen in /proc's list, so that it may be a thread's or a newer process's.
+fn read_process_or_thread(pid: Pid, with_users: Bool = false) -> Sighting {
   sighting = read_process(pid, with_users)
   :running(process) = sighting else return sighting
   owner = (read_thread_group(pid) catch _ { none }) else return :hidden
@@ -217,7 +217,7 @@ pub fn is_in_use(pid: Pid) -> Bool {
 
 // Whether what has this number could be a service, as anything that we may not see could.
 pub fn may_be_service(pid: Pid) -> Bool {
-  match read_unlisted(pid) {
+  match read_process_or_thread(pid) {
     :running(process) => process.can_be_service()
     :hidden => true
     :gone => false
@@ -240,7 +240,7 @@ pub fn read_snapshot(named: [Pid], with_users: Bool = false) -> Snapshot {
     sighting = if listed.has(pid) {
       read_process(pid, with_users)
     } else {
-      read_unlisted(pid, with_users)
+      read_process_or_thread(pid, with_users)
     }
 
     match sighting {

@@ -74,7 +74,7 @@ test "a process's users are read if they're asked for, and may be unknown" {
     "/proc/21/status",
     "Name:\tUid:\t5\t5\nTgid:\t20\nUid:\t7\t4294967294\t9\t9\nGid:\t1\t1\t1\t1\n",
   )
-  expect read_unlisted(21, with_users: true) is :running(thread)
+  expect read_process_or_thread(21, with_users: true) is :running(thread)
     and thread.users == Users { real: 7, effective: 4294967294 }
   expect read_process(21) is :running(unasked) and unasked.users is none
 }
@@ -105,19 +105,21 @@ test "a process whose main thread has ended is read through another, if one can 
 test "a thread is put under its process" {
   put("/proc/21/stat", stat_line())
   put("/proc/21/status", "Name:\tcat\nTgid:\t20\nPid:\t21\n")
-  expect read_unlisted(21) is :running(thread) and thread.is_thread and thread.parent == 20
+  expect read_process_or_thread(21) is :running(thread) and thread.is_thread and thread.parent == 20
 }
 
 test "a process that started after /proc was listed isn't taken for a thread" {
   put("/proc/21/stat", stat_line())
   put("/proc/21/status", "Tgid:\t21\n")
-  expect read_unlisted(21) is :running(newer) and not newer.is_thread and newer.parent == 2161
+  expect read_process_or_thread(21) is :running(newer)
+    and not newer.is_thread
+    and newer.parent == 2161
 }
 
 test "a number is hidden if it can't be told from a thread's" {
   put("/proc/21/stat", stat_line())
   if each(true, false) { put("/proc/21/status", "Name:\tcat\n") }
-  expect read_unlisted(21) is :hidden
+  expect read_process_or_thread(21) is :hidden
 }
 
 test "a stat file that's garbled or fails doesn't mean that the process has gone" {

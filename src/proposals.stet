@@ -36,7 +36,7 @@ fn removal_of(finding: Finding) -> Correction {
 pub fn propose(finding: Finding, snapshot: Snapshot) -> Correction? {
   // An ambiguous case is left untouched, as is any file that's right, unreadable or unlisted.
   claim if finding.verdict() is :ambiguous | :live | :unreadable { result is none }
-  claim if finding.service is none | some(:unclear(_)) { result is none }
+  claim if finding.matched is none | some(:unclear(_)) { result is none }
 
   // Nor is there a correction for a file whose folder doesn't exist.
   claim if finding.file is :no_folder { result is none }
@@ -59,7 +59,7 @@ pub fn propose(finding: Finding, snapshot: Snapshot) -> Correction? {
   // Only the service knows who should own its folder, so that's never made.
   if finding.file is :no_folder { return none }
 
-  match try finding.service {
+  match try finding.matched {
     :found(pid) if may_write(finding) => {
       process = snapshot.running.get(pid) else panic("the service was found in this snapshot")
       Correction { ..removal_of(finding), target: Target { pid, start: process.start } }
@@ -71,7 +71,7 @@ pub fn propose(finding: Finding, snapshot: Snapshot) -> Correction? {
 
 // The finding is clear, and this is the correction that goes with it.
 pub spec fn calls_for(finding: Finding, correction: Correction) -> Bool {
-  is_matched = match finding.service {
+  is_matched = match finding.matched {
     some(:found(pid)) => correction.target?.pid == pid
     some(:not_running) => correction.target is none
     else => false
@@ -86,8 +86,8 @@ pub spec fn calls_for(finding: Finding, correction: Correction) -> Bool {
 
 // The cases that README.md promises to correct.
 spec fn needs_correction(finding: Finding) -> Bool {
-  is_found = finding.service is some(:found(_))
-  is_stopped = finding.service is some(:not_running)
+  is_found = finding.matched is some(:found(_))
+  is_stopped = finding.matched is some(:not_running)
   can_write = is_found and not finding.file.has_more()
   finding.file is not :no_folder and match finding.verdict() {
     :stale | :recycled => can_write or is_stopped
@@ -121,7 +121,7 @@ pub fn propose_all(findings: [Finding], facts: Facts, remove_unlisted: Bool) -> 
 
   claim every finding in findings {
     if remove_unlisted
-        and finding.service is none
+        and finding.matched is none
         and finding.verdict() is :stale
         and not finding.file.has_more() {
       any correction in result { clears(facts, finding, correction) }

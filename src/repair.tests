@@ -124,7 +124,7 @@ test "root gives a new file to its folder's owner and group, if that's the servi
 }
 
 // 10 is the correction's target, 20 is running too, and 99 isn't.
-table Leftover  | file: Str   | text: Str  | is_kept: Bool {
+table FileAside | file: Str   | text: Str  | is_kept: Bool {
   empty         | "web.pid"   | ""         | false
   dead          | "web.pid"   | "99\nmore" | false
   draft         | "web.pid"   | "10\n"     | false
@@ -137,12 +137,12 @@ table Leftover  | file: Str   | text: Str  | is_kept: Bool {
 test "what's aside is deleted if it's spent, and is otherwise kept" {
   for pid in [10, 20] { put_process(pid, start: 5) }
   correction = correction_to(Target { pid: 10, start: 5 })
-  leftover = each(Leftover.all)
-  name = each(aside_name(leftover.file), undone_name(leftover.file))
-  put("run/{name}", leftover.text)
+  aside = each(FileAside.all)
+  name = each(aside_name(aside.file), undone_name(aside.file))
+  put("run/{name}", aside.text)
 
   kept = tidy([correction], [correction])
-  expect kept == io.list_names("run") and kept.has(name) == leftover.is_kept
+  expect kept == io.list_names("run") and kept.has(name) == aside.is_kept
 }
 
 test "a file aside is kept while it's open, or if its correction is no longer proposed" {

@@ -18,7 +18,7 @@ fn list_candidates(candidates: [Pid]) -> Text {
 fn unlisted_by_number(findings: [Finding]) -> Map<Pid, Text> {
   var names = Map<Pid, Text>()
   for finding in findings {
-    if finding.service is none and finding.file.number() is some(pid) {
+    if finding.matched is none and finding.file.number() is some(pid) {
       _ = names.get_or_insert(pid, finding.name)
     }
   }
@@ -27,8 +27,8 @@ fn unlisted_by_number(findings: [Finding]) -> Map<Pid, Text> {
 }
 
 // Returns none if the file's own number says it all.
-fn whereabouts(service: Match?, number: Pid?, unlisted: Map<Pid, Text>) -> Text? {
-  match service else return "no service is listed for it" {
+fn whereabouts(matched: Match?, number: Pid?, unlisted: Map<Pid, Text>) -> Text? {
+  match matched else return "no service is listed for it" {
     :recorded(_) => none
     :found(pid) => if pid == number { none } else { "the service is {pid}" }
     :unclear([pid]) if unlisted.get(pid) is some(name) =>
@@ -57,7 +57,7 @@ fn explain(finding: Finding, unlisted: Map<Pid, Text>) -> Text {
     if finding.file.is_locked() { text += "; it's locked" }
   }
 
-  if whereabouts(finding.service, number, unlisted) is some(more) { text += "; {more}" }
+  if whereabouts(finding.matched, number, unlisted) is some(more) { text += "; {more}" }
   if finding.verdict() is :missing and finding.file is :no_folder {
     text += "; its folder doesn't exist"
   }

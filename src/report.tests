@@ -35,7 +35,7 @@ test "a service's line ends with an unlisted file just if that's the first to na
     audit.audit(facts_of([service("web", :web)], files, running.map(pid => process(pid, :web))))
   lines = findings_table(findings).lines()
   expect lines.size == 1 + unlisted.size and lines[1..].all(line => not line.ends_with(" names"))
-  if findings[0].service is some(:unclear([pid]))
+  if findings[0].matched is some(:unclear([pid]))
       and unlisted.find_where(named => named == pid) is some(first) {
     expect lines[0].ends_with(" {pid}, which {first}.pid names")
   } else {
