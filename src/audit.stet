@@ -1,6 +1,6 @@
 // Gives each file a verdict.
 import ./evidence { may_be_right }
-import ./matching { Facts, Match }
+import ./matching { Facts, Match, Timing }
 import ./pid_files { Pid, PidFile, Record }
 import ./processes { Process }
 import ./services { Service }
@@ -117,7 +117,56 @@ fn judge_similar(
   if facts.may_be_worker(service, process) { :possible_worker } else { :contested }
 }
 
-// For a process that isn't like the service. `assigned` has the processes that are some service.
+// What a process that isn't like the service may be, before the times are weighed.
+type Identity =
+  | old_version  // It has the listed arguments, and nothing else explains that.
+  | possible     // Its program can't be read, and nothing else rules it out.
+  | hidden       // Its program can't be read, but it's a thread or has other arguments.
+  | other_service
+  | launcher
+  | stranger
+
+// `assigned` has the processes that are some service.
+fn identify(
+  service: Service,
+  process: Process,
+  found: read Process?,
+  assigned: Set<Pid>,
+) -> Identity {
+  if process.program is :hidden {
+    return if service.may_hide_in(process) { :possible } else { :hidden }
+  }
+
+  // Another service may share the service's arguments, and a launcher often does, so these are
+  // ruled out before an upgrade is suspected.
+  if assigned.has(process.pid) { return :other_service }
+  if found?.parent == process.pid { return :launcher }
+  if process.program is :known(_) and service.lists_args_of(process) {
+    :old_version
+  } else {
+    :stranger
+  }
+}
+
+// `is_late` means that the process started too long after the service to have come with it. The
+// first row that matches wins, so each group is about what the ones above have left.
+table foreign_cause(identity: Identity, timing: Timing, is_late: Bool) -> Cause {
+  // The clock may have been set forward, so it never condemns what may be the service.
+  :old_version         | _           | _     => :other_program
+  :possible            | :after_file | _     => :unidentified
+  // Anything else that's newer than the file has only inherited its number.
+  _                    | :after_file | _     => :reused
+  // These two hold even if the file's date says nothing.
+  :possible or :hidden | _           | _     => :hidden
+  :other_service       | _           | _     => :other_service
+  // A stranger or a launcher has to be dated, and mustn't be what may be starting a new copy.
+  _                    | :unknown    | _     => :undated
+  _                    | _           | true  => :newcomer
+  :launcher            | _           | false => :launcher
+  :stranger            | _           | false => :stranger
+}
+
+// For a process that isn't like the service.
 fn judge_foreign(
   facts: Facts,
   service: Service,
@@ -126,24 +175,9 @@ fn judge_foreign(
   found: read Process?,
   assigned: Set<Pid>,
 ) -> Cause {
-  is_launcher = found?.parent == process.pid
-  is_explained = is_launcher or assigned.has(process.pid)
-  if process.program is :known(_) and service.lists_args_of(process) and not is_explained {
-    return :other_program
-  }
-
-  timing = facts.timing(process, record)
-  if timing is :after_file {
-    return if service.may_hide_in(process) { :unidentified } else { :reused }
-  }
-
-  if process.program is :hidden { return :hidden }
-  if assigned.has(process.pid) { return :other_service }
-  if timing is :unknown { return :undated }
-
-  running = found else return :stranger
-  if process.start - running.start > launch_ticks { return :newcomer }
-  if is_launcher { :launcher } else { :stranger }
+  identity = identify(service, process, found, assigned)
+  is_late = found is some(running) and process.start - running.start > launch_ticks
+  foreign_cause(identity, facts.timing(process, record), is_late)
 }
 
 // Judges what's the same for every file, and leaves the rest to `if_running` and `if_exited`.
