@@ -1,8 +1,9 @@
 // Gives each file a verdict.
-import ./evidence { may_be_right }
+import ./evidence
 import ./matching { Facts, Match, Timing }
 import ./pid_files { Pid, PidFile, Record }
 import ./processes { Process }
+import ./promises
 import ./services { Service }
 import ./users { Users }
 
@@ -201,36 +202,7 @@ fn judge_record(
   }
 }
 
-spec fn spares_newcomer(
-  facts: Facts,
-  service: Service,
-  matched: Match,
-  cause: Cause,
-  assigned: Set<Pid>,
-) -> Bool {
-  if matched is :found(pid) and evidence.newcomer(facts, service, pid) is some(other) {
-    cause.verdict is :ambiguous or assigned.has(other)
-  } else {
-    true
-  }
-}
-
-spec fn spares_old_version(
-  facts: Facts,
-  service: Service,
-  matched: Match,
-  cause: Cause,
-  assigned: Set<Pid>,
-) -> Bool {
-  other = evidence.old_version(facts, service, matched) else return true
-  cause.verdict is :live | :ambiguous or assigned.has(other)
-}
-
-fn judge_listed(facts: Facts, service: Service, matched: Match, assigned: Set<Pid>) -> Cause {
-  claim (result.verdict is :live) == (matched is :recorded(_))
-  claim spares_newcomer(facts, service, matched, result, assigned)
-  claim spares_old_version(facts, service, matched, result, assigned)
-
+fn listed_cause(facts: Facts, service: Service, matched: Match, assigned: Set<Pid>) -> Cause {
   if matched is :recorded(_) { return :confirmed }
 
   match facts.file_of(service) {
@@ -260,24 +232,24 @@ fn other_users(facts: Facts, service: Service) -> Users? {
   }
 }
 
-// An unlisted file is called stale or recycled only if it's empty, or its process seems to have
-// gone.
-spec fn is_fair_to_unlisted(facts: Facts, finding: Finding) -> Bool {
-  match finding.cause.verdict {
-    :stale => finding.file is :present(record)
-      and (record.contents is :empty
-        or (record.contents is :number(pid, _)
-          and evidence.seems_gone(facts, record, pid)
-          and not facts.snapshot.running.has(pid)))
-    :recycled => finding.file is :present(record)
-      and record.contents is :number(pid, _)
-      and evidence.seems_gone(facts, record, pid)
-    else => true
+fn judge_listed(facts: Facts, index: Size, matched: Match, assigned: Set<Pid>) -> Finding {
+  proved require evidence.supports(facts, index, matched)
+
+  claim result.matched == matched and promises.is_fair_to_listed(facts, index, result)
+  claim promises.spares_rival(facts, facts.services[index], result, pid => assigned.has(pid))
+
+  service = facts.services[index]
+  Finding {
+    name: service.listing.file,
+    file: facts.file_of(service),
+    cause: listed_cause(facts, service, matched, assigned),
+    matched,
+    other_users: other_users(facts, service),
   }
 }
 
 fn judge_unlisted(facts: Facts, name: Str) -> Finding {
-  claim is_fair_to_unlisted(facts, result)
+  claim result.name == name and promises.is_fair_to_unlisted(facts, result)
 
   file = facts.files.get(name) else panic("the name came from these files")
   cause: Cause = match file {
@@ -298,68 +270,13 @@ fn judge_unlisted(facts: Facts, name: Str) -> Finding {
 
 // Returns a finding for each service, in order, and then for each other file.
 pub fn audit(facts: Facts) -> List<Finding> {
-  // A matching number alone never proves that a service is alive.
-  claim every i in 0..result.size {
-    if result[i].verdict() is :live {
-      i < facts.services.size
-        and result[i].name == facts.services[i].listing.file
-        and result[i].process() is some(pid)
-        and evidence.bears_out(facts, facts.services[i], pid)
-    }
-  }
-
-  // A file is never live for a process that isn't its listed user's, nor is one taken for its
-  // service.
-  claim every i, service in facts.services {
-    if service.user is some(user) and result[i].process() is some(pid) {
-      facts.snapshot.running.get(pid)?.users is some(seen)
-        and seen.real == user
-        and seen.effective == user
-    }
-  }
-
-  // A file that may be right is never called wrong, whatever the clock, the trees and the users
-  // say.
   claim result.size >= facts.services.size
-  claim every i, service in facts.services {
-    if evidence.number_for(facts, service) is some(pid)
-        and may_be_right(facts.snapshot, service, pid) {
-      result[i].verdict() is :live | :ambiguous
+  claim every i, finding in result {
+    if i < facts.services.size {
+      promises.is_fair_to_listed(facts, i, finding)
+    } else {
+      evidence.is_unlisted(facts, finding.name) and promises.is_fair_to_unlisted(facts, finding)
     }
-  }
-
-  // Nor is a file that couldn't be read.
-  claim every finding in result {
-    if finding.file is :unreadable(_) { finding.verdict() is :unreadable }
-  }
-
-  // A file that holds a number isn't called unreadable.
-  claim every finding in result {
-    if finding.file.number() is not none { finding.cause.verdict is not :unreadable }
-  }
-
-  // What may be about to become the service keeps its file, unless it's another service already.
-  claim every i, service in facts.services {
-    if result[i].matched is some(:found(pid))
-        and evidence.newcomer(facts, service, pid) is some(other) {
-      result[i].cause.verdict is :ambiguous
-        or any j in 0..result.size { result[j].process() == other }
-    }
-  }
-
-  // So does what may be the service from before an upgrade, whatever the clock says.
-  claim every i, service in facts.services {
-    if result[i].matched is some(matched)
-        and evidence.old_version(facts, service, matched) is some(other) {
-      result[i].cause.verdict is :live | :ambiguous
-        or any j in 0..result.size { result[j].process() == other }
-    }
-  }
-
-  // A service is never called stopped while an inspected process may be it, unless that's another
-  // service's.
-  claim every i, service in facts.services {
-    if result[i].verdict() is :stopped { evidence.leaves_only(facts, service, none) }
   }
 
   // No process is assigned to two services.
@@ -369,67 +286,15 @@ pub fn audit(facts: Facts) -> List<Finding> {
     }
   }
 
-  // Each service's finding is about its own file, and only those findings have a service.
-  claim every i, finding in result {
-    if facts.services.get(i) is some(service) {
-      finding.name == service.listing.file
-        and facts.files.get(finding.name) == finding.file
-        and finding.matched is some(matched)
-        and evidence.supports(facts, i, matched)
-    } else {
-      finding.matched is none
-    }
-  }
-
-  // Each of the others is about a file that no service has.
-  claim every finding in result {
-    if finding.matched is none {
-      evidence.is_unlisted(facts, finding.name)
-        and facts.files.get(finding.name) == finding.file
-        and is_fair_to_unlisted(facts, finding)
-    }
+  claim every i, service in facts.services {
+    promises.spares_rival(facts, service, result[i], pid => result.any(one => one.process() == pid))
   }
 
   matches = matching.match_services(facts)
   assigned = Set.of(matches.filter_map(matched => matched.process()))
-
-  var findings = List<Finding>()
-  for index, service in facts.services {
-    invariant findings.size == index
-    invariant every i in 0..index { findings[i].matched == matches[i] }
-    invariant every i in 0..index {
-      spares_newcomer(facts, facts.services[i], matches[i], findings[i].cause, assigned)
-        and spares_old_version(facts, facts.services[i], matches[i], findings[i].cause, assigned)
-    }
-
-    invariant every finding in findings {
-      if finding.verdict() is :live { finding.matched is some(:recorded(_)) }
-    }
-
-    findings.push(Finding {
-      name: service.listing.file,
-      file: facts.file_of(service),
-      cause: judge_listed(facts, service, matches[index], assigned),
-      matched: matches[index],
-      other_users: other_users(facts, service),
-    })
-  }
-
-  for name in facts.unlisted_files() {
-    invariant findings.size >= matches.size
-    invariant every i in 0..matches.size {
-      spares_newcomer(facts, facts.services[i], matches[i], findings[i].cause, assigned)
-        and spares_old_version(facts, facts.services[i], matches[i], findings[i].cause, assigned)
-    }
-
-    invariant every i in 0..findings.size { findings[i].matched == matches.get(i) }
-    invariant every finding in findings {
-      if finding.verdict() is :live { finding.matched is some(:recorded(_)) }
-    }
-
-    findings.push(judge_unlisted(facts, name))
-  }
-
+  listed = List.filled_by(matches.size, i => judge_listed(facts, i, matches[i], assigned))
+  findings = listed + facts.unlisted_files().map(name => judge_unlisted(facts, name))
+  prove every i in 0..findings.size { findings[i].matched == matches.get(i) }
   prove every pid in assigned {
     any j in 0..matches.size { matches[j].process() == pid }
   }

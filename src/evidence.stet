@@ -37,7 +37,7 @@ spec fn has_listed_words(service: Service, process: Process) -> Bool {
 }
 
 // It has the listed arguments and another program, as the service itself may after an upgrade.
-pub spec fn may_be_old_version(service: Service, process: Process) -> Bool {
+spec fn may_be_old_version(service: Service, process: Process) -> Bool {
   has_listed_words(service, process)
     and process.program is :known(_)
     and not runs_program(service, process)
@@ -273,27 +273,31 @@ pub spec fn may_have_outlived(facts: Facts, service: Service, pid: Pid) -> Bool 
     and process.session != pid
 }
 
-// The process that the service's file names, if that's something else, which may have written it,
-// and which started too long after this one to have come with it. It may yet become the service.
-pub spec fn newcomer(facts: Facts, service: Service, pid: Pid) -> Pid? {
+// It's something else, which may have written the file, and which started too long after the
+// service's process to have come with it.
+spec fn is_newcomer(
+  facts: Facts,
+  service: Service,
+  record: Record,
+  named: Process,
+  found: Process,
+) -> Bool {
+  not resembles(service, named)
+    and not started_after(facts, named, record)
+    and (named.start - found.start) * 10 > 2000
+}
+
+// The process that the service's file names, if that may have been the service before an upgrade,
+// or may be about to become it. The launcher of the one that was found isn't taken for an old
+// version.
+pub spec fn rival(facts: Facts, service: Service, matched: Match) -> Pid? {
   opaque
   record = try record_for(facts, service)
   named = try facts.snapshot.running.get(try number_for(facts, service))
-  process = try facts.snapshot.running.get(pid)
-  is_newcomer = not resembles(service, named)
-    and not started_after(facts, named, record)
-    and (named.start - process.start) * 10 > 2000
-
-  if is_newcomer { named.pid } else { none }
-}
-
-// The process that the service's file names, if that may be the service from before an upgrade, and
-// isn't the launcher of the one that was found.
-pub spec fn old_version(facts: Facts, service: Service, matched: Match) -> Pid? {
-  opaque
-  named = try facts.snapshot.running.get(try number_for(facts, service))
-  is_launcher = matched is :found(pid) and facts.snapshot.running.get(pid)?.parent == named.pid
-  if may_be_old_version(service, named) and not is_launcher { named.pid } else { none }
+  found = if matched is :found(pid) { facts.snapshot.running.get(pid) } else { none }
+  may_have_been = may_be_old_version(service, named) and found?.parent != named.pid
+  may_become = found is some(process) and is_newcomer(facts, service, record, named, process)
+  if may_have_been or may_become { named.pid } else { none }
 }
 
 // The process is in the trees, runs the service at this index, and couldn't be any other, whether

@@ -42,6 +42,10 @@ pub fn survey(folder: io.Folder, scope: Scope) -> Facts {
       and result.clock_slack == scope.clock_slack
   }
 
+  claim if succeeds {
+    every listing in scope.services { not pid_files.is_set_aside(listing.file) }
+  }
+
   expected = listings.resolve(scope.services)
   files = pid_files.read_all(folder, scope.files())
   snapshot = procfs.read_snapshot(
