@@ -139,39 +139,28 @@ test "an unlisted file stays if it has more lines, is in use, can't be read or m
   expect not is_offered(file, [process(10, :web)])
 }
 
-test "a recycled unlisted file stays, though nothing else ties it to its process" {
-  listed: List<Service> = each([], [service("web", :web, ["--port"])])
-  stranger =
-    each(process(10, :shell), process(10, :web), Process { ..process(10, :db), program: :hidden })
-  expect not is_offered(naming(10, each(-63s, -100h)), [stranger], listed)
-}
-
-test "after the clock is set forward, what may be a listed service keeps an unlisted file" {
-  web = run_by(process(10, :web), 7)
-  named = each(
-    web,
-    run_by(web, 8),
-    process(10, :old_web),
-    worker_of(process(5, :web), 10),
-    Process { ..web, program: :hidden, args: ["serving"] },
-  )
-
-  running: List<Process> = each([named], [named, run_by(process(5, :web), 7)])
-  expect not is_offered(naming(10, -1h), running, [service("db", :db, ["-x"]), service_of(7)])
-}
-
-test "after the clock is set forward, an unlisted service keeps its file under any name" {
+// Once the clock has been set forward, a running service's own file looks just the same.
+test "a recycled unlisted file stays if it names a process, whatever the names and listings are" {
   shell = process(10, :shell)
-  (path, named) = each(
+  web = run_by(process(10, :web), 7)
+  (own_path, named) = each(
+    ("x.pid", each(shell, process(10, :web), web, run_by(web, 8), process(10, :old_web))),
+    ("x.pid", worker_of(process(5, :web), 10)),
+    ("x.pid", Process { ..process(10, :db), program: :hidden }),
+    ("x.pid", Process { ..web, program: :hidden, args: ["serving"] }),
+    ("x.pid", process(10, :shell, args: ["--pidfile=/run/x.pid"])),
     ("dhclient-eth0.pid", Process { ..shell, name: "dhclient" }),
     ("crond.pid", Process { ..shell, name: "cron", program: :hidden }),
     ("redis/6379.pid", Process { ..shell, name: "Redis-server" }),
     ("db.pid", Process { ..process(10, :db), args: ["serving"] }),
     ("jobs/backup.pid", process(10, :shell, args: ["/opt/backup.sh"])),
-    ("x.pid", process(10, :shell, args: ["--pidfile=/run/x.pid"])),
   )
 
-  expect not is_offered(naming(10, -1h), [named], path: each(path, "other/one.pid"))
+  running: List<Process> = each([named], [named, run_by(process(5, :web), 7)])
+  listed: List<Service> =
+    each([], [service("web", :web, ["--port"])], [service("db", :db, ["-x"]), service_of(7)])
+  file = naming(10, each(-63s, -1h, -100h))
+  expect not is_offered(file, running, listed, each(own_path, "other/one.pid"))
 }
 
 test "a thread, or one of the kernel's, keeps no recycled file" {
