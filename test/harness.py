@@ -1,5 +1,5 @@
 """Helpers for the scripts, which run the built program against real processes."""
-import atexit, json, os, shutil, signal, subprocess, time
+import atexit, json, os, shutil, signal, subprocess, sys, time
 
 # A process that a script fails to end goes away by itself after this many seconds.
 LIFETIME = "120"
@@ -50,6 +50,22 @@ def start(program):
     return spawn(program, LIFETIME)
 
 
+def expect_python(name, args=()):
+    """Lists a service with its own copy of the interpreter, and returns that copy.
+
+    Any other Python has no arguments while it exits, and so could be a service that shared it.
+    """
+    return expect_service(name, install(name, sys.executable), args)
+
+
+def start_python(interpreter, code, *args, title=None):
+    """Returns the process's number and its output. `title` is its command line's first word."""
+    environment = {**os.environ, "PYTHONHOME": sys.base_prefix}
+    command = title or interpreter, "-c", code, *args
+    pid = spawn(*command, executable=interpreter, stdout=subprocess.PIPE, env=environment)
+    return pid, children[-1].stdout
+
+
 def wait_until(condition):
     deadline = time.monotonic() + 30
     while not condition():
@@ -59,6 +75,10 @@ def wait_until(condition):
 
 def wait_for_exec(pid, program):
     wait_until(lambda: open(f"/proc/{pid}/cmdline").read().startswith(program))
+
+
+def wait_for_main_thread_to_end(pid):
+    wait_until(lambda: ") Z " in open(f"/proc/{pid}/stat").read())
 
 
 def dead_number():

@@ -1,6 +1,6 @@
 #!/usr/bin/env python3
 """Checks the verdicts on real processes whose programs the audit may not read."""
-import ctypes, os, subprocess, sys
+import ctypes, os, sys
 
 sys.dont_write_bytecode = True
 from harness import *
@@ -16,17 +16,10 @@ with open("/proc/self/comm", "w") as name:
 ctypes.CDLL(None).prctl({PR_SET_DUMPABLE}, 0, 0, 0, 0)
 """
 
-
-def start_titled(title, interpreter, code):
-    """Returns the process's number, and the first line that it prints."""
-    environment = {**os.environ, "PYTHONHOME": sys.base_prefix}
-    pid = spawn(title, "-c", code, executable=interpreter, stdout=subprocess.PIPE, env=environment)
-    return pid, children[-1].stdout.readline()
-
-
 title = f"spamd-{os.getpid()}"
-interpreter = expect_service("spamd", install("spamd", sys.executable), [title])
-spamd, _ = start_titled(title, interpreter, hide + f"print(flush=True); time.sleep({LIFETIME})")
+code = hide + f"print(flush=True); time.sleep({LIFETIME})"
+spamd, output = start_python(expect_python("spamd", [title]), code, title=title)
+output.readline()  # It's hidden once it has printed.
 check(audit(), "spamd", f"ambiguous: no file; the service may be {spamd}")
 
 dead = dead_number()
@@ -47,9 +40,9 @@ threading.Thread(target=time.sleep, args=({LIFETIME},)).start()
 print(worker, flush=True)
 ctypes.CDLL(None).pthread_exit(0)
 """
-    master, line = start_titled("serving", expect_service(name, install(name, sys.executable)), code)
-    worker = track(int(line))
-    wait_until(lambda: ") Z " in open(f"/proc/{master}/stat").read())
+    master, output = start_python(expect_python(name), code, title="serving")
+    worker = track(int(output.readline()))
+    wait_for_main_thread_to_end(master)
     record(name, worker)
     return master, worker
 

@@ -91,8 +91,7 @@ children[-1].wait()
 wait_for_exec(orphan, program)
 case("orphan", launcher, f"misdirected: {launcher} was the service's launcher")
 
-# A service with a forked worker and a thread, known by its interpreter and an argument. It gets its
-# own copy of that, since any other Python has no arguments while it exits, and so could be it.
+# A service with a forked worker and a thread, known by its interpreter and an argument.
 token = f"pool-{os.getpid()}"
 pool = f"""
 import os, threading, time
@@ -103,10 +102,8 @@ if worker:
     print(worker, thread.native_id, flush=True)
 time.sleep({LIFETIME})
 """
-interpreter = expect_service("pool", install("pool", sys.executable), [token])
-environment = {**os.environ, "PYTHONHOME": sys.base_prefix}
-leader = spawn(interpreter, "-c", pool, token, stdout=subprocess.PIPE, env=environment)
-worker, thread = map(int, children[-1].stdout.readline().split())
+leader, output = start_python(expect_python("pool", [token]), pool, token)
+worker, thread = map(int, output.readline().split())
 track(worker)
 case("pool", leader, "live")
 
@@ -124,9 +121,8 @@ if worker:
     print(os.getpid(), worker, flush=True)
 time.sleep({LIFETIME})
 """
-interpreter = expect_service("crashed", install("crashed", sys.executable))
-spawn(interpreter, "-c", crashed, stdout=subprocess.PIPE, env=environment)
-master, survivor = map(int, children[-1].stdout.readline().split())
+_, output = start_python(expect_python("crashed"), crashed)
+master, survivor = map(int, output.readline().split())
 children[-1].wait()
 track(survivor)
 track(master)
@@ -142,9 +138,8 @@ with open("/proc/self/comm", "w") as name:
     name.write("main-loop")
 ctypes.CDLL(None).pthread_exit(0)
 """
-interpreter = expect_service("headless", install("headless", sys.executable))
-renamed = spawn(interpreter, "-c", headless, env=environment)
-wait_until(lambda: ") Z " in open(f"/proc/{renamed}/stat").read())
+renamed, _ = start_python(expect_python("headless"), headless)
+wait_for_main_thread_to_end(renamed)
 case("headless", renamed, "ambiguous", age=3600)
 
 # In a pipeline, $! is the last command's number, and that starts along with the service.
