@@ -141,8 +141,9 @@
   it has just changed or been locked, unless the service has written or locked a newer one since. Its
   own draft then goes to `.NAME.pidaudit-undo`. One that's killed may leave those there. So does one
   that can't put a file back, and it says where that is. No service's file may have such a name.
-- A repair deletes each file aside that README.md allows it to, in every searched folder. But it keeps an
-  unlisted one that the plan gives up, if that names a running process other than a thread or the kernel's.
+- A repair tidies every searched folder. Of the files aside that README.md lets it delete, it keeps only
+  two kinds. One is unlisted and given up by the plan, but names a running process other than a thread or
+  the kernel's. The other names its correction's process, but isn't just what the repair is now to write.
 - A file aside that's kept is never restored, so its service is without its file until it's moved back.
   A repair lists it, skips that file's correction and exits with 1. An audit doesn't list it.
 - A file aside in a subfolder that can't be deleted is listed too, and doesn't stop the repair.
